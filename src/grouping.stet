@@ -1,0 +1,112 @@
+// Works out what a list on a label has to name, given which sauces are flattened into it.
+import ./foods { FoodId, Pantry, Portion }
+
+// Returns how much of an ingredient is in one lot of a food, however deeply it's nested.
+pub spec fn content(pantry: Pantry, food: Int, ingredient: Int) -> Int {
+  decreases (food, 1, 0)
+
+  if not 0 <= food < pantry.foods.size { return 0 }
+  parts = pantry.foods[food].parts
+  if parts.is_empty() {
+    return if food == ingredient { 1 } else { 0 }
+  }
+
+  content_of_first(pantry, food, parts.size, ingredient)
+}
+
+// The same, for just the first `count` parts of a recipe.
+pub spec fn content_of_first(pantry: Pantry, recipe: Int, count: Int, ingredient: Int) -> Int {
+  decreases (recipe, 0, count)
+
+  if not 0 <= recipe < pantry.foods.size { return 0 }
+  part = pantry.foods[recipe].parts.get(count - 1) else return 0
+  content_of_first(pantry, recipe, count - 1, ingredient)
+    + part.lots.value() * content(pantry, part.food, ingredient)
+}
+
+pub spec fn amount(pantry: Pantry, portion: Portion, ingredient: Int) -> Int {
+  portion.lots.value() * content(pantry, portion.food, ingredient)
+}
+
+pub spec fn total(pantry: Pantry, portions: [Portion], ingredient: Int) -> Int {
+  portions.sum(portion => amount(pantry, portion, ingredient))
+}
+
+pub spec fn has_no_repeats(portions: [Portion]) -> Bool {
+  every i in 0..portions.size {
+    every j in 0..i { portions[j].food != portions[i].food }
+  }
+}
+
+// Returns the parts of a recipe, with each sauce in `flattened` replaced by its own parts, and with
+// repeats merged. Regrouping a sauce is leaving it out of `flattened`.
+pub fn list_parts(pantry: Pantry, whole: Portion, flattened: Set<FoodId>) -> List<Portion> {
+  require pantry.foods[whole.food].is_recipe()
+
+  // Whatever is flattened, there's as much of each ingredient as the recipe has.
+  claim every ingredient: FoodId {
+    total(pantry, result, ingredient) == amount(pantry, whole, ingredient)
+  }
+
+  claim has_no_repeats(result)
+  claim every portion in result { not is_flattened(pantry, portion, flattened) }
+
+  var portions = List<Portion>()
+  add_parts(pantry, edit portions, whole)
+  loop {
+    invariant has_no_repeats(portions)
+    invariant every ingredient: FoodId {
+      total(pantry, portions, ingredient) == amount(pantry, whole, ingredient)
+    }
+
+    at = outermost_sauce(pantry, portions, flattened) else return portions
+    sauce = portions.remove(at)
+    add_parts(pantry, edit portions, sauce)
+  }
+}
+
+fn is_flattened(pantry: Pantry, portion: Portion, flattened: Set<FoodId>) -> Bool {
+  flattened.has(portion.food) and pantry.foods[portion.food].is_recipe()
+}
+
+// Finds the next sauce to flatten. No other can contain the one with the highest id, so taking that
+// first flattens each sauce once, however many recipes share it.
+fn outermost_sauce(pantry: Pantry, portions: [Portion], flattened: Set<FoodId>) -> Size? {
+  var found: Size? = none
+  for at, portion in portions {
+    if not is_flattened(pantry, portion, flattened) { continue }
+    if found is some(best) and portions[best].food > portion.food { continue }
+    found = at
+  }
+
+  found
+}
+
+fn add_parts(pantry: Pantry, edit portions: List<Portion>, whole: Portion) {
+  require pantry.foods[whole.food].is_recipe()
+  claim if has_no_repeats(old portions) { has_no_repeats(portions) }
+  claim every ingredient: FoodId {
+    total(pantry, portions, ingredient)
+      == total(pantry, old portions, ingredient) + amount(pantry, whole, ingredient)
+  }
+
+  parts = pantry.foods[whole.food].parts
+  for at, part in parts {
+    invariant if has_no_repeats(old portions) { has_no_repeats(portions) }
+    invariant every ingredient: FoodId {
+      total(pantry, portions, ingredient)
+        == total(pantry, old portions, ingredient)
+          + whole.lots.value() * content_of_first(pantry, whole.food, at, ingredient)
+    }
+
+    merge(edit portions, Portion { food: part.food, lots: whole.lots.mul(part.lots) })
+  }
+}
+
+fn merge(edit portions: List<Portion>, take extra: Portion) {
+  if portions.find_where(portion => portion.food == extra.food) is some(at) {
+    portions[at].lots = portions[at].lots.add(extra.lots)
+  } else {
+    portions.push(extra)
+  }
+}

@@ -1,0 +1,80 @@
+// Splits text into words, and decides when two spellings are the same name.
+import unicode
+
+// A range of bytes in a text.
+pub data Span { start: Size, end: Size }
+
+pub fn Span.cut_from(self, text: Str) -> Str { text[@start..@end] }
+
+// `plain` is the word without capitals, accents or apostrophes, and `key` is that in the singular.
+pub data Word { span: Span, plain: Text, key: Text }
+
+pub fn split(text: Str) -> List<Word> {
+  var found = List<Word>(), start = 0
+  for (at, char) in unicode.char_indices(text) {
+    if is_word_char(char) or (is_apostrophe(char) and at > start) { continue }
+    add_word(edit found, text, Span { start, end: at })
+    start = at + char.utf8_size()
+    if char == '&' {
+      found.push(Word { span: Span { start: at, end: start }, plain: "and", key: "and" })
+    }
+  }
+
+  add_word(edit found, text, Span { start, end: text.size })
+  found
+}
+
+// Two names have the same key if they differ only in case, accents, spacing, punctuation or
+// plurals.
+pub fn key(name: Str) -> Text { key_of(split(name)) }
+
+pub fn key_of(phrase: [Word]) -> Text { phrase.map(word => word.key).join(" ") }
+
+pub fn plain(name: Str) -> Text { split(name).map(word => word.plain).join(" ") }
+
+// Returns whether `text` begins with all the words of `phrase`.
+pub fn begins_with(text: [Word], phrase: [Word]) -> Bool {
+  if phrase.size > text.size { return false }
+  for at, word in phrase {
+    if text[at].key != word.key { return false }
+  }
+
+  true
+}
+
+fn is_word_char(char: Char) -> Bool {
+  not char.is_space() and not unicode.is_punctuation_or_symbol(char)
+}
+
+fn is_apostrophe(char: Char) -> Bool { char is '\'' | '’' }
+
+fn add_word(edit found: List<Word>, text: Str, span: Span) {
+  var letters = ""
+  for char in unicode.nfkd(unicode.fold_full(span.cut_from(text))).chars {
+    is_accent = char is '\u{300}'..='\u{36f}'
+    if is_accent or is_apostrophe(char) or unicode.is_default_ignorable(char) { continue }
+    letters.push_char(char)
+  }
+
+  if not letters.is_empty() {
+    found.push(Word { span, plain: letters, key: singular(letters) })
+  }
+}
+
+// Gives an English word and its plural one spelling, which needn't be the right one: "chilli" and
+// "chillies" both become "chilly". Short words keep their endings, so that "roe" isn't cut to "ro".
+fn singular(word: Str) -> Text {
+  stem = if word.size > 3 and not word.ends_with("ss") { word.trim_suffix("s") } else { word }
+  if stem.size <= 4 { return stem }
+
+  if ["oe", "che", "she", "sse", "xe"].any(ending => stem.ends_with(ending)) {
+    return stem.trim_suffix("e")
+  }
+
+  for ending in ["ie", "i"] {
+    if stem.strip_suffix(ending) is some(root) { return "{root}y" }
+  }
+
+  if stem.strip_suffix("leave") is some(root) { return "{root}leaf" }
+  stem
+}

@@ -1,0 +1,135 @@
+// The chef's recipes, and the names that she may use for what's in them.
+import ./foods { FoodId, Line, Pantry }
+import ./recipe_file { Mistake, NameList, Recipe }
+import ./words { Word }
+
+pub type Book {
+  pub readonly pantry: Pantry,
+  // The recipes, in the order of the file.
+  pub readonly dishes: List<FoodId> = [],
+  // The names that have "and" in them, where it doesn't separate two items.
+  pub readonly joined_names: List<List<Word>> = [],
+  ids: Map<Text, FoodId> = Map(),
+  describing_words: List<List<Word>>,
+}
+
+// What's known while a Book is read. The keys are those of names.
+type Index {
+  synonyms: Map<Text, List<Text>>,
+  recipes: Map<Text, Recipe> = Map(),
+  unfinished: Set<Text> = Set(),
+}
+
+pub fn Book.read(text: Str) -> Book {
+  file = recipe_file.parse(text)
+  var index = Index { synonyms: index_synonyms(file.other_names) }
+  for recipe in file.recipes { index.add_recipe(recipe) }
+
+  var book = Book {
+    pantry: Pantry.new(),
+    describing_words: file.describing_words.map(phrase => words.split(phrase)),
+  }
+
+  for recipe in file.recipes {
+    dish = book.add_recipe(recipe, edit index)
+    book.dishes.push(dish)
+  }
+
+  book
+}
+
+pub fn Book.name(self, food: FoodId) -> Str { @pantry.foods[food].name }
+
+pub fn Book.is_recipe(self, food: FoodId) -> Bool { @pantry.foods[food].is_recipe() }
+
+// Finds the food that has this name, which may come after some describing words. It never guesses,
+// since "coconut milk" is close to "milk".
+pub fn Book.find(self, name: [Word]) -> FoodId? {
+  var start = 0
+  loop {
+    if @ids.get(words.key_of(name[start..])) is some(food) { return food }
+    skipped = try @describing_words
+      .filter(phrase => words.begins_with(name[start..], phrase))
+      .map(phrase => phrase.size)
+      .max()
+    start += skipped
+  }
+}
+
+fn index_synonyms(lists: [NameList]) -> Map<Text, List<Text>> {
+  var synonyms = Map<Text, List<Text>>()
+  for list in lists {
+    names = [list.name] + list.others
+    if names.first_where(name => synonyms.has(words.key(name))) is some(name) {
+      fail Mistake { line_number: list.line_number, message: "{name} is on an earlier line too" }
+    }
+
+    for name in names { synonyms[words.key(name)] = names }
+  }
+
+  synonyms
+}
+
+fn Index.all_names(self, name: Str) -> List<Text> {
+  if @synonyms.get(words.key(name)) is some(names) { names } else { [name] }
+}
+
+fn Index.add_recipe(edit self, recipe: Recipe) {
+  line_number = recipe.line_number
+  if recipe.entries.is_empty() {
+    fail Mistake { line_number, message: "{recipe.name} is empty" }
+  }
+
+  if @recipes.has(words.key(recipe.name)) {
+    fail Mistake { line_number, message: "there's already a recipe for {recipe.name}" }
+  }
+
+  for name in @all_names(recipe.name) { @recipes[words.key(name)] = recipe }
+}
+
+// Adds a recipe after everything that's in it, unless it's there already.
+fn Book.add_recipe(edit self, recipe: Recipe, edit index: Index) -> FoodId {
+  key = words.key(recipe.name)
+  if @ids.get(key) is some(known) { return known }
+  if not index.unfinished.add(key) {
+    fail Mistake { line_number: recipe.line_number, message: "{recipe.name} contains itself" }
+  }
+
+  var lines = List<Line>()
+  for entry in recipe.entries {
+    lines.push(Line { food: @add_entry(entry, edit index), nanograms: entry.nanograms })
+  }
+
+  food = @pantry.add_recipe(recipe.name, lines)
+  @add_names(food, index.all_names(recipe.name))
+  food
+}
+
+// A recipe has to be marked with @, so that a misspelled one can't pass for a plain ingredient and
+// hide what's in it.
+fn Book.add_entry(edit self, entry: recipe_file.Entry, edit index: Index) -> FoodId {
+  (key, line_number) = (words.key(entry.name), entry.line_number)
+  if index.recipes.get(key) is some(recipe) {
+    if entry.is_recipe { return @add_recipe(recipe, edit index) }
+    fail Mistake { line_number, message: "{entry.name} is a recipe, so write @{entry.name}" }
+  }
+
+  if entry.is_recipe {
+    fail Mistake { line_number, message: "there's no recipe for {entry.name}" }
+  }
+
+  if @ids.get(key) is some(known) { return known }
+
+  names = index.all_names(entry.name)
+  food = @pantry.add_ingredient(names[0])
+  @add_names(food, names)
+  food
+}
+
+fn Book.add_names(edit self, food: FoodId, names: [Text]) {
+  for name in names {
+    phrase = words.split(name)
+    @ids[words.key_of(phrase)] = food
+    if phrase.any(word => word.key == "and") { @joined_names.push(phrase) }
+  }
+}

@@ -1,0 +1,58 @@
+const soup = """
+  # A recipe can use one that comes later.
+  [Tomato soup]
+  1.5 kg tomatoes
+  500 g  @stock
+  10 g   sea salt
+
+  [Vegetable stock]
+  1 kg water
+  5 g  salt
+
+  [Other names]
+  salt: sea salt, flaky salt
+  vegetable stock: stock
+
+  [Describing words]
+  organic, vine ripened
+  """
+
+fn found(name: Str) -> Text? {
+  book = Book.read(soup)
+  copy book.name(try book.find(words.split(name)))
+}
+
+fn refusal(text: Str) -> Text {
+  _ = Book.read(text) catch e { return "{e.line_number}: {e.message}" }
+  "accepted"
+}
+
+test "recipes are listed in the order of the file, and share their ingredients" {
+  book = Book.read(soup)
+  expect book.dishes.map(dish => book.name(dish)) == ["Tomato soup", "Vegetable stock"]
+  expect book.pantry.foods.count(food => not food.is_recipe()) == 3
+}
+
+expect found("TOMATO") == "tomatoes"
+expect found("Flaky salt") == "salt"
+expect found("organic vine-ripened tomatoes") == "tomatoes"
+expect found("organic stock") == "Vegetable stock"
+expect found("smoked salt") is none
+expect found("organic") is none
+
+expect refusal("1 g salt") == "1: expected a heading, such as [Tomato soup]"
+expect refusal("[A]\n2 eggs").starts_with("2: expected a weight above zero")
+expect refusal("[A]\n2 g") == "2: a name is missing"
+expect refusal("[A]\n2 g flour (00)") == "2: a name can't contain '('"
+expect refusal("[A]\n[B]\n1 g salt") == "1: A is empty"
+expect refusal("[A]\n1 g salt\n[a]\n1 g oil") == "3: there's already a recipe for a"
+expect refusal("[A]\n1 g @mayonaise") == "2: there's no recipe for mayonaise"
+expect refusal("[A]\n1 g b\n[B]\n1 g oil") == "2: b is a recipe, so write @b"
+expect refusal("[A]\n1 g @b\n[B]\n1 g @a") == "1: A contains itself"
+expect refusal("[Other names]\na: b\nc: b") == "3: b is on an earlier line too"
+expect refusal("\u{feff}[A]\r\n1 g salt\r\n") == "accepted"
+
+test "no text makes the reader panic" (before: Text, after: Text) {
+  _ = refusal("{before}\n{soup}{after}")
+  _ = refusal("{soup}\n[A]\n1{after}")
+}

@@ -1,0 +1,93 @@
+// Reads the sections of a recipe file. book.stet works out what its names refer to.
+import big { Nat }
+import unicode
+import ./weights
+import ./words
+
+pub data Mistake { line_number: Int, message: Text }
+
+pub data Entry { line_number: Int, nanograms: Nat, name: Text, is_recipe: Bool }
+pub data Recipe { line_number: Int, name: Text, entries: List<Entry> = [] }
+
+// A line such as "salt: sea salt, flaky salt".
+pub data NameList { line_number: Int, name: Text, others: List<Text> }
+
+pub data RecipeFile {
+  recipes: List<Recipe> = [],
+  other_names: List<NameList> = [],
+  describing_words: List<Text> = [],
+}
+
+type Section = start | recipe | other_names | describing_words
+
+// These mean something in a statement or in this file, so a name that had one couldn't be typed.
+const reserved = ascii_set(`,;:()[]{}%@#`)
+
+pub fn parse(text: Str) -> RecipeFile {
+  var file = RecipeFile {}, section = Section.start
+  for index, whole_line in text.lines() {
+    (line, line_number) = (unicode.trim(whole_line), index + 1)
+    if line.is_empty() or line.starts_with("#") { continue }
+
+    if line.strip_prefix("[")?.strip_suffix("]") is some(heading) {
+      section = section_named(words.plain(heading))
+      if section is :recipe {
+        file.recipes.push(Recipe { line_number, name: parse_name(heading, line_number) })
+      }
+
+      continue
+    }
+
+    match section {
+      :start => fail Mistake { line_number, message: "expected a heading, such as [Tomato soup]" }
+      :recipe => file.recipes[file.recipes.size - 1].entries.push(parse_entry(line, line_number))
+      :other_names => file.other_names.push(parse_name_list(line, line_number))
+      :describing_words => file.describing_words.append(parse_names(line, line_number))
+    }
+  }
+
+  file
+}
+
+table section_named(heading: Str) -> Section {
+  "other names"      => :other_names
+  "describing words" => :describing_words
+  else               => :recipe
+}
+
+fn parse_entry(line: Str, line_number: Int) -> Entry {
+  (nanograms, name) = weights.read(line) else {
+    message = "expected a weight above zero in mg, g or kg and then a name, as in 1.5 kg onions"
+    fail Mistake { line_number, message }
+  }
+
+  is_recipe = name.starts_with("@")
+  Entry { line_number, nanograms, name: parse_name(name.trim_prefix("@"), line_number), is_recipe }
+}
+
+fn parse_name_list(line: Str, line_number: Int) -> NameList {
+  (name, others) = line.cut(':')
+  NameList {
+    line_number,
+    name: parse_name(name, line_number),
+    others: parse_names(others else "", line_number),
+  }
+}
+
+fn parse_names(text: Str, line_number: Int) -> List<Text> {
+  var names = List<Text>()
+  for name in text.split(',') {
+    if not name.is_blank() { names.push(parse_name(name, line_number)) }
+  }
+
+  names
+}
+
+fn parse_name(text: Str, line_number: Int) -> Text {
+  if words.key(text).is_empty() { fail Mistake { line_number, message: "a name is missing" } }
+  if text.find_in(reserved) is some(at) {
+    fail Mistake { line_number, message: "a name can't contain '{Char(text[at])}'" }
+  }
+
+  unicode.trim(text)
+}

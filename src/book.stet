@@ -1,10 +1,12 @@
 // The chef's recipes, and the names that she may use for what's in them.
+import ./allergens { Allergen, AllergenId }
 import ./foods { FoodId, Line, Pantry }
 import ./recipe_file { Mistake, NameList, Recipe }
 import ./words { Word }
 
 pub type Book {
   pub readonly pantry: Pantry,
+  pub readonly allergens: List<Allergen>,
   // The recipes, in the order of the file.
   pub readonly dishes: List<FoodId> = [],
   // The names that have "and" in them, where it doesn't separate two items.
@@ -27,6 +29,7 @@ pub fn Book.read(text: Str) -> Book {
 
   var book = Book {
     pantry: Pantry.new(),
+    allergens: read_allergens(file.allergens),
     describing_words: file.describing_words.map(phrase => words.split(phrase)),
   }
 
@@ -42,6 +45,11 @@ pub fn Book.name(self, food: FoodId) -> Str { @pantry.foods[food].name }
 
 pub fn Book.is_recipe(self, food: FoodId) -> Bool { @pantry.foods[food].is_recipe() }
 
+// Returns the allergens that are anywhere in a food, in the order of the chef's list.
+pub fn Book.allergens_in(self, food: FoodId) -> List<AllergenId> {
+  @pantry.foods[food].allergens.keys().sorted()
+}
+
 // Finds the food that has this name, which may come after some describing words. It never guesses,
 // since "coconut milk" is close to "milk".
 pub fn Book.find(self, name: [Word]) -> FoodId? {
@@ -56,12 +64,36 @@ pub fn Book.find(self, name: [Word]) -> FoodId? {
   }
 }
 
+fn read_allergens(lists: [NameList]) -> List<Allergen> {
+  var allergens = List<Allergen>(), seen = Set<Text>()
+  for list in lists {
+    if not seen.add(words.key(list.name)) { fail repeated(list.name, list.line_number) }
+
+    var allergen = Allergen { name: list.name, sources: [], exceptions: [] }
+    for other in list.others {
+      if other.lower_ascii().starts_with("not ") {
+        allergen.exceptions.push(other[4..])
+      } else {
+        allergen.sources.push(other)
+      }
+    }
+
+    allergens.push(allergen)
+  }
+
+  allergens
+}
+
+fn repeated(name: Str, line_number: Int) -> Mistake {
+  Mistake { line_number, message: "{name} is on an earlier line too" }
+}
+
 fn index_synonyms(lists: [NameList]) -> Map<Text, List<Text>> {
   var synonyms = Map<Text, List<Text>>()
   for list in lists {
     names = [list.name] + list.others
     if names.first_where(name => synonyms.has(words.key(name))) is some(name) {
-      fail Mistake { line_number: list.line_number, message: "{name} is on an earlier line too" }
+      fail repeated(name, list.line_number)
     }
 
     for name in names { synonyms[words.key(name)] = names }
@@ -101,7 +133,18 @@ fn Book.add_recipe(edit self, recipe: Recipe, edit index: Index) -> FoodId {
   }
 
   food = @pantry.add_recipe(recipe.name, lines)
-  @add_names(food, index.all_names(recipe.name))
+  names = index.all_names(recipe.name)
+  @add_names(food, names)
+
+  // A sauce's name leaves the label when it's flattened, so an ingredient has to carry the
+  // allergen.
+  for id, allergen in @allergens {
+    if allergen.is_listed_for(names) and not @pantry.foods[food].allergens.has(id) {
+      message = "{recipe.name} is listed for {allergen.name}, but none of its ingredients is"
+      fail Mistake { line_number: recipe.line_number, message }
+    }
+  }
+
   food
 }
 
@@ -121,7 +164,12 @@ fn Book.add_entry(edit self, entry: recipe_file.Entry, edit index: Index) -> Foo
   if @ids.get(key) is some(known) { return known }
 
   names = index.all_names(entry.name)
-  food = @pantry.add_ingredient(names[0])
+  var held = Set<AllergenId>()
+  for id, allergen in @allergens {
+    if allergen.is_in(names) { _ = held.add(id) }
+  }
+
+  food = @pantry.add_ingredient(names[0], held)
   @add_names(food, names)
   food
 }

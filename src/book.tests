@@ -52,6 +52,29 @@ expect refusal("[A]\n1 g @b\n[B]\n1 g @a") == "1: A contains itself"
 expect refusal("[Other names]\na: b\nc: b") == "3: b is on an earlier line too"
 expect refusal("\u{feff}[A]\r\n1 g salt\r\n") == "accepted"
 
+test "an allergen is found at any depth, and only where it is" {
+  book = Book.read("""
+    [Allergens]
+    milk: butter, not peanut butter
+    fish: anchovies
+    peanuts
+    [Salad]
+    9 g lettuce
+    1 g @dressing
+    [Dressing]
+    9 g peanut butter
+    1 g @sauce
+    [Sauce]
+    1 mg anchovy paste
+    """)
+  expect book.dishes.map(dish => book.allergens_in(dish)) == [[1, 2], [1, 2], [1]]
+}
+
+expect refusal("[Allergens]\negg\neggs: meringue") == "3: eggs is on an earlier line too"
+
+expect refusal("[Allergens]\nfish: garum\n[Garum]\n1 g sprats")
+  == "3: Garum is listed for fish, but none of its ingredients is"
+
 test "no text makes the reader panic" (before: Text, after: Text) {
   _ = refusal("{before}\n{soup}{after}")
   _ = refusal("{soup}\n[A]\n1{after}")

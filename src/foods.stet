@@ -4,6 +4,7 @@
 // rounding them would make or break ties. So each food is counted in *lots*. An ingredient's lot
 // weighs one unit, and a recipe's lot is made of a whole number of lots of each of its parts.
 import big { Nat }
+import ./allergens { AllergenId }
 
 // A food's position in its Pantry.
 pub type FoodId = Size
@@ -15,6 +16,7 @@ pub data Line { food: FoodId, nanograms: Nat }
 
 pub data Food {
   name: Text,
+  allergens: Set<AllergenId>,
   // What one lot is made of. An ingredient has no parts.
   parts: List<Portion> = [],
   lot_weight: Nat = Nat.from_u64(1),
@@ -29,11 +31,15 @@ pub type Pantry { pub readonly foods: List<Food> = [] }
   claim every id, food in @foods {
     every part in food.parts { part.food < id }
   }
+  // A recipe holds every allergen that its parts do.
+  claim every food in @foods {
+    every part in food.parts { food.allergens.has_all(@foods[part.food].allergens) }
+  }
 
 pub fn Pantry.new() -> Pantry { Pantry {} }
 
-pub fn Pantry.add_ingredient(edit self, name: Str) -> FoodId {
-  @foods.push(Food { name })
+pub fn Pantry.add_ingredient(edit self, name: Str, allergens: Set<AllergenId> = Set()) -> FoodId {
+  @foods.push(Food { name, allergens })
   @foods.size - 1
 }
 
@@ -58,9 +64,10 @@ pub fn Pantry.add_recipe(edit self, name: Str, lines: [Line]) -> FoodId {
     batch_nanograms = batch_nanograms.add(line.nanograms)
   }
 
-  var parts = List<Portion>()
+  var parts = List<Portion>(), allergens = Set<AllergenId>()
   for at, line in lines {
     invariant parts.size == at
+    invariant every part in parts { allergens.has_all(@foods[part.food].allergens) }
     invariant every done, part in parts {
       part.food == lines[done].food
         and @exact_weight(part) == lines[done].nanograms.value() * scale.value()
@@ -68,9 +75,11 @@ pub fn Pantry.add_recipe(edit self, name: Str, lines: [Line]) -> FoodId {
 
     lots = exact_quotient(line.nanograms.mul(scale), @foods[line.food].lot_weight)
     parts.push(Portion { food: line.food, lots })
+    allergens.add_all(@foods[line.food].allergens)
   }
 
-  @foods.push(Food { name, parts, lot_weight: batch_nanograms.mul(scale), batch_nanograms })
+  lot_weight = batch_nanograms.mul(scale)
+  @foods.push(Food { name, allergens, parts, lot_weight, batch_nanograms })
   @foods.size - 1
 }
 

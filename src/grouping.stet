@@ -24,6 +24,30 @@ pub spec fn content_of_first(pantry: Pantry, recipe: Int, count: Int, ingredient
     + part.lots.value() * content(pantry, part.food, ingredient)
 }
 
+// If there's any of an ingredient in a food, at any depth, the food is known to hold its allergens.
+pub proof fn no_allergen_is_hidden(pantry: Pantry, food: Int, ingredient: Int) {
+  require 0 <= food < pantry.foods.size, 0 <= ingredient < pantry.foods.size
+  decreases (food, 1, 0)
+  claim if content(pantry, food, ingredient) != 0 {
+    pantry.foods[food].allergens.has_all(pantry.foods[ingredient].allergens)
+  }
+
+  none_is_hidden_in_first(pantry, food, pantry.foods[food].parts.size, ingredient)
+}
+
+proof fn none_is_hidden_in_first(pantry: Pantry, recipe: Int, count: Int, ingredient: Int) {
+  require 0 <= recipe < pantry.foods.size, 0 <= ingredient < pantry.foods.size
+  decreases (recipe, 0, count)
+  claim if content_of_first(pantry, recipe, count, ingredient) != 0 {
+    pantry.foods[recipe].allergens.has_all(pantry.foods[ingredient].allergens)
+  }
+
+  if pantry.foods[recipe].parts.get(count - 1) is some(part) {
+    none_is_hidden_in_first(pantry, recipe, count - 1, ingredient)
+    no_allergen_is_hidden(pantry, part.food, ingredient)
+  }
+}
+
 pub spec fn amount(pantry: Pantry, portion: Portion, ingredient: Int) -> Int {
   portion.lots.value() * content(pantry, portion.food, ingredient)
 }

@@ -14,11 +14,12 @@ pub data NameList { line_number: Int, name: Text, others: List<Text> }
 
 pub data RecipeFile {
   recipes: List<Recipe> = [],
+  allergens: List<NameList> = [],
   other_names: List<NameList> = [],
   describing_words: List<Text> = [],
 }
 
-type Section = start | recipe | other_names | describing_words
+type Section = start | recipe | allergens | other_names | describing_words
 
 // These mean something in a statement or in this file, so a name that had one couldn't be typed.
 const reserved = ascii_set(`,;:()[]{}%@#`)
@@ -41,6 +42,7 @@ pub fn parse(text: Str) -> RecipeFile {
     match section {
       :start => fail Mistake { line_number, message: "expected a heading, such as [Tomato soup]" }
       :recipe => file.recipes[file.recipes.size - 1].entries.push(parse_entry(line, line_number))
+      :allergens => file.allergens.push(parse_name_list(line, line_number))
       :other_names => file.other_names.push(parse_name_list(line, line_number))
       :describing_words => file.describing_words.append(parse_names(line, line_number))
     }
@@ -50,6 +52,7 @@ pub fn parse(text: Str) -> RecipeFile {
 }
 
 table section_named(heading: Str) -> Section {
+  "allergens"        => :allergens
   "other names"      => :other_names
   "describing words" => :describing_words
   else               => :recipe

@@ -1,0 +1,118 @@
+// Cuts an ingredient statement into names, separators, brackets and percentages.
+import unicode
+import ./words { Span, Word }
+
+pub type Kind =
+  | name(List<Word>)
+  // This has the span of the number alone. The token may be "12%" or "(12.5 %)".
+  | percent(Span)
+  | comma
+  | conjunction
+  // This has the bracket that would close it.
+  | open(u8)
+  | close(u8)
+  // Marks with no word, such as an asterisk after a bracket.
+  | symbols
+
+pub data Token { kind: Kind, span: Span }
+
+const digits = ascii_set("0123456789")
+const marks = ascii_set(`,;()[]{}`)
+
+// `joined_names` are the names in which "and" isn't a separator.
+pub fn split(text: Str, joined_names: [List<Word>]) -> List<Token> {
+  var tokens = List<Token>(), start = heading_end(text), at = start
+  while at < text.size {
+    token = percent_at(text, at) else mark_at(text, at) else {
+      at += 1
+      continue
+    }
+
+    add_names(edit tokens, text, Span { start, end: at }, joined_names)
+    (start, at) = (token.span.end, token.span.end)
+    tokens.push(token)
+  }
+
+  add_names(edit tokens, text, Span { start, end: text.size }, joined_names)
+  tokens
+}
+
+// A statement may begin with a heading such as "Ingredients:".
+fn heading_end(text: Str) -> Size {
+  colon = text.find(':') else return 0
+  if text[..colon].find_in(marks) is none { colon + 1 } else { 0 }
+}
+
+table closing_bracket(opening: u8) -> u8? {
+  '('  => ')'
+  '['  => ']'
+  '{'  => '}'
+  else => none
+}
+
+fn mark_at(text: Str, at: Size) -> Token? {
+  kind: Kind = match text[at] {
+    ',' | ';' => :comma
+    ')' | ']' | '}' => :close(text[at])
+    else => :open(try closing_bracket(text[at]))
+  }
+
+  Token { kind, span: Span { start: at, end: at + 1 } }
+}
+
+fn percent_at(text: Str, at: Size) -> Token? {
+  closing = closing_bracket(text[at]) else return bare_percent_at(text, at)
+  inner = try bare_percent_at(text, text.skip(at + 1, " "))
+  end = text.skip(inner.span.end, " ")
+  if text.get(end) != closing { return none }
+  Token { kind: inner.kind, span: Span { start: at, end: end + 1 } }
+}
+
+fn bare_percent_at(text: Str, start: Size) -> Token? {
+  if text.get(start - 1) is some(before) and (before.is_letter() or before.is_digit()) {
+    return none
+  }
+
+  var end = text.skip(start, digits)
+  if end == start { return none }
+  if text.get(end) is some('.' | ',') and text.get(end + 1) is some('0'..='9') {
+    end = text.skip(end + 1, digits)
+  }
+
+  sign = text.skip(end, " ")
+  if text.get(sign) != '%' { return none }
+  Token { kind: :percent(Span { start, end }), span: Span { start, end: sign + 1 } }
+}
+
+// Adds the text between two marks, which may be several names with "and" between them.
+fn add_names(edit tokens: List<Token>, text: Str, span: Span, joined_names: [List<Word>]) {
+  var found = words.split(span.cut_from(text))
+  for edit word in found {
+    word.span = Span { start: span.start + word.span.start, end: span.start + word.span.end }
+  }
+
+  var start = span.start, first_word = 0, joined_end = 0
+  for at, word in found {
+    for name in joined_names {
+      if words.begins_with(found[at..], name) { joined_end = max(joined_end, at + name.size) }
+    }
+
+    if word.key != "and" or at < joined_end { continue }
+    add_name(edit tokens, text, Span { start, end: word.span.start }, found[first_word..at])
+    tokens.push(Token { kind: :conjunction, span: word.span })
+    (start, first_word) = (word.span.end, at + 1)
+  }
+
+  add_name(edit tokens, text, Span { start, end: span.end }, found[first_word..])
+}
+
+// The spaces around a name aren't part of it, and nor is a full stop after it.
+fn add_name(edit tokens: List<Token>, text: Str, span: Span, name: [Word]) {
+  (blank, rest) = unicode.split_prefix_where(span.cut_from(text), char => char.is_space())
+  (kept, _) = unicode.split_suffix_where(rest, char => char.is_space() or char == '.')
+  if kept.is_empty() { return }
+
+  start = span.start + blank.size
+  kind: Kind = if name.is_empty() { :symbols } else { :name(name) }
+  tokens.push(Token { kind, span: Span { start, end: start + kept.size } })
+}

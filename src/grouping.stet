@@ -134,3 +134,38 @@ fn merge(edit portions: List<Portion>, take extra: Portion) {
     portions.push(extra)
   }
 }
+
+// Works out which sauces the chef has flattened into a recipe's list, from the foods that it names.
+// A sauce that isn't named was flattened if all of its parts are, or one that the recipe doesn't
+// have itself. Otherwise it was left out. The outermost sauces come first.
+pub fn flattened_by(pantry: Pantry, recipe: FoodId, named: Set<FoodId>) -> List<FoodId> {
+  own_parts = Set.of(pantry.foods[recipe].parts.map(part => part.food))
+  unnamed = sauces_within(pantry, recipe, sauce => not named.has(sauce))
+
+  var covered = copy named, begun = named.difference(own_parts)
+  for sauce in reverse unnamed {
+    parts = pantry.foods[sauce].parts
+    if parts.all(part => covered.has(part.food)) { _ = covered.add(sauce) }
+    if parts.any(part => begun.has(part.food)) { _ = begun.add(sauce) }
+  }
+
+  sauces_within(
+    pantry,
+    recipe,
+    sauce => not named.has(sauce) and (covered.has(sauce) or begun.has(sauce)),
+  )
+}
+
+// Returns the chosen sauces that are in a recipe, or in each other, with the outermost first.
+fn sauces_within(pantry: Pantry, recipe: FoodId, is_chosen: fn(FoodId) -> Bool) -> List<FoodId> {
+  var found = Set<FoodId>(), waiting: List<FoodId> = [recipe]
+  while waiting.pop() is some(next) {
+    for part in pantry.foods[next].parts {
+      if pantry.foods[part.food].is_recipe() and is_chosen(part.food) and found.add(part.food) {
+        waiting.push(part.food)
+      }
+    }
+  }
+
+  found.keys().sorted().reversed()
+}

@@ -1,0 +1,165 @@
+// Checks a typed statement against a dish's recipes.
+import big { Nat }
+import ./book { Book }
+import ./foods { FoodId, Portion }
+import ./grouping
+import ./order
+import ./statement { Item, Slip, Statement }
+import ./words { Span }
+
+pub type Problem =
+  | punctuation(Slip)
+  | unknown_name
+  | stray(food: FoodId, recipe: FoodId)
+  | repeated(FoodId)
+  | omitted(food: FoodId, recipe: FoodId)
+  | no_sublist(FoodId)
+  | belongs_before(food: FoodId, lighter: FoodId)
+  | belongs_after(food: FoodId, heavier: FoodId)
+
+// An omission has an empty span, at the end of its list.
+pub data Finding { problem: Problem, span: Span }
+
+// One of the statement's lists, and the portion of a recipe that it describes.
+pub data Listing { whole: Portion, list: Size, flattened: List<FoodId>, depth: Size }
+
+pub type Mark = correct | omitted | misplaced | faulty | flattened
+
+// Something that a list should name, or a sauce that's flattened into it and so has no weight.
+pub data Row { listing: Size, food: FoodId, weight: Nat?, item: Item?, mark: Mark }
+
+pub data Report {
+  statement: Statement,
+  listings: List<Listing> = [],
+  // Heaviest first, with each sauce followed by its sublist.
+  rows: List<Row> = [],
+  // In the order of the text.
+  findings: List<Finding> = [],
+}
+
+// An item that names a portion which belongs in its list.
+type Match { item: Item, portion: Portion }
+
+pub fn check(book: Book, dish: FoodId, text: Str) -> Report {
+  var report = Report { statement: statement.parse(text, book.joined_names) }
+  report.findings =
+    report.statement.slips.map(((slip, span)) => Finding { problem: :punctuation(slip), span })
+  report.check_list(
+    book,
+    foods.whole_dish(dish),
+    statement.main_list,
+    depth: 0,
+    empty_at: text.size,
+  )
+  report.findings.sort_by(finding => finding.span.start)
+  report
+}
+
+fn Report.add(edit self, take problem: Problem, span: Span) {
+  @findings.push(Finding { problem, span })
+}
+
+// `empty_at` is where in the text the list is, if it has no items.
+fn Report.check_list(
+  edit self,
+  book: Book,
+  whole: Portion,
+  list: Size,
+  depth: Size,
+  empty_at: Size,
+) {
+  items = @statement.lists[list].filter(item => not item.name.is_empty())
+  named = Set.of(items.filter_map(item => book.find(item.name)))
+  flattened = grouping.flattened_by(book.pantry, whole.food, named)
+  portions = heaviest_first(book, grouping.list_parts(book.pantry, whole, Set.of(flattened)))
+
+  listing = @listings.size
+  @listings.push(Listing { whole, list, flattened, depth })
+  matches = @match_items(book, whole.food, items, portions)
+  misplaced = @check_order(book, matches.values())
+
+  end = items.last()?.span.end else empty_at
+  for portion in portions {
+    (food, weight) = (portion.food, book.pantry.weight(portion))
+    if matches.get(food) is some(found) {
+      mark: Mark = if misplaced.has(food) { :misplaced } else { :correct }
+      @check_item(book, Row { listing, food, weight, item: found.item, mark }, found)
+    } else {
+      @add(:omitted(food, whole.food), Span { start: end, end })
+      @rows.push(Row { listing, food, weight, item: none, mark: :omitted })
+    }
+  }
+
+  for food in flattened {
+    @rows.push(Row { listing, food, weight: none, item: none, mark: :flattened })
+  }
+}
+
+fn heaviest_first(book: Book, take portions: List<Portion>) -> List<Portion> {
+  portions.sort_with((a, b) => book.pantry.weight(a).compare(book.pantry.weight(b)) > 0)
+  portions
+}
+
+// Returns the matches in the order that they were typed.
+fn Report.match_items(
+  edit self,
+  book: Book,
+  recipe: FoodId,
+  items: [Item],
+  portions: [Portion],
+) -> Map<FoodId, Match> {
+  var matches = Map<FoodId, Match>()
+  for item in items {
+    food = book.find(item.name) else {
+      @add(:unknown_name, item.name_span)
+      continue
+    }
+
+    if matches.has(food) {
+      @add(:repeated(food), item.name_span)
+    } else if portions.first_where(portion => portion.food == food) is some(portion) {
+      matches[food] = Match { item, portion }
+    } else {
+      @add(:stray(food, recipe), item.name_span)
+    }
+  }
+
+  matches
+}
+
+// Returns the foods that have to move.
+fn Report.check_order(edit self, book: Book, matches: [Match]) -> Set<FoodId> {
+  weights = matches.map(found => book.pantry.weight(found.portion))
+  stays = order.in_place(weights)
+  staying = List.filled_by(stays.size, at => at).filter(at => stays[at])
+
+  var misplaced = Set<FoodId>()
+  for at, found in matches {
+    if stays[at] { continue }
+    food = found.portion.food
+    heavier_count = staying.partition_point(other => weights[other].compare(weights[at]) >= 0)
+    problem: Problem = if heavier_count == 0 {
+      :belongs_before(food, matches[staying[0]].portion.food)
+    } else {
+      :belongs_after(food, matches[staying[heavier_count - 1]].portion.food)
+    }
+
+    @add(problem, found.item.name_span)
+    _ = misplaced.add(food)
+  }
+
+  misplaced
+}
+
+// Adds the item's row, and then those of its sublist.
+fn Report.check_item(edit self, book: Book, take row: Row, found: Match) {
+  (item, food, depth) = (found.item, row.food, @listings[row.listing].depth)
+  findings_before = @findings.size
+  if book.is_recipe(food) and item.sublist is none { @add(:no_sublist(food), item.name_span) }
+  if @findings.size > findings_before and row.mark is :correct { row.mark = :faulty }
+  @rows.push(row)
+
+  if book.is_recipe(food) and item.sublist is some(list) {
+    @check_list(book, found.portion, list, depth + 1, empty_at: item.span.end)
+  }
+}

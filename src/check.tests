@@ -1,0 +1,84 @@
+import ./samples
+
+// Lists what's wrong with a statement for the first dish, each with the text that's marked.
+fn problems(recipes: Str, text: Str) -> List<Text> {
+  book = Book.read(recipes)
+  check(book, book.dishes[0], text).findings.map(finding => {
+    marked = finding.span.cut_from(text)
+    match finding.problem {
+      :punctuation(slip) => "{slip} {marked}"
+      :unknown_name => "unknown {marked}"
+      :stray(_, recipe) => "stray {marked} in {book.name(recipe)}"
+      :repeated(_) => "repeated {marked}"
+      :omitted(food, recipe) => "omitted {book.name(food)} in {book.name(recipe)}"
+      :no_sublist(_) => "bare {marked}"
+      :belongs_before(_, other) => "{marked} before {book.name(other)}"
+      :belongs_after(_, other) => "{marked} after {book.name(other)}"
+    }
+  })
+}
+
+fn salad(text: Str) -> List<Text> { problems(samples.salad, text) }
+
+test "a statement may group or flatten each sauce, and put ties either way" {
+  text = each(
+    "leaves, dressing (oil, salt), brine (water, salt), herbs, salt, pepper",
+    "leaves, dressing (oil, salt), brine (water, salt), herbs, pepper, salt",
+    "leaves, oil, brine (water, salt), herbs, salt, pepper",
+    "Ingredients: LEAVES; Oil; water; salt; herb & pepper.",
+  )
+  expect salad(text) == []
+}
+
+test "order goes by combined weight" {
+  expect salad("leaves, oil, water, herbs, pepper, salt") == ["salt after water"]
+  expect salad("pepper, leaves, oil, water, salt, herbs") == ["pepper after herbs"]
+  expect salad("oil, water, salt, leaves, herbs, pepper") == ["leaves before oil"]
+  expect salad("leaves, dressing (salt, oil), water, herbs, salt, pepper") == ["salt after oil"]
+}
+
+test "a sauce that's left out is one omission, until some of it is named" {
+  expect salad("leaves, brine (water, salt), herbs, salt, pepper") == ["omitted Dressing in Salad"]
+  expect salad("leaves, oil, water, herbs, pepper") == ["omitted salt in Salad"]
+  expect salad("leaves, dressing (oil), water, herbs, salt, pepper") == ["omitted salt in Dressing"]
+  expect salad("").size == 6
+}
+
+test "a sauce of things that the dish also has can be flattened" {
+  expect problems("[A]\n5 g rice\n4 g salt\n3 g @b\n[B]\n1 g salt", "salt, rice") == []
+}
+
+test "names that don't belong are marked" {
+  expect salad("leaves, oil, water, salt, herbs, salt, pepper") == ["repeated salt"]
+  expect salad("leaves, oil, water, salt, herbs, pepper, love") == ["unknown love"]
+  expect salad("leaves, dressing (oil, salt, herbs), water, salt, pepper")
+    == ["stray herbs in Dressing", "omitted herbs in Salad"]
+  expect salad("leaves, dressing, oil, water, herbs, salt, pepper")
+    == ["bare dressing", "stray oil in Salad"]
+  expect salad("leaves, oil, water, salt, herbs, pepper)") == ["unopened )"]
+}
+
+test "a tie between thirds is exact, and so is the smallest difference" {
+  thirds = "1 g @b\n2 g @c\n[B]\n1 g salt\n2 g oil\n[C]\n1 g salt\n2 g oil"
+  expect problems("[A]\n1 g rice\n{thirds}", each("oil, rice, salt", "oil, salt, rice")) == []
+  expect problems("[A]\n1000.000001 mg rice\n{thirds}", "oil, salt, rice") == ["salt after rice"]
+}
+
+test "rows are heaviest first, with each sublist under its sauce" {
+  book = Book.read(samples.salad)
+  report = check(book, book.dishes[0], "dressing (oil), water, salt, leaves, herbs")
+  expect report.rows.map(
+    row => "{report.listings[row.listing].depth} {book.name(row.food)} {row.mark}"
+  )
+    == [
+      "0 leaves misplaced",
+      "0 Dressing correct",
+      "1 oil correct",
+      "1 salt omitted",
+      "0 water correct",
+      "0 herbs correct",
+      "0 salt misplaced",
+      "0 pepper omitted",
+      "0 Brine flattened",
+    ]
+}

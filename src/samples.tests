@@ -1,0 +1,25 @@
+// Recipes and statements that several modules' tests use.
+import ./book { Book }
+import ./foods { FoodId }
+import ./words
+
+// There are 5 g of salt in all, which outweighs the herbs only if both sauces are flattened.
+pub const salad = """
+  [Salad]
+  100 g leaves
+  20 g @dressing
+  10 g @brine
+  4.5 g herbs
+  1 g salt
+  1 g pepper
+  [Dressing]
+  17 g oil
+  3 g salt
+  [Brine]
+  9 g water
+  1 g salt
+  """
+
+pub fn food_named(book: Book, name: Str) -> FoodId {
+  book.find(words.split(name)) else panic("there's no {name}")
+}

@@ -33,6 +33,10 @@ pub fn Book.read(text: Str) -> Book {
     describing_words: file.describing_words.map(phrase => words.split(phrase)),
   }
 
+  for phrase in file.describing_words + file.allergens.map(list => list.name) {
+    book.note_if_joined(words.split(phrase))
+  }
+
   for recipe in file.recipes {
     dish = book.add_recipe(recipe, edit index)
     book.dishes.push(dish)
@@ -178,6 +182,10 @@ fn Book.add_names(edit self, food: FoodId, names: [Text]) {
   for name in names {
     phrase = words.split(name)
     @ids[words.key_of(phrase)] = food
-    if phrase.any(word => word.key == "and") { @joined_names.push(phrase) }
+    @note_if_joined(phrase)
   }
+}
+
+fn Book.note_if_joined(edit self, phrase: [Word]) {
+  if phrase.any(word => word.key == "and") { @joined_names.push(phrase) }
 }

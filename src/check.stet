@@ -1,11 +1,12 @@
 // Checks a typed statement against a dish's recipes.
 import big { Nat }
+import ./allergens { AllergenId }
 import ./book { Book }
 import ./foods { FoodId, Portion }
 import ./grouping
 import ./order
 import ./statement { Item, Slip, Statement }
-import ./words { Span }
+import ./words { Span, Word }
 
 pub type Problem =
   | punctuation(Slip)
@@ -16,9 +17,15 @@ pub type Problem =
   | no_sublist(FoodId)
   | belongs_before(food: FoodId, lighter: FoodId)
   | belongs_after(food: FoodId, heavier: FoodId)
+  | unnamed_allergen(food: FoodId, allergen: AllergenId)
+  // Something is in an ingredient's brackets other than one of its allergens.
+  | false_note(FoodId)
 
 // An omission has an empty span, at the end of its list.
 pub data Finding { problem: Problem, span: Span }
+
+// A place where the statement gives an allergen's name, for a food that holds it.
+pub data Mention { allergen: AllergenId, span: Span }
 
 // One of the statement's lists, and the portion of a recipe that it describes.
 pub data Listing { whole: Portion, list: Size, flattened: List<FoodId>, depth: Size }
@@ -35,6 +42,7 @@ pub data Report {
   rows: List<Row> = [],
   // In the order of the text.
   findings: List<Finding> = [],
+  mentions: List<Mention> = [],
 }
 
 // An item that names a portion which belongs in its list.
@@ -52,6 +60,7 @@ pub fn check(book: Book, dish: FoodId, text: Str) -> Report {
     empty_at: text.size,
   )
   report.findings.sort_by(finding => finding.span.start)
+  report.mentions.sort_by(mention => mention.span.start)
   report
 }
 
@@ -156,10 +165,60 @@ fn Report.check_item(edit self, book: Book, take row: Row, found: Match) {
   (item, food, depth) = (found.item, row.food, @listings[row.listing].depth)
   findings_before = @findings.size
   if book.is_recipe(food) and item.sublist is none { @add(:no_sublist(food), item.name_span) }
+  @check_allergens(book, food, item)
   if @findings.size > findings_before and row.mark is :correct { row.mark = :faulty }
   @rows.push(row)
 
   if book.is_recipe(food) and item.sublist is some(list) {
     @check_list(book, found.portion, list, depth + 1, empty_at: item.span.end)
   }
+}
+
+// An ingredient has to name each of its allergens, as "whole milk" and "butter (milk)" do. A sauce
+// leaves that to its sublist.
+fn Report.check_allergens(edit self, book: Book, food: FoodId, item: Item) {
+  held = book.allergens_in(food)
+  var mentions = held.flat_map(allergen => mentions_in(book, item.name, allergen))
+  if not book.is_recipe(food) {
+    if item.sublist is some(list) { mentions.append(@check_notes(book, food, list)) }
+    for allergen in held {
+      if not mentions.any(mention => mention.allergen == allergen) {
+        @add(:unnamed_allergen(food, allergen), item.name_span)
+      }
+    }
+  }
+
+  @mentions.append(mentions)
+}
+
+// Checks what's in an ingredient's brackets, such as "milk" or "from wheat and soya".
+fn Report.check_notes(edit self, book: Book, food: FoodId, list: Size) -> List<Mention> {
+  var mentions = List<Mention>()
+  for note in @statement.lists[list].filter(note => not note.name.is_empty()) {
+    name = if note.name[0].plain is "contains" | "from" { note.name[1..] } else { note.name[..] }
+    held = book.allergens_in(food)
+    allergen = held.first_where(id => words.key(book.allergens[id].name) == words.key_of(name))
+    if allergen is some(id) and note.sublist is none and note.percent is none {
+      mentions.append(mentions_in(book, name, id))
+    } else {
+      @add(:false_note(food), note.span)
+    }
+  }
+
+  mentions
+}
+
+// Only whole words count, so "shellfish" doesn't declare fish. Nor does "gluten-free" declare
+// gluten.
+fn mentions_in(book: Book, name: [Word], allergen: AllergenId) -> List<Mention> {
+  phrase = words.split(book.allergens[allergen].name)
+  var mentions = List<Mention>()
+  for at, word in name {
+    if not words.begins_with(name[at..], phrase) { continue }
+    if name.get(at + phrase.size) is some(next) and next.key == "free" { continue }
+    span = Span { start: word.span.start, end: name[at + phrase.size - 1].span.end }
+    mentions.push(Mention { allergen, span })
+  }
+
+  mentions
 }

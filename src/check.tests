@@ -14,6 +14,8 @@ fn problems(recipes: Str, text: Str) -> List<Text> {
       :no_sublist(_) => "bare {marked}"
       :belongs_before(_, other) => "{marked} before {book.name(other)}"
       :belongs_after(_, other) => "{marked} after {book.name(other)}"
+      :unnamed_allergen(_, allergen) => "{marked} hides {book.allergens[allergen].name}"
+      :false_note(_) => "false note {marked}"
     }
   })
 }
@@ -82,3 +84,31 @@ test "rows are heaviest first, with each sublist under its sauce" {
       "0 Brine flattened",
     ]
 }
+
+test "allergens are found wherever the statement names them" {
+  book = Book.read(samples.recipes)
+  report = check(book, book.dishes[0], samples.caesar)
+  expect report.findings == []
+  expect report.mentions.map(mention => mention.span.cut_from(samples.caesar))
+    == ["egg", "mustard", "milk", "fish", "milk"]
+}
+
+test "each ingredient has to name its allergens, however deep it is" {
+  expect problems(samples.recipes, samples.caesar.replace(" (fish)", ""))
+    == ["anchovies hides fish"]
+  expect problems(samples.recipes, samples.caesar.replace(" [milk]", "")) == ["parmesan hides milk"]
+}
+
+fn alone(ingredient: Str, text: Str) -> List<Text> {
+  allergens = "[Allergens]\nmilk\ngluten: oats, shoyu\nsoya: shoyu\nsulphur and sulphites: wine"
+  problems("[A]\n1 g {ingredient}\n{allergens}", text)
+}
+
+expect alone("shoyu", "shoyu (contains soya and gluten)") == []
+expect alone("shoyu", "shoyu (from soya)") == ["shoyu hides gluten"]
+expect alone("wine", "wine (sulphur & sulphites)") == []
+expect alone("buttermilk", "buttermilk") == ["buttermilk hides milk"]
+expect alone("gluten-free oats", "gluten-free oats") == ["gluten-free oats hides gluten"]
+expect alone("oats", "oats (no gluten)") == ["oats hides gluten", "false note no gluten"]
+expect alone("oats", "oats (gluten (none))") == ["oats hides gluten", "false note gluten (none)"]
+expect alone("oats", "oats (gluten, milk)") == ["false note milk"]

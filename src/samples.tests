@@ -3,6 +3,14 @@ import ./book { Book }
 import ./foods { FoodId }
 import ./words
 
+pub const recipes: Str = embed "../examples/recipes.txt"
+
+// A correct statement for the first of those recipes, with three levels of sauces.
+pub const caesar = "Ingredients: Chicken, romaine lettuce, Caesar dressing (mayo [rapeseed oil, "
+  + "free-range egg yolks, lemon juice, Dijon mustard, salt], parmesan [milk], lemon juice, "
+  + "Worcestershire sauce [cider vinegar, molasses, anchovies (fish), tamarind, salt], salt), "
+  + "parmesan (milk), sea salt and pepper."
+
 // There are 5 g of salt in all, which outweighs the herbs only if both sauces are flattened.
 pub const salad = """
   [Salad]

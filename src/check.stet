@@ -6,6 +6,7 @@ import ./foods { FoodId, Portion }
 import ./grouping
 import ./order
 import ./statement { Item, Slip, Statement }
+import ./weights
 import ./words { Span, Word }
 
 pub type Problem =
@@ -17,6 +18,7 @@ pub type Problem =
   | no_sublist(FoodId)
   | belongs_before(food: FoodId, lighter: FoodId)
   | belongs_after(food: FoodId, heavier: FoodId)
+  | wrong_percent(food: FoodId, actual: Text)
   | unnamed_allergen(food: FoodId, allergen: AllergenId)
   // Something is in an ingredient's brackets other than one of its allergens.
   | false_note(FoodId)
@@ -36,6 +38,7 @@ pub type Mark = correct | omitted | misplaced | faulty | flattened
 pub data Row { listing: Size, food: FoodId, weight: Nat?, item: Item?, mark: Mark }
 
 pub data Report {
+  text: Text,
   statement: Statement,
   listings: List<Listing> = [],
   // Heaviest first, with each sauce followed by its sublist.
@@ -49,7 +52,7 @@ pub data Report {
 type Match { item: Item, portion: Portion }
 
 pub fn check(book: Book, dish: FoodId, text: Str) -> Report {
-  var report = Report { statement: statement.parse(text, book.joined_names) }
+  var report = Report { text, statement: statement.parse(text, book.joined_names) }
   report.findings =
     report.statement.slips.map(((slip, span)) => Finding { problem: :punctuation(slip), span })
   report.check_list(
@@ -138,15 +141,15 @@ fn Report.match_items(
 
 // Returns the foods that have to move.
 fn Report.check_order(edit self, book: Book, matches: [Match]) -> Set<FoodId> {
-  weights = matches.map(found => book.pantry.weight(found.portion))
-  stays = order.in_place(weights)
+  amounts = matches.map(found => book.pantry.weight(found.portion))
+  stays = order.in_place(amounts)
   staying = List.filled_by(stays.size, at => at).filter(at => stays[at])
 
   var misplaced = Set<FoodId>()
   for at, found in matches {
     if stays[at] { continue }
     food = found.portion.food
-    heavier_count = staying.partition_point(other => weights[other].compare(weights[at]) >= 0)
+    heavier_count = staying.partition_point(other => amounts[other].compare(amounts[at]) >= 0)
     problem: Problem = if heavier_count == 0 {
       :belongs_before(food, matches[staying[0]].portion.food)
     } else {
@@ -166,12 +169,21 @@ fn Report.check_item(edit self, book: Book, take row: Row, found: Match) {
   findings_before = @findings.size
   if book.is_recipe(food) and item.sublist is none { @add(:no_sublist(food), item.name_span) }
   @check_allergens(book, food, item)
+  @check_percent(book, found, @listings[row.listing].whole)
   if @findings.size > findings_before and row.mark is :correct { row.mark = :faulty }
   @rows.push(row)
 
   if book.is_recipe(food) and item.sublist is some(list) {
     @check_list(book, found.portion, list, depth + 1, empty_at: item.span.end)
   }
+}
+
+// A percentage is of the recipe whose list it's in, rounded to as many places as were typed.
+fn Report.check_percent(edit self, book: Book, found: Match, whole: Portion) {
+  number = found.item.percent else return
+  typed = number.cut_from(@text)
+  actual = weights.percent_like(typed, book.pantry.weight(found.portion), book.pantry.weight(whole))
+  if actual != typed { @add(:wrong_percent(found.portion.food, actual), number) }
 }
 
 // An ingredient has to name each of its allergens, as "whole milk" and "butter (milk)" do. A sauce

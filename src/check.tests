@@ -14,6 +14,7 @@ fn problems(recipes: Str, text: Str) -> List<Text> {
       :no_sublist(_) => "bare {marked}"
       :belongs_before(_, other) => "{marked} before {book.name(other)}"
       :belongs_after(_, other) => "{marked} after {book.name(other)}"
+      :wrong_percent(_, actual) => "{marked} should be {actual}"
       :unnamed_allergen(_, allergen) => "{marked} hides {book.allergens[allergen].name}"
       :false_note(_) => "false note {marked}"
     }
@@ -112,3 +113,9 @@ expect alone("gluten-free oats", "gluten-free oats") == ["gluten-free oats hides
 expect alone("oats", "oats (no gluten)") == ["oats hides gluten", "false note no gluten"]
 expect alone("oats", "oats (gluten (none))") == ["oats hides gluten", "false note gluten (none)"]
 expect alone("oats", "oats (gluten, milk)") == ["false note milk"]
+
+test "a percentage is of its own list, to the places that are typed" {
+  expect salad("73% leaves, dressing (14,7%) (oil 85.0%, salt), water, herbs, salt, pepper") == []
+  expect salad("leaves (74%), oil 12,4%, water, salt 0.7%, herbs, pepper")
+    == ["74 should be 73", "12,4 should be 12,5", "0.7 should be 3.7"]
+}

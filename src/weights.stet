@@ -34,6 +34,13 @@ pub fn percent(part: Nat, whole: Nat, places: Size) -> Text {
   decimal(part.mul(Nat.from_u64(100)), whole, places)
 }
 
+// Prints `part / whole` as a percentage, with as many places as `example` and the same decimal
+// mark.
+pub fn percent_like(example: Str, part: Nat, whole: Nat) -> Text {
+  point = example.find_in(ascii_set(".,")) else return percent(part, whole, 0)
+  percent(part, whole, example.size - point - 1).replace(".", example[point..point + 1])
+}
+
 // Halves are rounded up.
 fn decimal(numerator: Nat, denominator: Nat, places: Size) -> Text {
   scaled = numerator.mul(Nat.from_u64(10).pow(places))

@@ -1,0 +1,69 @@
+// A dish's statement, and the rule for marking it complete.
+import ./allergens { AllergenId }
+import ./book { Book }
+import ./check { Report }
+import ./foods { FoodId }
+import ./grouping
+import ./words
+
+pub type Label {
+  pub readonly book: Frozen<Book>,
+  pub readonly dish: FoodId,
+  pub readonly report: Frozen<Report>,
+  pub readonly is_complete: Bool = false,
+}
+  claim @dish < @book.pantry.foods.size
+  claim if @is_complete { @report.findings.is_empty() }
+  claim if @is_complete {
+    every allergen in @book.pantry.foods[@dish].allergens { is_named(@book, @report, allergen) }
+  }
+
+// A complete label names each allergen of every ingredient that there's any of in the jar.
+pub proof fn hides_no_allergen(label: Label, ingredient: FoodId) {
+  require label.is_complete, ingredient < label.book.pantry.foods.size
+  require grouping.content(label.book.pantry, label.dish, ingredient) != 0
+  claim every allergen in label.book.pantry.foods[ingredient].allergens {
+    is_named(label.book, label.report, allergen)
+  }
+
+  grouping.no_allergen_is_hidden(label.book.pantry, label.dish, ingredient)
+}
+
+pub fn Label.new(book: Frozen<Book>, dish: FoodId, text: Str) -> Label {
+  require dish < book.pantry.foods.size
+
+  Label { book, dish, report: Frozen.of(check.check(book, dish, text)) }
+}
+
+pub fn Label.name(self) -> Str { @book.name(@dish) }
+
+pub fn Label.text(self) -> Str { @report.text }
+
+// Any change takes away the mark of being complete.
+pub fn Label.set_text(edit self, text: Str) {
+  if text != @text() { self = Label.new(@book, @dish, text) }
+}
+
+// This goes by the recipes and the text, and doesn't rely on how the text's lists were matched.
+pub fn Label.missing_allergens(self) -> List<AllergenId> {
+  @book.allergens_in(@dish).filter(allergen => not is_named(@book, @report, allergen))
+}
+
+// Marks the label complete if nothing is wrong with it, and returns whether it is.
+pub fn Label.mark_complete(edit self) -> Bool {
+  claim result == (@missing_allergens().is_empty() and @report.findings.is_empty())
+  claim @is_complete == result
+
+  @is_complete = @missing_allergens().is_empty() and @report.findings.is_empty()
+  @is_complete
+}
+
+// Returns whether the allergen's name is written at one of the places that are emphasized.
+fn is_named(book: Book, report: Report, allergen: AllergenId) -> Bool {
+  listed = book.allergens.get(allergen) else return false
+  report.mentions.any(mention => {
+    mention.allergen == allergen
+      and report.text.slice(mention.span.start, mention.span.end) is some(written)
+      and words.key(written) == words.key(listed.name)
+  })
+}

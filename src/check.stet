@@ -30,7 +30,7 @@ pub data Finding { problem: Problem, span: Span }
 pub data Mention { allergen: AllergenId, span: Span }
 
 // One of the statement's lists, and the portion of a recipe that it describes.
-pub data Listing { whole: Portion, list: Size, flattened: List<FoodId>, depth: Size }
+pub data Listing { whole: Portion, list: Size, span: Span, flattened: List<FoodId>, depth: Size }
 
 pub type Mark = correct | omitted | misplaced | faulty | flattened
 
@@ -83,14 +83,15 @@ fn Report.check_list(
   items = @statement.lists[list].filter(item => not item.name.is_empty())
   named = Set.of(items.filter_map(item => book.find(item.name)))
   flattened = grouping.flattened_by(book.pantry, whole.food, named)
-  portions = heaviest_first(book, grouping.list_parts(book.pantry, whole, Set.of(flattened)))
+  portions = book.pantry.heaviest_first(grouping.list_parts(book.pantry, whole, Set.of(flattened)))
 
   listing = @listings.size
-  @listings.push(Listing { whole, list, flattened, depth })
+  end = items.last()?.span.end else empty_at
+  span = Span { start: items.first()?.span.start else empty_at, end }
+  @listings.push(Listing { whole, list, span, flattened, depth })
   matches = @match_items(book, whole.food, items, portions)
   misplaced = @check_order(book, matches.values())
 
-  end = items.last()?.span.end else empty_at
   for portion in portions {
     (food, weight) = (portion.food, book.pantry.weight(portion))
     if matches.get(food) is some(found) {
@@ -105,11 +106,6 @@ fn Report.check_list(
   for food in flattened {
     @rows.push(Row { listing, food, weight: none, item: none, mark: :flattened })
   }
-}
-
-fn heaviest_first(book: Book, take portions: List<Portion>) -> List<Portion> {
-  portions.sort_with((a, b) => book.pantry.weight(a).compare(book.pantry.weight(b)) > 0)
-  portions
 }
 
 // Returns the matches in the order that they were typed.
@@ -222,7 +218,7 @@ fn Report.check_notes(edit self, book: Book, food: FoodId, list: Size) -> List<M
 
 // Only whole words count, so "shellfish" doesn't declare fish. Nor does "gluten-free" declare
 // gluten.
-fn mentions_in(book: Book, name: [Word], allergen: AllergenId) -> List<Mention> {
+pub fn mentions_in(book: Book, name: [Word], allergen: AllergenId) -> List<Mention> {
   phrase = words.split(book.allergens[allergen].name)
   var mentions = List<Mention>()
   for at, word in name {

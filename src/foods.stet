@@ -95,6 +95,12 @@ pub spec fn Pantry.exact_weight(self, portion: Portion) -> Int {
   portion.lots.value() * food.lot_weight.value()
 }
 
+// Ties stay in the order that they're given.
+pub fn Pantry.heaviest_first(self, take portions: List<Portion>) -> List<Portion> {
+  portions.sort_with((a, b) => @weight(a).compare(@weight(b)) > 0)
+  portions
+}
+
 pub fn whole_dish(dish: FoodId) -> Portion { Portion { food: dish, lots: Nat.from_u64(1) } }
 
 fn least_common_multiple(a: Nat, b: Nat) -> Nat { a.mul(exact_quotient(b, a.gcd(b))) }

@@ -1,0 +1,176 @@
+// Flattens or regroups a sauce by rewriting the list that it's in. The text is the only record of
+// how a label is grouped, so undoing the edit undoes the grouping too.
+import unicode
+import ./book { Book }
+import ./check { Report, Row }
+import ./foods { FoodId, Portion }
+import ./grouping
+import ./statement { Item }
+import ./weights
+import ./words { Span }
+
+pub type Refusal =
+  | not_a_sauce
+  | already_flattened
+  | not_flattened
+  | bad_punctuation
+  // Rewriting the list would drop this name.
+  | would_lose(Text)
+
+pub data Edit { span: Span, replacement: Text }
+
+pub fn Edit.applied_to(self, text: Str) -> Text {
+  "{text[..@span.start]}{@replacement}{text[@span.end..]}"
+}
+
+// Replaces a sauce with its parts, merged into the list that it was in.
+pub fn flatten(book: Book, report: Report, row: Row) -> Edit {
+  if not book.is_recipe(row.food) { fail Refusal.not_a_sauce }
+  if row.mark is :flattened { fail Refusal.already_flattened }
+
+  var writer = Writer.new(book, report, row.listing)
+  _ = writer.flattened.add(row.food)
+  if report.listings.find_where(listing => listing.list == row.item?.sublist) is some(inner) {
+    // If the two lists group another sauce differently, the outer one has its way.
+    writer.flattened.extend(
+      report.listings[inner].flattened.filter(sauce => not writer.typed.has(sauce))
+    )
+    writer.learn_wording(inner)
+  }
+
+  writer.edit_for(row.listing, regrouped: none)
+}
+
+// Gathers a flattened sauce's share of each ingredient back into brackets.
+pub fn regroup(book: Book, report: Report, row: Row) -> Edit {
+  if not book.is_recipe(row.food) { fail Refusal.not_a_sauce }
+  if row.mark is not :flattened { fail Refusal.not_flattened }
+
+  var writer = Writer.new(book, report, row.listing)
+  _ = writer.flattened.swap_remove(row.food)
+  writer.edit_for(row.listing, regrouped: row.food)
+}
+
+// Writes lists in the chef's own words, as far as she has typed them.
+type Writer {
+  book: read Book,
+  report: read Report,
+  // Where in the text the list that's being replaced begins.
+  start: Size,
+  flattened: Set<FoodId>,
+  typed: Map<FoodId, Item> = Map(),
+  // What she puts between two items, and before the last one.
+  separator: Text,
+  last_separator: Text,
+}
+
+fn Writer.new(book: Book, report: Report, listing: Size) -> Writer {
+  if not report.statement.slips.is_empty() { fail Refusal.bad_punctuation }
+
+  items = report.statement.lists[report.listings[listing].list]
+  var gaps = List<Str>()
+  for at in 1..items.size {
+    gaps.push(report.text[items[at - 1].span.end..items[at].span.start])
+  }
+
+  // The shortest is the one least likely to be a place where she just broke the line.
+  separator = gaps.filter(gap => not has_and(gap)).min_by(gap => gap.size) else ", "
+  last_separator = if gaps.last() is some(gap) and has_and(gap) { gap } else { separator }
+  flattened = Set.of(report.listings[listing].flattened)
+  start = report.listings[listing].span.start
+  var writer = Writer { book, report, start, flattened, separator, last_separator }
+  writer.learn_wording(listing)
+  writer
+}
+
+fn has_and(gap: Str) -> Bool { not words.key(gap).is_empty() }
+
+// If a food is typed twice, its first wording is kept.
+fn Writer.learn_wording(edit self, listing: Size) {
+  belonging = Set.of(@report.rows.filter(row => row.listing == listing).map(row => row.food))
+  for item in @report.statement.lists[@report.listings[listing].list] {
+    if @book.find(item.name) is some(food) and belonging.has(food) {
+      if not @typed.has(food) { @typed[food] = item }
+    } else {
+      fail Refusal.would_lose(item.name_span.cut_from(@report.text))
+    }
+  }
+}
+
+fn Writer.edit_for(self, listing: Size, regrouped: FoodId?) -> Edit {
+  (whole, span) = (@report.listings[listing].whole, @report.listings[listing].span)
+  var items = @sorted_parts(whole).map(portion => {
+    if portion.food == regrouped { @with_sublist(portion) } else { @wording(portion, whole) }
+  })
+
+  if @is_sentence() { items[0] = with_first_letter(items[0], unicode.title_char) }
+  last = items.pop() else panic("a recipe has a part")
+  replacement = if items.is_empty() {
+    last
+  } else {
+    items.join(@separator) + @last_separator + last
+  }
+
+  Edit { span, replacement }
+}
+
+// Ties stay in the order that she typed them.
+fn Writer.sorted_parts(self, whole: Portion) -> List<Portion> {
+  var portions = grouping.list_parts(@book.pantry, whole, @flattened)
+  portions.sort_by(portion => @typed.get(portion.food)?.span.start else @report.text.size)
+  @book.pantry.heaviest_first(portions)
+}
+
+fn Writer.with_sublist(self, sauce: Portion) -> Text {
+  parts = @sorted_parts(sauce).map(portion => @wording(portion, sauce))
+  "{@book.name(sauce.food)} ({parts.join(@separator)})"
+}
+
+fn Writer.wording(self, portion: Portion, whole: Portion) -> Text {
+  item = @typed.get(portion.food) else return stock_wording(@book, portion.food)
+  var written = copy item.span.cut_from(@report.text)
+  if item.percent is some(number) {
+    (part, all) = (@book.pantry.weight(portion), @book.pantry.weight(whole))
+    share = weights.percent_like(number.cut_from(@report.text), part, all)
+    written =
+      @report.text[item.span.start..number.start] + share + @report.text[number.end..item.span.end]
+  }
+
+  // "Rice" loses its capital when it no longer comes first, but "Dijon mustard" and "RICE" don't.
+  is_first = item.span.start == @start
+  is_common_noun =
+    starts_with(@book.name(portion.food), unicode.is_lower) and written != unicode.upper(written)
+  if is_first and is_common_noun and @is_sentence() {
+    return with_first_letter(written, unicode.lower_char)
+  }
+
+  written
+}
+
+// Returns whether she began the list with a capital, and doesn't give one to every item.
+fn Writer.is_sentence(self) -> Bool {
+  items = @typed.values().map(item => item.span.cut_from(@report.text))
+  items.first() is some(first)
+    and starts_with(first, unicode.is_upper)
+    and items.any(item => starts_with(item, unicode.is_lower))
+}
+
+// For what she has left out. A sauce is only named, so she still chooses how to list its parts.
+fn stock_wording(book: Book, food: FoodId) -> Text {
+  name = book.name(food)
+  if book.is_recipe(food) { return name }
+
+  unnamed = book.allergens_in(food)
+    .filter(allergen => check.mentions_in(book, words.split(name), allergen).is_empty())
+    .map(allergen => book.allergens[allergen].name)
+  if unnamed.is_empty() { name } else { "{name} ({unnamed.join(", ")})" }
+}
+
+fn starts_with(text: Str, is_wanted: fn(Char) -> Bool) -> Bool {
+  text.chars.first() is some(char) and is_wanted(char)
+}
+
+fn with_first_letter(text: Str, change: fn(Char) -> Char) -> Text {
+  first = text.chars.first() else return text
+  "{change(first)}{text[first.utf8_size()..]}"
+}

@@ -1,0 +1,63 @@
+import ./samples
+
+type Action = flatten | regroup
+
+// Acts on the first row for a food, in a statement for the first dish.
+fn after(recipes: Str, text: Str, action: Action, name: Str) -> Text {
+  book = Book.read(recipes)
+  report = check.check(book, book.dishes[0], text)
+  row = report.rows.first_where(row => row.food == samples.food_named(book, name))
+    else panic("there's no row for {name}")
+  change = match action {
+    :flatten => flatten(book, report, row)
+    :regroup => regroup(book, report, row)
+  }
+
+  change.applied_to(text)
+}
+
+fn salad(text: Str, action: Action, name: Str) -> Text { after(samples.salad, text, action, name) }
+
+test "flattening merges repeats and moves them up, and regrouping splits them again" {
+  grouped = "leaves, oil, Brine (water, salt), herbs, salt, pepper"
+  flat = "leaves, oil, water, salt, herbs, pepper"
+  expect salad(grouped, :flatten, "brine") == flat
+  expect salad(flat, :regroup, "brine") == grouped
+}
+
+test "her heading, spelling and separators are kept, and percentages follow the weights" {
+  text = "In it:\nLeaf*; OIL;\nbrine [water 90%, salt]; herb; salt (2.9%) & pepper."
+  expect salad(text, :flatten, "brine")
+    == "In it:\nLeaf*; OIL; water 7%; salt (3.7%); herb & pepper."
+}
+
+test "a sauce inside a sauce is flattened one level, and keeps its own brackets when it moves" {
+  expect after(samples.recipes, samples.caesar, :flatten, "mayo")
+    .contains("dressing (rapeseed oil, lemon juice, parmesan [milk], Worcestershire sauce [cider")
+  expect after(samples.recipes, samples.caesar, :flatten, "Caesar dressing").contains(
+    "lettuce, mayo [rapeseed oil, free-range egg yolks, lemon juice, Dijon mustard, salt], parmesan (milk), lemon juice,"
+  )
+}
+
+test "the opening capital stays at the start" {
+  recipes = "[A]\n5 g rice\n4 g oil\n3 g @b\n[B]\n1 g oil"
+  expect after(recipes, "Rice, oil, b (oil)", :flatten, "b") == "Oil, rice"
+  expect after(recipes, "Rice, Oil, B (Oil)", :flatten, "b") == "Oil, Rice"
+  expect after(recipes, "RICE, oil, b (oil)", :flatten, "b") == "Oil, RICE"
+  expect after(recipes, "Oil, rice", :regroup, "b") == "Rice, oil, B (oil)"
+}
+
+test "what's missing from the list is filled in, with its allergens" {
+  expect after(samples.recipes, "chicken, Caesar dressing", :flatten, "Caesar dressing")
+    == "chicken, romaine lettuce, Mayonnaise, parmesan (milk), lemon juice, Worcestershire sauce, "
+      + "salt, black pepper"
+}
+
+test "nothing is rewritten if words would be lost, or there's nothing to do" {
+  expect salad("leaves, love, brine (water, salt)", :flatten, "brine") fails :would_lose("love")
+  expect salad("leaves, brine (water, herbs)", :flatten, "brine") fails :would_lose("herbs")
+  expect salad("leaves, brine (water", :flatten, "brine") fails :bad_punctuation
+  expect salad("leaves", each(Action.all), "leaves") fails :not_a_sauce
+  expect salad("water, salt", :flatten, "brine") fails :already_flattened
+  expect salad("brine (water, salt)", :regroup, "brine") fails :not_flattened
+}

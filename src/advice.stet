@@ -1,0 +1,32 @@
+// What the chef is told about each problem.
+import ./book { Book }
+import ./check { Finding }
+import ./rewrite { Refusal }
+
+pub fn for_finding(book: Book, text: Str, finding: Finding) -> Text {
+  marked = finding.span.cut_from(text)
+  match finding.problem {
+    :punctuation(slip) => "“{marked}”: {slip.message}"
+    :unknown_name => "“{marked}” isn't a name in your recipes."
+    :stray(_, recipe) => "“{marked}” doesn't belong in the list for {book.name(recipe)}."
+    :repeated(_) => "“{marked}” is repeated. Name it once, at its combined weight."
+    :omitted(food, recipe) => "Add {book.name(food)} to the list for {book.name(recipe)}."
+    :no_sublist(_) => "List what's in “{marked}” in brackets, or flatten it."
+    :belongs_before(_, lighter) => "Move “{marked}” before {book.name(lighter)}."
+    :belongs_after(_, heavier) => "Move “{marked}” to just after {book.name(heavier)}."
+    :wrong_percent(food, actual) => "Change {marked}% to {actual}% for {book.name(food)}."
+    :unnamed_allergen(_, allergen) =>
+      "Name the allergen: {marked} ({book.allergens[allergen].name})."
+    :false_note(food) => "“{marked}” isn't one of the allergens in {book.name(food)}."
+  }
+}
+
+pub fn for_refusal(name: Str, refusal: Refusal) -> Text {
+  match refusal {
+    :not_a_sauce => "Choose a sauce first: {name} is a single ingredient."
+    :already_flattened => "{name} is already flattened."
+    :not_flattened => "{name} isn't flattened."
+    :bad_punctuation => "Fix the brackets and commas first."
+    :would_lose(typed) => "Fix “{typed}” first, or it would be lost."
+  }
+}

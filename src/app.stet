@@ -1,6 +1,8 @@
 // The state of the interface, and what the chef can do to it. There are no ports here.
 import extra/tui { Editor }
+import ./advice
 import ./label { Label }
+import ./rewrite
 
 pub data Notice { text: Text, is_warning: Bool }
 
@@ -32,6 +34,36 @@ pub fn App.recheck(edit self) { @labels[@selected].set_text(@editor.text()) }
 pub fn App.go_to_finding(edit self) {
   finding = @label().report.findings.get(@selected_finding) else return
   @editor.set_cursor(finding.span.end)
+}
+
+pub type Regrouping = flatten | regroup
+
+// Flattens or regroups the selected sauce, as one step that can be undone.
+pub fn App.change_grouping(edit self, how: Regrouping) {
+  (book, report) = (@label().book, @label().report)
+  row = report.rows[@selected_row]
+  name = copy book.name(row.food)
+  change = match how {
+    :flatten => rewrite.flatten(book, report, row)
+    :regroup => rewrite.regroup(book, report, row)
+  } catch refusal {
+    return @warn(advice.for_refusal(name, refusal))
+  }
+
+  @editor.set_text(change.applied_to(report.text), "")
+  @recheck()
+
+  // The selection follows the sauce, so that the other key takes the change back.
+  changed = @label().report
+  @selected_row = changed.rows.find_where(other => {
+    other.food == row.food and changed.listings[other.listing].span.start == change.span.start
+  }) else 0
+
+  @tell(if how is :flatten { "Flattened {name}." } else { "Regrouped {name}." })
+}
+
+pub fn App.undo(edit self) {
+  if @editor.undo() { @recheck() } else { @warn("There's nothing to undo.") }
 }
 
 pub fn App.mark_complete(edit self) {

@@ -11,7 +11,7 @@ import ./label { Label }
 import ./weights
 
 pub const statement_input = "statement"
-pub const typing_help = "Enter mark complete   Tab recipe and more keys   Esc all recipes"
+pub const typing_help = "Enter mark complete   Tab flatten or export   Esc all recipes"
 
 const emphasis = Style { color: :yellow, bold: true }
 const good = Style { color: :green }
@@ -40,6 +40,7 @@ pub fn show(edit app: App) {
 
   allergen_line(app.label())
 
+  if ui.is_pressed(:char('u'), help: "undo") { app.undo() }
   if ui.is_pressed(:char('c'), help: "complete") { app.mark_complete() }
   if ui.is_pressed(:escape, help: "back") { app.is_editing = false }
 }
@@ -108,6 +109,8 @@ fn recipe_list(edit app: App) {
   rows = label.report.rows
   app.selected_row =
     ui.list("recipe", rows.size, app.selected_row, at => recipe_row(label, rows[at]))
+  if ui.is_pressed(:char('f'), help: "flatten") { app.change_grouping(:flatten) }
+  if ui.is_pressed(:char('g'), help: "regroup") { app.change_grouping(:regroup) }
 }
 
 fn recipe_row(label: Label, row: Row) {

@@ -67,6 +67,24 @@ test "a hidden allergen keeps the label a draft until it's named" {
   expect screen.press("\r ").contains("Draft, all correct")
 }
 
+test "a sauce is flattened and regrouped from the recipe, and each step can be undone" {
+  var screen = Screen.with_statement(samples.caesar)
+  expect screen.press("\tf").contains("Choose a sauce first: chicken is a single ingredient.")
+
+  shown = screen.press("{down}{down}f")
+  expect shown.contains("≡ Caesar dressing") and shown.contains("Draft, all correct")
+  expect shown.lines().any(line => line.contains("✓ parmesan") and line.contains(" 24 g"))
+  flat = copy screen.app.label().text()
+  expect flat.count("parmesan") == 1
+
+  expect screen.press("g").contains("Regrouped Caesar dressing.")
+  expect screen.app.label().text().count("parmesan") == 2
+  _ = screen.press("u")
+  expect screen.app.label().text() == flat
+  _ = screen.press("u")
+  expect screen.app.label().text() == samples.caesar
+}
+
 test "no keys make the screen fail, or complete a wrong label" (choices: List<u8>) {
   var screen = Screen.with_statement(samples.caesar)
   for choice in choices.first_items(25) {

@@ -6,6 +6,9 @@ import ./rewrite
 
 pub data Notice { text: Text, is_warning: Bool }
 
+// Something that needs the disk, and is left for main to do.
+pub type Request = | reload
+
 pub data App {
   // There's one for each recipe.
   labels: List<Label>,
@@ -15,6 +18,8 @@ pub data App {
   selected_row: Size = 0,
   selected_finding: Size = 0,
   notice: Notice? = none,
+  save_failure: Text? = none,
+  request: Request? = none,
 }
 
 pub fn App.label(self) -> read Label { @labels[@selected] }
@@ -40,9 +45,10 @@ pub type Regrouping = flatten | regroup
 
 // Flattens or regroups the selected sauce, as one step that can be undone.
 pub fn App.change_grouping(edit self, how: Regrouping) {
-  (book, report) = (@label().book, @label().report)
+  label = copy @label()
+  (book, report) = (label.book, label.report)
   row = report.rows[@selected_row]
-  name = copy book.name(row.food)
+  name = book.name(row.food)
   change = match how {
     :flatten => rewrite.flatten(book, report, row)
     :regroup => rewrite.regroup(book, report, row)

@@ -1,22 +1,115 @@
-// Everything that's read from or written to disk.
+// Everything that's read from or written to disk. Each label has its own files, named after its
+// dish.
 import io
+import json { Json }
 import ./book { Book }
 import ./label { Label }
+import ./words
 
 // Says why something couldn't be loaded or saved.
 pub data Failure { message: Text }
 
-pub fn load_labels(recipes: Path) -> List<Label> {
-  book = Frozen.of(load_book(recipes))
-  book.dishes.map(dish => Label.new(book, dish, ""))
+data Draft { statement: Text = "", is_complete: Bool = false }
+
+Draft is Json { is_saved = true }
+
+pub type Store {
+  recipes: Path,
+  folder: Path,
+  // What each label's file held when it was last read or written, by its `file_stem`.
+  saved: Map<Text, Draft> = Map(),
 }
 
+// `reopened` names the labels that were complete, and don't agree with today's recipes.
+pub data Loaded { labels: List<Label>, reopened: List<Text> }
+
+pub fn Store.new(recipes: Path, folder: Path) -> Store { Store { recipes, folder } }
+
+pub fn Store.load(edit self) -> Loaded {
+  book = Frozen.of(load_book(@recipes))
+
+  // An editor that was killed as it saved may have left a draft that a power cut could still undo.
+  io.sync(@folder) catch e {
+    if e.reason is not :missing { fail file_failure(e) }
+  }
+
+  var loaded = Loaded { labels: [], reopened: [] }, saved = Map<Text, Draft>()
+  for dish in book.dishes {
+    stem = file_stem(book.name(dish))
+    draft = load_draft("{@folder}/{stem}.json")
+    var label = Label.new(book, dish, draft.statement)
+    if draft.is_complete and not label.mark_complete() { loaded.reopened.push(label.name()) }
+    loaded.labels.push(label)
+    saved[stem] = draft
+  }
+
+  @saved = saved
+  loaded
+}
+
+pub fn Store.is_saved(self, label: Label) -> Bool {
+  @saved.get(file_stem(label.name())) == draft_of(label)
+}
+
+// One label that can't be saved doesn't keep the others from it.
+pub fn Store.save_changes(edit self, labels: [Label]) {
+  var failure: Failure? = none
+  for label in labels {
+    if not @is_saved(label) {
+      @save(label) catch e { failure = e }
+    }
+  }
+
+  if failure is some(last) { fail last }
+}
+
+fn Store.save(edit self, label: Label) {
+  (stem, draft) = (file_stem(label.name()), draft_of(label))
+  path: Path = "{@folder}/{stem}.json"
+  io.make_folders(@folder) catch e { fail file_failure(e) }
+  io.update(path, contents => {
+    on_disk = if contents is some(bytes) { decode_draft(path, bytes) } else { Draft {} }
+    if on_disk != @saved.get(stem) and on_disk != draft {
+      fail Failure { message: "someone else has changed {path.display()}" }
+    }
+
+    json.encode(draft).into_bytes()
+  }) catch io.Error(e) {
+    fail file_failure(e)
+  }
+
+  @saved[stem] = draft
+}
+
+fn file_stem(dish: Str) -> Text { words.plain(dish).replace(" ", "-") }
+
+fn draft_of(label: Label) -> Draft {
+  Draft { statement: label.text(), is_complete: label.is_complete }
+}
+
+fn file_failure(error: io.Error) -> Failure { Failure { message: "{error.unquoted()}" } }
+
 fn load_book(path: Path) -> Book {
-  text = io.read_text(path) catch e { fail Failure { message: "{e.unquoted()}" } }
+  text = io.read_text(path) catch e { fail file_failure(e) }
   book = Book.read(text) catch e {
     fail Failure { message: "{path.display()}, line {e.line_number}: {e.message}" }
   }
 
   if book.dishes.is_empty() { fail Failure { message: "{path.display()} has no recipes" } }
   book
+}
+
+fn load_draft(path: Path) -> Draft {
+  bytes = io.read(path) catch e {
+    if e.reason is :missing { return Draft {} }
+    fail file_failure(e)
+  }
+
+  decode_draft(path, bytes)
+}
+
+fn decode_draft(path: Path, bytes: [u8]) -> Draft {
+  json.decode_saved<Draft>(bytes) catch e {
+    fail Failure { message: "{path.display()} isn't a saved label: {e}" }
+  }
 }

@@ -1,29 +1,66 @@
-// label RECIPES
+// label RECIPES [--labels FOLDER]
 //
 // A full-screen editor that checks ingredient statements against nested recipes.
 import cli
 import io
+import printf
 import screen_io { ScreenIo }
 import system
 import terminal
 import extra/term_ui as ui
 import ./app { App }
-import ./files
+import ./files { Store }
 import ./view
 
 // Edits and checks the ingredient labels for the recipes in RECIPES.
-data Options { recipes: cli.File }
+data Options {
+  recipes: cli.File,
+  labels: cli.File?,  // keep drafts and exports in this folder, and not in ./labels
+}
 
-Options is cli.Cli { recipes as "RECIPES" }
+Options is cli.Cli { recipes as "RECIPES", labels as "--labels FOLDER" }
+
+const save_interval = 1s
 
 // How long the program has to finish after a signal such as SIGTERM.
 const time_to_stop = 5s
 
+type State { app: App, store: Store }
+
+fn State.load(edit self) {
+  loaded = @store.load()
+  @app = App { labels: loaded.labels, selected: min(@app.selected, loaded.labels.size - 1) }
+  if not loaded.reopened.is_empty() {
+    @app.warn("No longer complete, so don't use earlier exports of: {loaded.reopened.join(", ")}.")
+  }
+}
+
+fn State.reload(edit self) {
+  @store.save_changes(@app.labels)
+  @load()
+  if @app.notice is none { @app.tell("The recipes are reloaded.") }
+}
+
+// Does the part of each event that needs the disk.
+fn State.use_files(edit self) {
+  if @app.request.take() is some(request) {
+    match request {
+      :reload => @reload() catch e { @app.warn("Not reloaded: {e.message}") }
+    }
+  }
+
+  if ui.every("save", save_interval) {
+    @app.save_failure = none
+    @store.save_changes(@app.labels) catch e { @app.save_failure = e.message }
+  }
+}
+
 // Takes over the terminal, runs the view until it ends, and then puts the terminal back.
-fn run_on_screen(edit app: App) -> ui.Ending {
+fn run_on_screen(edit state: State) -> ui.Ending {
   (ending, received) = terminal.full_screen(time_to_stop, screen => with ScreenIo = screen.io() {
-    ui.run(edit app, (edit draft, edit provider) => with ui.View = edit provider {
-      view.show(edit draft)
+    ui.run(edit state, (edit draft, edit provider) => with ui.View = edit provider {
+      view.show(edit draft.app)
+      draft.use_files()
     })
   })
 
@@ -32,19 +69,35 @@ fn run_on_screen(edit app: App) -> ui.Ending {
   ending
 }
 
+fn print_unsaved(state: State) {
+  for label in state.app.labels {
+    if state.store.is_saved(label) { continue }
+    for line in "{label.name()}\n{label.text()}".lines() {
+      Console.print(printf.replace_control_chars(line))
+    }
+  }
+}
+
+fn report(message: Str) -> u8 { io.report(1, "label: {system.unquoted_line(message)}") }
+
 fn main() -> u8 {
   options = cli.read<Options>("label") catch e { return cli.report(e) }
-  labels = files.load_labels(options.recipes.path()) catch e {
-    return io.report(1, "label: {system.unquoted_line(e.message)}")
+  folder: Path = if options.labels is some(chosen) { chosen.path() } else { "labels" }
+  var state = State { app: App { labels: [] }, store: Store.new(options.recipes.path(), folder) }
+  state.load() catch e { return report(e.message) }
+
+  var exit_code: u8 = 0
+  {
+    // A shell reports Ctrl-C as 130.
+    if run_on_screen(edit state) is :interrupted { exit_code = 130 }
+  } catch e {
+    exit_code = report("can't use the terminal: {e}")
   }
 
-  var app = App { labels }
-  ending = run_on_screen(edit app) catch e {
-    return io.report(1, "label: can't use the terminal: {e}")
+  state.store.save_changes(state.app.labels) catch e {
+    print_unsaved(state)
+    return report("{e.message}, so what wasn't saved is printed above")
   }
 
-  match ending {
-    :quit => 0
-    :interrupted => 130  // as a shell reports Ctrl-C
-  }
+  exit_code
 }

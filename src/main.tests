@@ -1,6 +1,7 @@
 // These tests run the real main on a fake terminal. Time is simulated, so waiting takes no time.
 import sockets { FakeSignals }
 import system { FakeDisk, FakeEnv, FakeLog, FakeStdin, FakeStdout }
+import tasks
 import unix { FakeTerminal }
 
 import ./samples
@@ -52,4 +53,82 @@ test "recipes that can't be used are reported, and the editor doesn't start" {
   )
   io.save("recipes.txt", text)
   expect main() == 1 and Log.lines == [message]
+}
+
+const caesar_file: Path = "labels/chicken-caesar.json"
+
+// Runs the editor, types each of these a little after the last, and returns its exit code.
+fn session(keys: [Str]) -> u8 {
+  for at, typed in keys { Stdin.after(100ms * (at + 1), typed) }
+  main()
+}
+
+fn pasted(text: Str) -> Text { "\x1b[200~{text}\x1b[201~" }
+
+fn saved_caesar() -> (Text, Bool) {
+  var store = Store.new("recipes.txt", "labels")
+  label = store.load().labels[0]
+  (label.text(), label.is_complete)
+}
+
+test "a draft is kept however the editor ends, and can be carried on" {
+  run_as_written()
+  expect session(["\r", "chicken", "\x03"]) == 130
+  expect session(["\r", ", salt", "\x1b", "q"]) == 0
+  Signals.after(500ms, :term)
+  _ = session(["\r", ", pepper"])
+  expect saved_caesar() == ("chicken, salt, pepper", false)
+  expect io.list_names("labels") == ["chicken-caesar.json"]
+}
+
+test "a draft is saved while the editor is still running" {
+  run_as_written()
+  Stdin.after(3s, "\x03")
+  _ = tasks.all(
+    () => session(["\r", "chicken"]),
+    () => {
+      _ = tasks.sleep(2s)
+      expect saved_caesar() == ("chicken", false)
+    },
+  )
+}
+
+test "a complete label is reopened when a sauce gains an allergen" {
+  run_as_written()
+  expect session(["\r", pasted(samples.caesar), "\r", "\x1b", "q"]) == 0
+  expect saved_caesar() == (samples.caesar, true)
+
+  Stdin.after(2s, "r")
+  Stdin.after(3s, "q")
+  _ = tasks.all(
+    () => main(),
+    () => {
+      _ = tasks.sleep(1s)
+      io.save("recipes.txt", samples.recipes.replace("celery: celeriac", "celery: tamarind"))
+    },
+  )
+  expect Stdout.out.contains("No longer complete") and saved_caesar() == (samples.caesar, false)
+}
+
+test "a saved label that can't be read is left alone" {
+  io.make_folders("labels")
+  io.save(caesar_file, "chicken")
+  expect main() == 1 and Log.lines[0].contains("chicken-caesar.json isn't a saved label")
+  expect io.read_text(caesar_file) == "chicken"
+}
+
+test "a colleague's change isn't overwritten, and mine is printed" {
+  run_as_written()
+  Stdin.after(2s, "my words")
+  Stdin.after(5s, "\x03")
+  (exit_code, _) = tasks.all(
+    () => session(["\r"]),
+    () => {
+      _ = tasks.sleep(1s)
+      io.make_folders("labels")
+      io.save(caesar_file, `{"statement":"her words"}`)
+    },
+  )
+  expect exit_code == 1 and saved_caesar() == ("her words", false)
+  expect Stdout.out.contains("Not saved: someone else") and Stdout.out.ends_with("my words\n")
 }

@@ -27,6 +27,10 @@ pub fn show(edit app: App) {
     })
   }
 
+  if app.save_failure is some(reason) {
+    ui.text("Not saved: {reason}", style: Style { color: :red, reverse: true })
+  }
+
   if ui.has_focus(label_view.statement_input) {
     ui.label(label_view.typing_help, style: ui.theme().muted)
   } else {
@@ -46,6 +50,7 @@ fn dish_list(edit app: App) {
   })
 
   if ui.is_pressed(:enter, help: "edit the label") { app.open_label() }
+  if ui.is_pressed(:char('r'), help: "reload the recipes") { app.request = :reload }
   if ui.is_pressed(:char('q'), help: "quit") { ui.quit() }
 }
 

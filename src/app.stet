@@ -7,7 +7,7 @@ import ./rewrite
 pub data Notice { text: Text, is_warning: Bool }
 
 // Something that needs the disk, and is left for main to do.
-pub type Request = | reload
+pub type Request = reload | export
 
 pub data App {
   // There's one for each recipe.

@@ -3,6 +3,7 @@
 import io
 import json { Json }
 import ./book { Book }
+import ./export
 import ./label { Label }
 import ./words
 
@@ -79,6 +80,30 @@ fn Store.save(edit self, label: Label) {
   }
 
   @saved[stem] = draft
+}
+
+// Writes a label as plain text and as a web page, and returns where the text is.
+pub fn Store.export(self, label: Label) -> Path {
+  claim if not label.is_complete { io.save never called }
+
+  if not label.is_complete { fail Failure { message: "mark the label complete first" } }
+  stem = file_stem(label.name())
+  text_path: Path = "{@folder}/{stem}.txt"
+  @write_export(text_path, export.plain_text(label)) catch io.Error(e) { fail file_failure(e) }
+  @write_export("{@folder}/{stem}.html", export.html(label).text()) catch io.Error(e) {
+    fail file_failure(e)
+  }
+
+  text_path
+}
+
+fn Store.write_export(self, path: Path, contents: Str) {
+  if io.is_same_file(path, @recipes) {
+    fail Failure { message: "{path.display()} is your recipe file" }
+  }
+
+  io.make_folders(@folder)
+  io.save(path, contents)
 }
 
 fn file_stem(dish: Str) -> Text { words.plain(dish).replace(" ", "-") }

@@ -40,3 +40,14 @@ test "a failing disk or a power cut leaves the old wording or the new" {
   Disk.restart(Sim.below(9))
   expect statements()[0] == "new" or (not is_saved and statements()[0] == "old")
 }
+
+test "an export never replaces the recipes" {
+  io.make_folders("work")
+  io.save("work/soup.txt", "[Soup]\n1 g leeks")
+  var store = Store.new("work/soup.txt", "work")
+  var label = copy store.load().labels[0]
+  label.set_text("leeks")
+  expect label.mark_complete()
+  expect store.export(label) fails Failure { .. }
+  expect io.read_text("work/soup.txt") == "[Soup]\n1 g leeks"
+}

@@ -42,6 +42,7 @@ pub fn show(edit app: App) {
 
   if ui.is_pressed(:char('u'), help: "undo") { app.undo() }
   if ui.is_pressed(:char('c'), help: "complete") { app.mark_complete() }
+  if ui.is_pressed(:char('e'), help: "export") { app.request = :export }
   if ui.is_pressed(:escape, help: "back") { app.is_editing = false }
 }
 

@@ -41,10 +41,16 @@ fn State.reload(edit self) {
   if @app.notice is none { @app.tell("The recipes are reloaded.") }
 }
 
+fn State.export(edit self) {
+  path = @store.export(@app.label())
+  @app.tell("Exported {path.display()}, and the same as .html with allergens in bold.")
+}
+
 // Does the part of each event that needs the disk.
 fn State.use_files(edit self) {
   if @app.request.take() is some(request) {
     match request {
+      :export => @export() catch e { @app.warn("Not exported: {e.message}.") }
       :reload => @reload() catch e { @app.warn("Not reloaded: {e.message}") }
     }
   }

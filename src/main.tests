@@ -13,7 +13,7 @@ fn disk_with_recipes() -> FakeDisk {
 }
 
 with Env = FakeEnv { vars: Map(), arguments: ["recipes.txt"] },
-  Fs, Disk = disk_with_recipes(),
+  Fs, Disk, FileInfo, FileControl = disk_with_recipes(),
   Log = FakeLog.new(),
   Signals = FakeSignals.new(),
   Stdin = FakeStdin { input: [], stays_open: true },
@@ -131,4 +131,18 @@ test "a colleague's change isn't overwritten, and mine is printed" {
   )
   expect exit_code == 1 and saved_caesar() == ("her words", false)
   expect Stdout.out.contains("Not saved: someone else") and Stdout.out.ends_with("my words\n")
+}
+
+test "a flattened label is exported, but only once it's complete" {
+  run_as_written()
+  expect session(["\r", pasted(samples.caesar), "\t\x1b[B\x1b[Bf", "e", "\x03"]) == 130
+  expect Stdout.out.contains("Not exported: mark the label complete first.")
+  expect io.list_names("labels") == ["chicken-caesar.json"]
+
+  expect session(["\r", "\tce", "\x1b", "q"]) == 0
+  expect io.read_text("labels/chicken-caesar.txt")
+    == "Ingredients: Chicken, romaine lettuce, mayo [rapeseed oil, free-range EGG yolks, lemon "
+      + "juice, Dijon MUSTARD, salt], parmesan (MILK), lemon juice, Worcestershire sauce [cider "
+      + "vinegar, molasses, anchovies (FISH), tamarind, salt], sea salt and pepper.\n"
+  expect io.read_text("labels/chicken-caesar.html").contains("anchovies (<b>fish</b>)")
 }

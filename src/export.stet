@@ -1,0 +1,58 @@
+// A label's statement as it's printed, with its allergens emphasized.
+import markup
+import unicode
+import ./label { Label }
+
+data Piece { text: Str, is_allergen: Bool }
+
+// Allergens are in capitals. If that wouldn't set them apart, they're between asterisks too.
+pub fn plain_text(label: Label) -> Text {
+  pieces = pieces_of(label)
+  has_lower_case =
+    pieces.any(piece => not piece.is_allergen and piece.text.chars.any(unicode.is_lower))
+  var text = ""
+  for piece in pieces {
+    capitals = unicode.upper(piece.text)
+    if not piece.is_allergen {
+      text.add(piece.text)
+    } else if has_lower_case and capitals.chars.any(unicode.is_upper) {
+      text.add(capitals)
+    } else {
+      text.add("*{capitals}*")
+    }
+  }
+
+  "{text.trim()}\n"
+}
+
+// Allergens are in bold.
+pub fn html(label: Label) -> Html {
+  var parts = List<Html>()
+  for piece in pieces_of(label) {
+    parts.push(if piece.is_allergen { "<b>{piece.text}</b>" } else { "{piece.text}" })
+  }
+
+  """
+    <!doctype html>
+    <meta charset="utf-8">
+    <title>{label.name()}</title>
+    <p style="white-space: pre-line">{parts}</p>
+
+    """
+}
+
+fn pieces_of(label: Label) -> List<Piece> {
+  text = label.text()
+  var pieces = List<Piece>(), done = 0
+  for mention in label.report.mentions {
+    // Two allergens' names can overlap, as "nuts" and "tree nuts" do.
+    (start, end) = (max(mention.span.start, done), mention.span.end)
+    if end <= done { continue }
+    pieces.push(Piece { text: text[done..start], is_allergen: false })
+    pieces.push(Piece { text: text[start..end], is_allergen: true })
+    done = end
+  }
+
+  pieces.push(Piece { text: text[done..], is_allergen: false })
+  pieces
+}

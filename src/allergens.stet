@@ -4,40 +4,52 @@ import ./words
 // An allergen's position in her list.
 pub type AllergenId = Size
 
-pub data Allergen { name: Text, sources: List<Text>, exceptions: List<Text> }
+pub type Allergen {
+  pub readonly name: Text,
+  // The keys of its own name and its sources', and those of its exceptions.
+  listed: Set<Text>,
+  exceptions: Set<Text>,
+  // The ways that a listed name may be spelled inside a longer one.
+  fragments: List<Text>,
+}
+
+pub fn Allergen.new(name: Str, sources: [Text], exceptions: [Text]) -> Allergen {
+  var terms = copy sources
+  terms.push(name)
+
+  var fragments = Set<Text>()
+  for term in terms {
+    key = words.key(term)
+    fragments.extend([key, key.replace(" ", ""), words.plain(term)])
+  }
+
+  Allergen {
+    name,
+    listed: keys_of(terms),
+    exceptions: keys_of(exceptions),
+    fragments: fragments.keys(),
+  }
+}
 
 // Returns whether an ingredient that goes by these names holds the allergen. Part of a word is
 // enough, as in "buttermilk". That also finds egg in "eggplant", but she can see such a mistake and
 // add an exception, where she wouldn't see an allergen that was missed.
 pub fn Allergen.is_in(self, names: [Text]) -> Bool {
-  if @is_listed_for(names) { return true }
-  if has_name(@exceptions, names) { return false }
-  names.any(name => mentions(name, @name) or @sources.any(source => mentions(name, source)))
+  keys = keys_of(names)
+  if @listed.has_any(keys) { return true }
+  if @exceptions.has_any(keys) { return false }
+
+  spellings = keys.keys() + names.map(name => words.plain(name))
+  spellings.any(spelling => @fragments.any(fragment => spelling.contains(fragment)))
 }
 
 // Returns whether one of these names is exactly the allergen's, or one of its sources'.
-pub fn Allergen.is_listed_for(self, names: [Text]) -> Bool {
-  has_name([@name], names) or has_name(@sources, names)
-}
+pub fn Allergen.is_listed_for(self, names: [Text]) -> Bool { @listed.has_any(keys_of(names)) }
 
-fn has_name(list: [Text], names: [Text]) -> Bool {
-  list.any(listed => names.any(name => words.key(name) == words.key(listed)))
-}
-
-fn mentions(name: Str, term: Str) -> Bool {
-  key = words.key(term)
-  [words.key(name), words.plain(name)].any(spelling => {
-    [key, key.replace(" ", ""), words.plain(term)].any(form => spelling.contains(form))
-  })
-}
+fn keys_of(names: [Text]) -> Set<Text> { Set.of(names.map(name => words.key(name))) }
 
 test "an allergen is found by its name or a source, anywhere in any of an ingredient's names" {
-  nuts = Allergen {
-    name: "nuts",
-    sources: ["almonds", "pine kernels", "marzipan"],
-    exceptions: ["nutmeg", "marzipan"],
-  }
-
+  nuts = Allergen.new("nuts", ["almonds", "pine kernels", "marzipan"], ["nutmeg", "marzipan"])
   expect nuts.is_in([each("Walnut oil", "ground almond", "pinekernels", "marzipan", "coconut")])
   expect nuts.is_in(["praline", "hazelnut paste"])
   expect not nuts.is_in(["salt"]) and not nuts.is_in(["Nutmeg", "ground nutmeg"])

@@ -73,16 +73,16 @@ fn read_allergens(lists: [NameList]) -> List<Allergen> {
   for list in lists {
     if not seen.add(words.key(list.name)) { fail repeated(list.name, list.line_number) }
 
-    var allergen = Allergen { name: list.name, sources: [], exceptions: [] }
+    var sources = List<Text>(), exceptions = List<Text>()
     for other in list.others {
       if other.lower_ascii().starts_with("not ") {
-        allergen.exceptions.push(other[4..])
+        exceptions.push(other[4..])
       } else {
-        allergen.sources.push(other)
+        sources.push(other)
       }
     }
 
-    allergens.push(allergen)
+    allergens.push(Allergen.new(list.name, sources, exceptions))
   }
 
   allergens

@@ -104,14 +104,19 @@ fn Writer.edit_for(self, listing: Size, regrouped: FoodId?) -> Edit {
   })
 
   if @is_sentence() { items[0] = with_first_letter(items[0], unicode.title_char) }
-  last = items.pop() else panic("a recipe has a part")
-  replacement = if items.is_empty() {
-    last
-  } else {
-    items.join(@separator) + @last_separator + last
+  Edit { span, replacement: @join(items) }
+}
+
+fn Writer.join(self, items: [Text]) -> Text {
+  [.., next_to_last, last] = items else return items.join(@separator)
+
+  // "salt and pepper" would be read as one item if some food has that name.
+  ending = next_to_last + @last_separator + last
+  if statement.parse(ending, @book.joined_names).lists[statement.main_list].size != 2 {
+    return items.join(@separator)
   }
 
-  Edit { span, replacement }
+  items[..items.size - 1].join(@separator) + @last_separator + last
 }
 
 // Ties stay in the order that she typed them.

@@ -61,3 +61,8 @@ test "nothing is rewritten if words would be lost, or there's nothing to do" {
   expect salad("water, salt", :flatten, "brine") fails :already_flattened
   expect salad("brine (water, salt)", :regroup, "brine") fails :not_flattened
 }
+
+test "her last \"and\" isn't kept where it would make two names into one" {
+  recipes = "[A]\n5 g salt\n3 g @b\n[B]\n1 g pepper\n[Salt and pepper]\n1 g salt"
+  expect after(recipes, "salt and b (pepper)", :flatten, "b") == "salt, pepper"
+}

@@ -30,6 +30,10 @@ type State { app: App, store: Store }
 fn State.load(edit self) {
   loaded = @store.load()
   @app = App { labels: loaded.labels, selected: min(@app.selected, loaded.labels.size - 1) }
+  if @app.label().book.allergens.is_empty() {
+    @app.warn("Your recipe file has no [Allergens] list, so none will be checked.")
+  }
+
   if not loaded.reopened.is_empty() {
     @app.warn("No longer complete, so don't use earlier exports of: {loaded.reopened.join(", ")}.")
   }

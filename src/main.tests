@@ -146,3 +146,9 @@ test "a flattened label is exported, but only once it's complete" {
       + "vinegar, molasses, anchovies (FISH), tamarind, salt], sea salt and pepper.\n"
   expect io.read_text("labels/chicken-caesar.html").contains("anchovies (<b>fish</b>)")
 }
+
+test "it warns if no allergens are listed" {
+  run_as_written()
+  io.save("recipes.txt", "[Soup]\n1 g milk")
+  expect session(["q"]) == 0 and Stdout.out.contains("no [Allergens] list")
+}

@@ -1,6 +1,6 @@
-// Types into the built program, PROGRAM, on a terminal of its own, and checks what it draws.
-//
-// Keep this to starting, a key or two and quitting. Test whole screens with a ui.Session.
+// Types into the built program, PROGRAM, on a terminal of its own, and checks what it draws and
+// exports. The file is far larger than a kitchen's: 1,000 sauces, each inside the last, and a dish
+// with 1,000 ingredients.
 import exec
 import io
 import net
@@ -16,6 +16,19 @@ fn wait_for(terminal: net.Conn, edit screen: tui.Pane, text: Str) {
   }
 }
 
+fn fillers() -> List<Text> { List.filled_by(1000, number => "filler {number}") }
+
+fn recipes() -> Text {
+  var text = "[Allergens]\nfish: anchovies\n[Jar]\n9 kg @brine\n"
+  for number, name in fillers() { text.add("{2000 - number} g {name}\n") }
+  text.add("1 g anchovies\n[Brine]\n9 g water\n1 g @sauce 0\n")
+  for number in 0..999 {
+    text.add("[Sauce {number}]\n{number % 7 + 1} g water\n{number + 9} g @sauce {number + 1}\n")
+  }
+
+  text + "[Sauce 999]\n1 g anchovies\n"
+}
+
 fn main() {
   program = settings.program("PROGRAM") else panic("PROGRAM isn't set")
   options = exec.Start {
@@ -26,13 +39,21 @@ fn main() {
     input_permit: exec.any_input(),
   }
 
-  io.save("recipes.txt", "[Soup]\n1 kg leeks\n")
+  io.save("recipes.txt", recipes())
   :started(child) = exec.start("{program} recipes.txt", options) else panic("it didn't start")
   terminal = Exec.stream(child, :input) else panic("it has no terminal")
   var screen = tui.Pane.new(80, 24, 0)
   wait_for(terminal, edit screen, "Not started")
-  terminal.add("\rleeks\r".bytes)
-  wait_for(terminal, edit screen, "The label is complete.")
+
+  rest = fillers().join(", ")
+  terminal.add("\r\x1b[200~brine (water, anchovies (fish)), {rest}, anchovies\x1b[201~\r".bytes)
+  wait_for(terminal, edit screen, "Not complete: 1 thing to fix.")
+  terminal.add(" (fish)\tfce".bytes)
+  wait_for(terminal, edit screen, "Exported")
+  if io.read_text("labels/jar.txt") != "water, {rest}, anchovies (FISH)\n" {
+    panic("the export isn't the flattened statement")
+  }
+
   terminal.add("\x1b".bytes)
   wait_for(terminal, edit screen, "Ingredient labels")
   terminal.add("q".bytes)

@@ -12,3 +12,20 @@
 4. A label that passes names everything in the jar, once in each list, and nothing else.
 5. What I export is the text that was checked, with its allergens emphasized.
 6. My wording is never lost, whether I flatten a sauce or leave the program.
+
+## Other rules
+- A name is never guessed at. One that isn't in the recipe file is marked as unknown, and so is any sentence after the list.
+- A heading is any text up to a colon before the first comma or bracket. It's exported unchecked, and declares no allergen.
+- A line break in a statement is a space, and doesn't separate items.
+- A sauce that a list doesn't name counts as flattened if the list names all of its parts, or one that the list's own recipe lacks. Otherwise it's one omission.
+- Within one list, a sauce is either grouped or flattened, wherever it comes from. When flattening brings two lists together, the outer one decides, and its wording is kept for a repeat.
+- Flattening and regrouping sort the list, update its percentages and fill in what it left out. They're refused while that list has a name that doesn't belong, or the statement has a punctuation mistake.
+- A regrouped sauce is written with the name in its recipe's heading.
+- A percentage is of the recipe whose list it's in, to as many places as were typed, with halves rounded up.
+- An allergen is declared only by its whole name, so not by "buttermilk" or "milk-free". An ingredient's brackets may hold only its own allergens, each perhaps after "contains" or "from".
+- A recipe's name gives it no allergens. If the allergen list names a recipe, one of its ingredients has to hold that allergen, or the file is refused.
+- The file is also refused if a recipe is empty, is defined twice, contains itself or is used without `@`, or if a name has one of `,;:()[]{}%@#`. A weight may have six decimal places.
+- Weights on screen are for one batch of the dish, rounded to a milligram. Order goes by the exact weights.
+- Any edit makes a complete label a draft again. So does loading recipes that it no longer agrees with, which gives a warning. Earlier exports stay on disk until the next export replaces them.
+- If capitals wouldn't stand out in the exported text, allergens are also put between asterisks.
+- Drafts are saved every second and on exit, under the dish's name, so a renamed dish starts a new one. A draft that someone else has changed meanwhile isn't overwritten. Whatever can't be saved is printed on exit, with exit code 1.

@@ -44,6 +44,8 @@ proof fn none_is_hidden_in_first(pantry: Pantry, recipe: Int, count: Int, ingred
 
   if pantry.foods[recipe].parts.get(count - 1) is some(part) {
     none_is_hidden_in_first(pantry, recipe, count - 1, ingredient)
+
+    // The induction goes along the recipe's parts, and down into each one.
     no_allergen_is_hidden(pantry, part.food, ingredient)
   }
 }
@@ -79,6 +81,8 @@ pub fn list_parts(pantry: Pantry, whole: Portion, flattened: Set<FoodId>) -> Lis
   add_parts(pantry, edit portions, whole)
   loop {
     invariant has_no_repeats(portions)
+
+    // Each step swaps a sauce for exactly what it's made of.
     invariant every ingredient: FoodId {
       total(pantry, portions, ingredient) == amount(pantry, whole, ingredient)
     }

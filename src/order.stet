@@ -27,16 +27,8 @@ pub fn in_place(weights: [Nat]) -> List<Bool> {
   lengths = longest_runs(weights)
   var stays = List.filled(weights.size, false), wanted = lengths.max() else 0, floor = Nat.zero()
   for at in reverse 0..weights.size {
-    invariant stays.size == weights.size
-    invariant every i in 0..at { not stays[i] }
     invariant every i in at..weights.size {
       if stays[i] { weights[i].value() <= floor.value() }
-    }
-
-    invariant every i in at..weights.size {
-      every j in at..i {
-        if stays[j] and stays[i] { weights[j].value() >= weights[i].value() }
-      }
     }
 
     invariant if is_heaviest_first(weights) {
@@ -62,7 +54,6 @@ fn longest_runs(weights: [Nat]) -> List<Int> {
 
   var lengths = List<Int>()
   for at, weight in weights {
-    invariant lengths.size == at
     invariant if is_heaviest_first(weights) {
       every i, length in lengths { length == i + 1 }
     }

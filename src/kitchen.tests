@@ -1,0 +1,88 @@
+// Generated recipes, and a plain model of what makes a statement right for them. The model works
+// from the top down in whole numbers, and calls none of the program's code.
+
+// The last four are recipes, each made of earlier foods, and the last of all is the dish.
+pub const names: List<Text> = ["salt", "oil", "egg", "tahini", "stock", "paste", "sauce", "dish"]
+pub const ingredient_count = 4
+pub const tahini = 3
+pub const sauces: List<Int> = [4, 5, 6]
+pub const dish = 7
+
+// A batch weighs at most 12, so this can be divided by four batches' weights in turn.
+pub const dish_weight = 27_720 * 27_720 * 27_720 * 27_720
+
+// Small weights make ties common.
+type Grams = Int where 1 <= it <= 3
+type Lines = List<(u8, Grams)> where 1 <= it.size <= 4
+pub type Kitchen { recipes: [Lines; 4] }
+
+// One item of a statement. Its food is none if the name isn't in the recipe file.
+pub data Entry { food: Int?, words: Text, names_allergens: Bool = true, parts: List<Entry> = [] }
+
+pub fn is_recipe(food: Int) -> Bool { food >= ingredient_count }
+
+fn Kitchen.lines(self, recipe: Int) -> List<(Int, Int)> {
+  @recipes[recipe - ingredient_count].map(
+    ((choice, grams)) => (recipe - 1 - choice % recipe, Int(grams))
+  )
+}
+
+pub fn Kitchen.file(self) -> Text {
+  var text = "[Allergens]\negg\nsesame: tahini\n"
+  for recipe in reverse ingredient_count..names.size {
+    text.add("[{names[recipe]}]\n")
+    for (food, grams) in @lines(recipe) {
+      text.add("{grams} g {if is_recipe(food) { "@" } else { "" }}{names[food]}\n")
+    }
+  }
+
+  text
+}
+
+// Returns the weight of each food in some of a recipe.
+pub fn Kitchen.pour(self, recipe: Int, weight: Int, flattened: [Int]) -> Map<Int, Int> {
+  var shares = Map<Int, Int>()
+  batch = @lines(recipe).sum(((_, grams)) => grams)
+  for (food, grams) in @lines(recipe) {
+    share = weight / batch * grams
+    if flattened.has(food) {
+      for part, amount in @pour(food, share, flattened) { shares.get_or_insert(part, 0) += amount }
+    } else {
+      shares.get_or_insert(food, 0) += share
+    }
+  }
+
+  shares
+}
+
+// A list is right if it has exactly what's left once each sauce that it doesn't name is flattened.
+pub fn Kitchen.is_right(self, recipe: Int, weight: Int, entries: [Entry]) -> Bool {
+  named = entries.map(entry => entry.food else -1)
+  shares = @pour(recipe, weight, sauces.filter(sauce => not named.has(sauce)))
+  if named.sorted() != shares.keys().sorted() { return false }
+  if not named.map(food => -shares[food]).is_sorted() { return false }
+
+  for at, food in named {
+    entry = entries[at]
+    has_right_brackets = if is_recipe(food) {
+      @is_right(food, shares[food], entry.parts)
+    } else {
+      entry.parts.is_empty() and entry.names_allergens
+    }
+
+    if not has_right_brackets { return false }
+  }
+
+  true
+}
+
+pub fn text_of(entries: [Entry]) -> Text {
+  var items = List<Text>()
+  for entry in entries {
+    items.push(
+      if entry.parts.is_empty() { entry.words } else { "{entry.words} ({text_of(entry.parts)})" }
+    )
+  }
+
+  items.join(", ")
+}

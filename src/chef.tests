@@ -1,8 +1,34 @@
-// Writes statements for generated recipes, with any grouping and any order of ties.
+// Writes statements for generated recipes, in any style, with any grouping and any order of ties.
 import sim
+import unicode
 import ./book { Book }
-import ./kitchen { Entry, Kitchen, is_recipe, names }
+import ./kitchen { Kitchen, is_recipe, names }
 import ./label { Label }
+import ./wording { Draft, Entry, Percent, Place, Written }
+
+// These are in the order of `names`.
+const spellings: List<List<Text>> = [
+  ["salt", "sea salt", "Maldon", "sea-salt*"],
+  ["oil", "oils", "Évora oil", "Evora\noil", "rapeseed"],
+  ["‹egg›", "‹eggs›", "‹EGG› yolk", "hen’s ‹egg›"],
+  ["tahini", "‹sesame› cream"],
+  ["stock", "sweet & sour stock"],
+  ["Paste"],
+  ["sauce", "‹egg› sauce"],
+  ["dish"],
+]
+
+const tahini_notes: List<Text> = [
+  " (‹sesame›, ‹tree nuts›)",
+  " [contains ‹tree nuts› and ‹SESAME›]",
+  "(from ‹sesame›; ‹tree-nut›)",
+]
+
+const describing_words: List<Text> = [
+  "", "", "", "organic ", "British ", "our own organic ", "washed and dried ",
+]
+
+const headings: List<Text> = ["", "Ingredients: ", "<b>Egg & more</b>:\n", " "]
 
 type Mistake =
   | swap
@@ -12,52 +38,77 @@ type Mistake =
   | add_unknown
   | no_brackets
   | stray_brackets
-  | hide_allergen
+  | wrong_percent
 
 // What she takes for a mistake may not be one, as when she swaps a tie. Only the model can say.
-pub data Chef { kitchen: Kitchen, makes_mistakes: Bool = false }
+pub data Chef { kitchen: Kitchen, makes_mistakes: Bool = false, uses_capitals: Bool = false }
 
-pub fn Chef.write(self) -> List<Entry> { @write_list(kitchen.dish, kitchen.dish_weight) }
+pub fn Chef.write(self) -> Draft {
+  list = @write_list(kitchen.dish, kitchen.dish_weight)
+  Draft { heading: pick(headings), list, ending: pick(["", ".", ". \n"]) }
+}
 
 pub fn Chef.label(self, text: Str) -> Label {
   book = Frozen.of(Book.read(@kitchen.file()))
   Label.new(book, book.dishes[0], text)
 }
 
-fn Chef.write_list(self, recipe: Int, weight: Int) -> List<Entry> {
+fn pick(texts: [Text]) -> Text { sim.one_of(texts) }
+
+fn Chef.write_list(self, recipe: Int, weight: Int) -> Written {
   shares = @kitchen.pour(recipe, weight, kitchen.sauces.filter(_ => Sim.below(2) == 1))
   var entries = List<Entry>()
   for (_, _, food) in shares.map((food, share) => (-share, Sim.below(4), food)).sorted() {
-    entries.push(@write_entry(food, shares[food]))
+    entries.push(@write_entry(food, shares[food], weight))
   }
 
+  entries[0].has_opening_capital = Sim.below(2) == 1
   if @makes_mistakes and Sim.below(3) == 1 { @spoil(edit entries) }
-  entries
+
+  separator = pick([", ", "; ", ",", ",\n"])
+  last_separator = pick([separator, separator, " and ", " & ", ", and "])
+  Written { entries, separator, last_separator, brackets: pick(["()", "[]", `{}`]) }
 }
 
-fn Chef.write_entry(self, food: Int, weight: Int) -> Entry {
-  Entry {
-    food,
-    words: if food == kitchen.tahini { "tahini (sesame)" } else { names[food] },
-    parts: if is_recipe(food) { @write_list(food, weight) } else { [] },
+fn Chef.write_entry(self, food: Int, share: Int, whole: Int) -> Entry {
+  var entry = Entry { food, name: pick(describing_words) + pick(spellings[food]) }
+  if food == kitchen.tahini { entry.notes = pick(tahini_notes) }
+  if is_recipe(food) {
+    entry.parts = @write_list(food, share)
+
+    // Whatever it's called, a sauce holds only the allergens of its ingredients.
+    if not @kitchen.holds(food, kitchen.egg) { entry.name = wording.unmarked(entry.name) }
   }
+
+  if @uses_capitals {
+    (entry.name, entry.notes) = (unicode.upper(entry.name), unicode.upper(entry.notes))
+  }
+
+  if Sim.below(3) == 1 {
+    style = Percent {
+      place: sim.one_of(Place.all),
+      decimals: Sim.below(3),
+      point: pick([".", ","]),
+    }
+
+    entry.percent = style.of(share, whole)
+  }
+
+  entry
 }
 
 fn Chef.spoil(self, edit entries: List<Entry>) {
   (at, place) = (Sim.below(entries.size), Sim.below(entries.size + 1))
+  careful = Chef { ..self, makes_mistakes: false }
+  extra = careful.write_entry(Sim.below(names.size), kitchen.dish_weight, kitchen.dish_weight)
   match sim.one_of(Mistake.all) {
     :swap => entries.swap(0, at)
     :leave_out => _ = entries.remove(at)
     :repeat => entries.insert(place, entries[at])
-    :add_food => entries.insert(
-      place,
-      Chef { kitchen: @kitchen }.write_entry(Sim.below(names.size), kitchen.dish_weight),
-    )
-    :add_unknown => entries.insert(place, Entry { food: none, words: "love" })
-    :no_brackets => entries[at].parts = []
-    :stray_brackets => entries[at].parts = [@write_entry(0, 1)]
-    :hide_allergen => if entries[at].food == kitchen.tahini {
-      entries[at] = Entry { ..entries[at], words: "tahini", names_allergens: false }
-    }
+    :add_food => entries.insert(place, extra)
+    :add_unknown => entries.insert(place, Entry { food: none, name: "love" })
+    :no_brackets => (entries[at].notes, entries[at].parts) = ("", Written {})
+    :stray_brackets => entries[at].parts = Written { entries: [Entry { food: 0, name: "salt" }] }
+    :wrong_percent => if edit entries[at].percent is some(percent) { percent.units += 1 }
   }
 }

@@ -1,9 +1,11 @@
 // Generated recipes, and a plain model of what makes a statement right for them. The model works
 // from the top down in whole numbers, and calls none of the program's code.
+import ./wording { Written }
 
 // The last four are recipes, each made of earlier foods, and the last of all is the dish.
-pub const names: List<Text> = ["salt", "oil", "egg", "tahini", "stock", "paste", "sauce", "dish"]
+pub const names: List<Text> = ["salt", "oil", "egg", "tahini", "stock", "Paste", "sauce", "dish"]
 pub const ingredient_count = 4
+pub const egg = 2
 pub const tahini = 3
 pub const sauces: List<Int> = [4, 5, 6]
 pub const dish = 7
@@ -16,8 +18,22 @@ type Grams = Int where 1 <= it <= 3
 type Lines = List<(u8, Grams)> where 1 <= it.size <= 4
 pub type Kitchen { recipes: [Lines; 4] }
 
-// One item of a statement. Its food is none if the name isn't in the recipe file.
-pub data Entry { food: Int?, words: Text, names_allergens: Bool = true, parts: List<Entry> = [] }
+const name_lists = """
+  [Allergens]
+  egg
+  sesame: tahini
+  tree nuts: tahini
+  [Other names]
+  salt: sea salt, Maldon
+  oil: Évora oil, rapeseed
+  egg: egg yolks, hen's egg
+  tahini: sesame cream
+  stock: sweet and sour stock
+  sauce: egg sauce
+  [Describing words]
+  organic, our own, British, washed and dried
+
+  """
 
 pub fn is_recipe(food: Int) -> Bool { food >= ingredient_count }
 
@@ -28,7 +44,7 @@ fn Kitchen.lines(self, recipe: Int) -> List<(Int, Int)> {
 }
 
 pub fn Kitchen.file(self) -> Text {
-  var text = "[Allergens]\negg\nsesame: tahini\n"
+  var text = copy name_lists
   for recipe in reverse ingredient_count..names.size {
     text.add("[{names[recipe]}]\n")
     for (food, grams) in @lines(recipe) {
@@ -55,34 +71,32 @@ pub fn Kitchen.pour(self, recipe: Int, weight: Int, flattened: [Int]) -> Map<Int
   shares
 }
 
+pub fn Kitchen.holds(self, food: Int, ingredient: Int) -> Bool {
+  if is_recipe(food) {
+    @pour(food, dish_weight, sauces).has(ingredient)
+  } else {
+    food == ingredient
+  }
+}
+
 // A list is right if it has exactly what's left once each sauce that it doesn't name is flattened.
-pub fn Kitchen.is_right(self, recipe: Int, weight: Int, entries: [Entry]) -> Bool {
-  named = entries.map(entry => entry.food else -1)
+pub fn Kitchen.is_right(self, recipe: Int, weight: Int, list: Written) -> Bool {
+  named = list.entries.map(entry => entry.food else -1)
   shares = @pour(recipe, weight, sauces.filter(sauce => not named.has(sauce)))
   if named.sorted() != shares.keys().sorted() { return false }
   if not named.map(food => -shares[food]).is_sorted() { return false }
 
   for at, food in named {
-    entry = entries[at]
+    entry = list.entries[at]
+    if entry.percent is some(typed) and typed != typed.of(shares[food], weight) { return false }
     has_right_brackets = if is_recipe(food) {
       @is_right(food, shares[food], entry.parts)
     } else {
-      entry.parts.is_empty() and entry.names_allergens
+      entry.parts.entries.is_empty() and (food != tahini or entry.notes != "")
     }
 
     if not has_right_brackets { return false }
   }
 
   true
-}
-
-pub fn text_of(entries: [Entry]) -> Text {
-  var items = List<Text>()
-  for entry in entries {
-    items.push(
-      if entry.parts.is_empty() { entry.words } else { "{entry.words} ({text_of(entry.parts)})" }
-    )
-  }
-
-  items.join(", ")
 }

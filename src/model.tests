@@ -2,7 +2,7 @@
 import big { Nat }
 import sim
 import ./chef { Chef }
-import ./kitchen { Kitchen, dish, dish_weight, names, text_of }
+import ./kitchen { Kitchen, dish, dish_weight, names }
 import ./label { Label }
 import ./rewrite
 
@@ -24,18 +24,18 @@ fn expect_same_totals(recipes: Kitchen, label: Label) {
 }
 
 test "a label can be completed exactly when it has no mistake" (recipes: Kitchen) {
-  chef = Chef { kitchen: recipes, makes_mistakes: true }
+  chef = Chef { kitchen: recipes, makes_mistakes: true, uses_capitals: Sim.below(4) == 1 }
   var label = chef.label("")
   for _ in 0..4 {
-    entries = chef.write()
-    label.set_text(text_of(entries))
-    expect label.mark_complete() == recipes.is_right(dish, dish_weight, entries)
+    draft = chef.write()
+    label.set_text(draft.text())
+    expect label.mark_complete() == recipes.is_right(dish, dish_weight, draft.list)
   }
 }
 
 test "flattening and regrouping keep a label correct, and its totals the same" (recipes: Kitchen) {
   chef = Chef { kitchen: recipes }
-  var label = chef.label(text_of(chef.write()))
+  var label = chef.label(chef.write().text())
   expect label.mark_complete()
   for _ in 0..6 {
     sauces = label.report.rows.filter(row => label.book.is_recipe(row.food))

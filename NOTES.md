@@ -20,6 +20,7 @@
 - A sauce that a list doesn't name counts as flattened if the list names all of its parts, or one that the list's own recipe lacks. Otherwise it's one omission.
 - Within one list, a sauce is either grouped or flattened, wherever it comes from. When flattening brings two lists together, the outer one decides, and its wording is kept for a repeat.
 - Flattening and regrouping sort the list, update its percentages and fill in what it left out. They're refused while that list has a name that doesn't belong, or the statement has a punctuation mistake.
+- A list's opening capital stays at its start. The item that had it keeps it too if the recipe file spells it that way, or if its first word has other capitals.
 - A regrouped sauce is written with the name in its recipe's heading.
 - A percentage is of the recipe whose list it's in, to as many places as were typed, with halves rounded up.
 - An allergen is declared only by its whole name, so not by "buttermilk" or "milk-free". An ingredient's brackets may hold only its own allergens, each perhaps after "contains" or "from".

@@ -1,4 +1,5 @@
 // The chef's recipes, and the names that she may use for what's in them.
+import unicode
 import ./allergens { Allergen, AllergenId }
 import ./foods { FoodId, Line, Pantry }
 import ./recipe_file { Mistake, NameList, Recipe }
@@ -13,6 +14,8 @@ pub type Book {
   pub readonly joined_names: List<List<Word>> = [],
   ids: Map<Text, FoodId> = Map(),
   describing_words: List<List<Word>>,
+  // The keys of the names and describing words that the file begins with a capital.
+  capitalized: Set<Text> = Set(),
 }
 
 // What's known while a Book is read. The keys are those of names.
@@ -37,7 +40,9 @@ pub fn Book.read(text: Str) -> Book {
     book.note_if_joined(words.split(phrase))
   }
 
+  for phrase in file.describing_words { book.note_if_capitalized(phrase) }
   for recipe in file.recipes {
+    book.note_if_capitalized(recipe.name)
     dish = book.add_recipe(recipe, edit index)
     book.dishes.push(dish)
   }
@@ -66,6 +71,15 @@ pub fn Book.find(self, name: [Word]) -> FoodId? {
       .max()
     start += skipped
   }
+}
+
+// Returns whether the recipe file gives a capital to the start of this name, as in "British beef".
+pub fn Book.has_capital(self, name: [Word]) -> Bool {
+  for end in 1..=name.size {
+    if @capitalized.has(words.key_of(name[..end])) { return true }
+  }
+
+  false
 }
 
 fn read_allergens(lists: [NameList]) -> List<Allergen> {
@@ -183,9 +197,16 @@ fn Book.add_names(edit self, food: FoodId, names: [Text]) {
     phrase = words.split(name)
     @ids[words.key_of(phrase)] = food
     @note_if_joined(phrase)
+    @note_if_capitalized(name)
   }
 }
 
 fn Book.note_if_joined(edit self, phrase: [Word]) {
   if phrase.any(word => word.key == "and") { @joined_names.push(phrase) }
+}
+
+fn Book.note_if_capitalized(edit self, name: Str) {
+  if name.chars.first() is some(char) and unicode.is_upper(char) {
+    _ = @capitalized.add(words.key(name))
+  }
 }

@@ -2,9 +2,12 @@
 import big { Nat }
 import sim
 import ./chef { Chef }
-import ./kitchen { Kitchen, dish, dish_weight, names }
+import ./kitchen { Kitchen, dish, dish_weight, is_recipe, names }
 import ./label { Label }
+import ./regrouping { Described }
 import ./rewrite
+import ./samples
+import ./wording { Written }
 
 // Adds up each ingredient over all of the label's lists, and compares that with the recipes.
 fn expect_same_totals(recipes: Kitchen, label: Label) {
@@ -55,5 +58,46 @@ test "flattening and regrouping keep a label correct, and its totals the same" (
     expect label.report.listings.any(listing => {
       listing.span.start == place and listing.flattened.has(row.food) != was_flattened
     })
+  }
+}
+
+// Flattens or regroups some sauce at any depth, in both the model and the label, if there is one.
+// Returns the model's new list.
+fn change_both(model: Described, edit label: Label, listing: Size) -> Written {
+  choices = model.flattened() + model.list.entries.filter_map(entry => entry.food).filter(is_recipe)
+  if choices.is_empty() { return model.list }
+
+  sauce = sim.one_of(choices)
+  (book, report) = (copy label.book, copy label.report)
+  food = samples.food_named(book, names[sauce])
+  row = report.rows.first_where(row => row.listing == listing and row.food == food)
+    else panic("each sauce has a row")
+  at = model.list.entries.find_where(entry => entry.food == sauce) else {
+    label.set_text(rewrite.regroup(book, report, row).applied_to(report.text))
+    return model.regroup(sauce)
+  }
+
+  if Sim.below(3) == 1 {
+    inner = report.listings.find_where(other => other.list == row.item?.sublist)
+      else panic("each sauce has a list")
+    var list = copy model.list
+    list.entries[at].parts = change_both(model.sublist(at), edit label, inner)
+    return list
+  }
+
+  label.set_text(rewrite.flatten(book, report, row).applied_to(report.text))
+  model.flatten(at)
+}
+
+test "flattening and regrouping keep her wording, and write the right percentages" (
+  recipes: Kitchen,
+) {
+  chef = Chef { kitchen: recipes, uses_capitals: Sim.below(4) == 1 }
+  var draft = chef.write(), label = chef.label(draft.text())
+  for _ in 0..6 {
+    model = Described { kitchen: recipes, recipe: dish, weight: dish_weight, list: draft.list }
+    draft.list = change_both(model, edit label, 0)
+    expect label.text() == draft.text()
+    expect recipes.is_right(dish, dish_weight, draft.list)
   }
 }

@@ -141,15 +141,18 @@ fn Writer.wording(self, portion: Portion, whole: Portion) -> Text {
       @report.text[item.span.start..number.start] + share + @report.text[number.end..item.span.end]
   }
 
-  // "Rice" loses its capital when it no longer comes first, but "Dijon mustard" and "RICE" don't.
-  is_first = item.span.start == @start
-  is_common_noun =
-    starts_with(@book.name(portion.food), unicode.is_lower) and written != unicode.upper(written)
-  if is_first and is_common_noun and @is_sentence() {
+  if item.span.start == @start and @is_sentence() and not @keeps_capital(item) {
     return with_first_letter(written, unicode.lower_char)
   }
 
   written
+}
+
+// "Rice" loses its capital when it no longer comes first, but "Dijon mustard" and "WHEAT flour"
+// don't.
+fn Writer.keeps_capital(self, item: Item) -> Bool {
+  first_word = item.name[0].span.cut_from(@report.text)
+  @book.has_capital(item.name) or first_word.char_list()[1..].any(unicode.is_upper)
 }
 
 // Returns whether she began the list with a capital, and doesn't give one to every item.

@@ -47,6 +47,18 @@ test "the opening capital stays at the start" {
   expect after(recipes, "Oil, rice", :regroup, "b") == "Rice, oil, B (oil)"
 }
 
+test "a capital that isn't just the opening one is kept" {
+  recipes = "[A]\n5 g flour\n4 g oil\n3 g @b\n[B]\n1 g oil\n[Describing words]\nBritish, plain\n"
+    + "[Other names]\nflour: wheat flour, Manitoba"
+  (typed, moved) = each(
+    ("WHEAT flour", "WHEAT flour"),
+    ("British flour", "British flour"),
+    ("Manitoba", "Manitoba"),
+    ("Plain Manitoba", "plain Manitoba"),
+  )
+  expect after(recipes, "{typed}, oil, b (oil)", :flatten, "b") == "Oil, {moved}"
+}
+
 test "what's missing from the list is filled in, with its allergens" {
   expect after(samples.recipes, "chicken, Caesar dressing", :flatten, "Caesar dressing")
     == "chicken, romaine lettuce, Mayonnaise, parmesan (milk), lemon juice, Worcestershire sauce, "

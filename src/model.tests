@@ -101,3 +101,26 @@ test "flattening and regrouping keep her wording, and write the right percentage
     expect recipes.is_right(dish, dish_weight, draft.list)
   }
 }
+
+test "rewriting a label that has mistakes never drops a word that it doesn't know" (
+  recipes: Kitchen,
+) {
+  chef = Chef { kitchen: recipes, makes_mistakes: true }
+  var label = chef.label("")
+  for _ in 0..4 {
+    label.set_text(chef.write().text())
+    (book, report) = (label.book, label.report)
+    for row in report.rows.filter(row => book.is_recipe(row.food)) {
+      change = (if row.mark is :flattened {
+        rewrite.regroup(book, report, row)
+      } else {
+        rewrite.flatten(book, report, row)
+      }) catch refusal {
+        expect not report.findings.is_empty() and refusal is :would_lose(_) | :bad_punctuation
+        continue
+      }
+
+      expect change.applied_to(report.text).count("love") >= report.text.count("love")
+    }
+  }
+}

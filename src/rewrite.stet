@@ -2,7 +2,7 @@
 // how a label is grouped, so undoing the edit undoes the grouping too.
 import unicode
 import ./book { Book }
-import ./check { Report, Row }
+import ./check { Finding, Report, Row }
 import ./foods { FoodId, Portion }
 import ./grouping
 import ./statement { Item }
@@ -89,22 +89,51 @@ fn has_and(gap: Str) -> Bool { not words.key(gap).is_empty() }
 fn Writer.learn_wording(edit self, listing: Size) {
   belonging = Set.of(@report.rows.filter(row => row.listing == listing).map(row => row.food))
   for item in @report.statement.lists[@report.listings[listing].list] {
-    if @book.find(item.name) is some(food) and belonging.has(food) {
-      if not @typed.has(food) { @typed[food] = item }
-    } else {
-      fail Refusal.would_lose(item.name_span.cut_from(@report.text))
-    }
+    food = @book.find(item.name) else continue
+    if belonging.has(food) and not @typed.has(food) { @typed[food] = item }
   }
 }
 
 fn Writer.edit_for(self, listing: Size, regrouped: FoodId?) -> Edit {
   (whole, span) = (@report.listings[listing].whole, @report.listings[listing].span)
-  var items = @sorted_parts(whole).map(portion => {
-    if portion.food == regrouped { @with_sublist(portion) } else { @wording(portion, whole) }
-  })
+  var items = List<Text>(), written = List<Portion>()
+  for portion in @sorted_parts(whole) {
+    if portion.food == regrouped {
+      parts = @sorted_parts(portion)
+      items.push(@with_sublist(portion, parts))
+      written.append(parts)
+    } else {
+      items.push(@wording(portion, whole))
+      written.push(portion)
+    }
+  }
 
+  @refuse_loss(span, written.filter_map(portion => @typed.get(portion.food)?.span))
   if @is_sentence() { items[0] = with_first_letter(items[0], unicode.title_char) }
   Edit { span, replacement: @join(items) }
+}
+
+// A repeat can be dropped, but not words that the recipes don't account for, however deep they are
+// in its brackets.
+fn Writer.refuse_loss(self, replaced: Span, kept: [Span]) {
+  for finding in @report.findings {
+    if @marks_own_words(finding)
+        and replaced.covers(finding.span)
+        and not kept.any(item => item.covers(finding.span)) {
+      fail Refusal.would_lose(finding.span.cut_from(@report.text))
+    }
+  }
+}
+
+fn Writer.marks_own_words(self, finding: Finding) -> Bool {
+  match finding.problem {
+    :unknown_name | :stray(_, _) | :false_note(_) => true
+    // A repeat's brackets aren't checked, so anything may be in them.
+    :repeated(_) => @report.statement.lists.any(list => {
+      list.any(item => item.name_span == finding.span and item.sublist is not none)
+    })
+    else => false
+  }
 }
 
 fn Writer.join(self, items: [Text]) -> Text {
@@ -126,9 +155,9 @@ fn Writer.sorted_parts(self, whole: Portion) -> List<Portion> {
   @book.pantry.heaviest_first(portions)
 }
 
-fn Writer.with_sublist(self, sauce: Portion) -> Text {
-  parts = @sorted_parts(sauce).map(portion => @wording(portion, sauce))
-  "{@book.name(sauce.food)} ({parts.join(@separator)})"
+fn Writer.with_sublist(self, sauce: Portion, parts: [Portion]) -> Text {
+  items = parts.map(portion => @wording(portion, sauce))
+  "{@book.name(sauce.food)} ({items.join(@separator)})"
 }
 
 fn Writer.wording(self, portion: Portion, whole: Portion) -> Text {

@@ -78,3 +78,12 @@ test "her last \"and\" isn't kept where it would make two names into one" {
   recipes = "[A]\n5 g salt\n3 g @b\n[B]\n1 g pepper\n[Salt and pepper]\n1 g salt"
   expect after(recipes, "salt and b (pepper)", :flatten, "b") == "salt, pepper"
 }
+
+test "words inside a repeat aren't dropped with it" {
+  expect salad("salt, brine (water, salt (from Essex))", :flatten, "brine") fails :would_lose(
+    "from Essex"
+  )
+  expect salad("brine (water, salt), brine (love)", :flatten, "brine") fails :would_lose("brine")
+  expect salad("salt (from Essex), brine (water, salt), salt", :flatten, "brine")
+    == "leaves, Dressing, water, herbs, salt (from Essex), pepper"
+}

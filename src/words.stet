@@ -6,6 +6,8 @@ pub data Span { start: Size, end: Size }
 
 pub fn Span.cut_from(self, text: Str) -> Str { text[@start..@end] }
 
+pub fn Span.covers(self, other: Span) -> Bool { @start <= other.start and other.end <= @end }
+
 // `plain` is the word without capitals, accents or apostrophes, and `key` is that in the singular.
 pub data Word { span: Span, plain: Text, key: Text }
 

@@ -137,15 +137,29 @@ fn Writer.marks_own_words(self, finding: Finding) -> Bool {
 }
 
 fn Writer.join(self, items: [Text]) -> Text {
-  [.., next_to_last, last] = items else return items.join(@separator)
+  [.., next_to_last, last] = items else return @separated(items)
 
   // "salt and pepper" would be read as one item if some food has that name.
   ending = next_to_last + @last_separator + last
-  if statement.parse(ending, @book.joined_names).lists[statement.main_list].size != 2 {
-    return items.join(@separator)
+  if statement.parse(ending, @book.joined_names).lists[statement.main_list].size != 2
+      or @last_separator == @separator {
+    return @separated(items)
   }
 
-  items[..items.size - 1].join(@separator) + @last_separator + last
+  @separated(items[..items.size - 1]) + @last_separator + last
+}
+
+fn Writer.separated(self, items: [Text]) -> Text {
+  var text = ""
+  for at, item in items {
+    if at > 0 { text.add(@separator) }
+
+    // "flour 00,40% oil" would be read as 0.4%.
+    if text.bytes is [.., '0'..='9', ','] and item.bytes is ['0'..='9', ..] { text.add(" ") }
+    text.add(item)
+  }
+
+  text
 }
 
 // Ties stay in the order that she typed them.
@@ -157,7 +171,7 @@ fn Writer.sorted_parts(self, whole: Portion) -> List<Portion> {
 
 fn Writer.with_sublist(self, sauce: Portion, parts: [Portion]) -> Text {
   items = parts.map(portion => @wording(portion, sauce))
-  "{@book.name(sauce.food)} ({items.join(@separator)})"
+  "{@book.name(sauce.food)} ({@separated(items)})"
 }
 
 fn Writer.wording(self, portion: Portion, whole: Portion) -> Text {

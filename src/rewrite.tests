@@ -87,3 +87,11 @@ test "words inside a repeat aren't dropped with it" {
   expect salad("salt (from Essex), brine (water, salt), salt", :flatten, "brine")
     == "leaves, Dressing, water, herbs, salt (from Essex), pepper"
 }
+
+test "a number in a name doesn't run into the next item's percentage" {
+  recipes = "[A]\n5 g flour 00\n4 g @b\n[B]\n1 g oil"
+  expect after(recipes, "flour 00,b (100% oil)", :flatten, "b") == "flour 00, 44% oil"
+
+  dough = "[A]\n1 g @dough\n[Dough]\n3 g flour 00\n1 g oil"
+  expect after(dough, "25% oil,flour 00", :regroup, "dough") == "Dough (flour 00, 25% oil)"
+}

@@ -1,6 +1,7 @@
 // A label's statement as it's printed, with its allergens emphasized.
 import markup
 import unicode
+import ./check { Report }
 import ./label { Label }
 
 data Piece { text: Str, is_allergen: Bool }
@@ -10,12 +11,13 @@ pub fn plain_text(label: Label) -> Text {
   pieces = pieces_of(label)
   has_lower_case =
     pieces.any(piece => not piece.is_allergen and piece.text.chars.any(unicode.is_lower))
+  capitals_stand_out = has_lower_case and not is_in_capitals(label.report)
   var text = ""
   for piece in pieces {
     capitals = unicode.upper(piece.text)
     if not piece.is_allergen {
       text.add(piece.text)
-    } else if has_lower_case and capitals.chars.any(unicode.is_upper) {
+    } else if capitals_stand_out and capitals.chars.any(unicode.is_upper) {
       text.add(capitals)
     } else {
       text.add("*{capitals}*")
@@ -23,6 +25,20 @@ pub fn plain_text(label: Label) -> Text {
   }
 
   "{text.trim()}\n"
+}
+
+// Returns whether at least half of the other words in its names are in capitals. Small letters in a
+// heading or an "and" don't make an allergen stand out from those.
+fn is_in_capitals(report: Report) -> Bool {
+  others = report.statement.lists
+    .flat_map(list => list.flat_map(item => item.name))
+    .filter(word => not report.mentions.any(mention => mention.span.covers(word.span)))
+    .map(word => word.span.cut_from(report.text))
+  small = others.count(word => word.chars.any(unicode.is_lower))
+  capitals = others.count(
+    word => word == unicode.upper(word) and word.char_list().count(unicode.is_upper) > 1
+  )
+  capitals > 0 and capitals >= small
 }
 
 // Allergens are in bold.

@@ -47,7 +47,7 @@ pub fn Draft.marked(self) -> Text { @heading + @list.marked() + @ending }
 
 pub fn unmarked(text: Str) -> Text { text.replace("‹", "").replace("›", "") }
 
-fn Written.marked(self) -> Text {
+pub fn Written.marked(self) -> Text {
   var text = ""
   for at, entry in @entries {
     if at > 0 {

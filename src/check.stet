@@ -51,7 +51,15 @@ pub data Report {
 // An item that names a portion which belongs in its list.
 type Match { item: Item, portion: Portion }
 
+pub spec fn is_in_text_order(mentions: [Mention]) -> Bool {
+  every i in 0..mentions.size {
+    every j in 0..i { mentions[j].span.start <= mentions[i].span.start }
+  }
+}
+
 pub fn check(book: Book, dish: FoodId, text: Str) -> Report {
+  claim is_in_text_order(result.mentions)
+
   var report = Report { text, statement: statement.parse(text, book.joined_names) }
   report.findings =
     report.statement.slips.map(((slip, span)) => Finding { problem: :punctuation(slip), span })

@@ -1,7 +1,7 @@
 // A label's statement as it's printed, with its allergens emphasized.
 import markup
 import unicode
-import ./check { Report }
+import ./check { Mention, Report }
 import ./label { Label }
 
 data Piece { text: Str, is_allergen: Bool }
@@ -57,13 +57,37 @@ pub fn html(label: Label) -> Html {
     """
 }
 
+spec fn start_of(pieces: [Piece], at: Int) -> Int {
+  pieces.first_items(at).sum(piece => piece.text.size)
+}
+
+// Each byte is emphasized if it's in one of these mentions of an allergen, and not otherwise.
+spec fn emphasizes_just(pieces: [Piece], mentions: [Mention]) -> Bool {
+  every at, piece in pieces {
+    every byte in start_of(pieces, at)..start_of(pieces, at) + piece.text.size {
+      piece.is_allergen == any mention in mentions { mention.span.start <= byte < mention.span.end }
+    }
+  }
+}
+
+// Both exports are made of these.
 fn pieces_of(label: Label) -> List<Piece> {
-  text = label.text()
+  // They spell out the statement, with nothing added, dropped or moved.
+  claim result.flat_map(piece => piece.text.bytes) == label.text().bytes
+  claim emphasizes_just(result, label.report.mentions)
+
+  (text, mentions) = (label.text(), label.report.mentions)
   var pieces = List<Piece>(), done = 0
-  for mention in label.report.mentions {
+  for next, mention in mentions {
+    invariant 0 <= done <= text.size
+      and pieces.flat_map(piece => piece.text.bytes) == text.bytes[..done]
+    invariant done == pieces.sum(piece => piece.text.size)
+    invariant every i in 0..next { mentions[i].span.end <= max(mentions[i].span.start, done) }
+    invariant emphasizes_just(pieces, mentions)
+
     // Two allergens' names can overlap, as "nuts" and "tree nuts" do.
     (start, end) = (max(mention.span.start, done), mention.span.end)
-    if end <= done { continue }
+    if end <= start { continue }
     pieces.push(Piece { text: text[done..start], is_allergen: false })
     pieces.push(Piece { text: text[start..end], is_allergen: true })
     done = end

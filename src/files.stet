@@ -85,6 +85,14 @@ fn Store.save(edit self, label: Label) {
 // Writes a label as plain text and as a web page, and returns where the text is.
 pub fn Store.export(self, label: Label) -> Path {
   claim if not label.is_complete { io.save never called }
+  claim if succeeds {
+    io.save(_, export.plain_text(label).bytes) returned _
+      and io.save(_, export.html(label).text().bytes) returned _
+  }
+
+  claim before io.save(_, contents) {
+    contents == export.plain_text(label).bytes or contents == export.html(label).text().bytes
+  }
 
   if not label.is_complete { fail Failure { message: "mark the label complete first" } }
   stem = file_stem(label.name())

@@ -13,6 +13,7 @@ pub type Label {
   pub readonly is_complete: Bool = false,
 }
   claim @dish < @book.pantry.foods.size
+  claim check.is_in_text_order(@report.mentions)
   claim if @is_complete { @report.findings.is_empty() }
   claim if @is_complete {
     every allergen in @book.pantry.foods[@dish].allergens { is_named(@book, @report, allergen) }

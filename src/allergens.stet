@@ -21,6 +21,7 @@ pub fn Allergen.new(name: Str, sources: [Text], exceptions: [Text]) -> Allergen 
   for term in terms {
     key = words.key(term)
     fragments.extend([key, key.replace(" ", ""), words.plain(term)])
+    if words.plural_stem(key) is some(stem) { _ = fragments.add(stem) }
   }
 
   Allergen {
@@ -40,7 +41,14 @@ pub fn Allergen.is_in(self, names: [Text]) -> Bool {
   if @exceptions.has_any(keys) { return false }
 
   spellings = keys.keys() + names.map(name => words.plain(name))
-  spellings.any(spelling => @fragments.any(fragment => spelling.contains(fragment)))
+  spellings.any(spelling => @fragments.any(fragment => has_fragment(spelling, fragment)))
+}
+
+// "soy beans" has "soybean". A short name would turn up by chance, as "rye" does in "celery
+// extract".
+fn has_fragment(spelling: Str, fragment: Str) -> Bool {
+  spelling.contains(fragment)
+    or (fragment.size >= 6 and spelling.replace(" ", "").contains(fragment))
 }
 
 // Returns whether one of these names is exactly the allergen's, or one of its sources'.
@@ -54,3 +62,5 @@ test "an allergen is found by its name or a source, anywhere in any of an ingred
   expect nuts.is_in(["praline", "hazelnut paste"])
   expect not nuts.is_in(["salt"]) and not nuts.is_in(["Nutmeg", "ground nutmeg"])
 }
+
+expect not Allergen.new("rye", [], []).is_in(["celery extract"])

@@ -32,7 +32,7 @@ pub fn Book.read(text: Str) -> Book {
 
   var book = Book {
     pantry: Pantry.new(),
-    allergens: read_allergens(file.allergens),
+    allergens: read_allergens(file.allergens, index),
     describing_words: file.describing_words.map(phrase => words.split(phrase)),
   }
 
@@ -82,17 +82,18 @@ pub fn Book.has_capital(self, name: [Word]) -> Bool {
   false
 }
 
-fn read_allergens(lists: [NameList]) -> List<Allergen> {
+fn read_allergens(lists: [NameList], index: Index) -> List<Allergen> {
   var allergens = List<Allergen>(), seen = Set<Text>()
   for list in lists {
     if not seen.add(words.key(list.name)) { fail repeated(list.name, list.line_number) }
 
-    var sources = List<Text>(), exceptions = List<Text>()
+    // If prawns are also called shrimp, "shrimp paste" holds what "prawn paste" does.
+    var sources = index.all_names(list.name), exceptions = List<Text>()
     for other in list.others {
       if other.lower_ascii().starts_with("not ") {
         exceptions.push(other[4..])
       } else {
-        sources.push(other)
+        sources.append(index.all_names(other))
       }
     }
 

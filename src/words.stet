@@ -34,6 +34,14 @@ pub fn key_of(phrase: [Word]) -> Text { phrase.map(word => word.key).join(" ") }
 
 pub fn plain(name: Str) -> Text { split(name).map(word => word.plain).join(" ") }
 
+// Returns what a key's plural begins with, if that may not be the key itself. The key of "chillies"
+// ends in a y, which "chillipowder" lacks.
+pub fn plural_stem(singular_key: Str) -> Text? {
+  if singular_key.strip_suffix("f") is some(root) { return "{root}ves" }
+  if singular_key.size <= 4 { return none }
+  "{try singular_key.strip_suffix("y")}i"
+}
+
 // Returns whether `text` begins with all the words of `phrase`.
 pub fn begins_with(text: [Word], phrase: [Word]) -> Bool {
   if phrase.size > text.size { return false }
@@ -77,6 +85,12 @@ fn singular(word: Str) -> Text {
     if stem.strip_suffix(ending) is some(root) { return "{root}y" }
   }
 
-  if stem.strip_suffix("leave") is some(root) { return "{root}leaf" }
+  // "octopus" has lost its s too.
+  if stem.ends_with("use") and not stem.ends_with("ouse") { return stem.trim_suffix("se") }
+
+  if ["leave", "loave", "halve"].any(ending => stem.ends_with(ending)) {
+    return "{stem.trim_suffix("ve")}f"
+  }
+
   stem
 }

@@ -13,6 +13,9 @@ test "spellings of one name have one key" {
     ("brioches", "brioche"),
     ("olives", "olive"),
     ("bay leaves", "bay leaf"),
+    ("loaves", "loaf"),
+    ("walnut halves", "walnut half"),
+    ("octopuses", "octopus"),
   )
   expect key(one) == key(other)
 }

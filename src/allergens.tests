@@ -1,0 +1,99 @@
+// Generates ingredients whose names are built around a listed name, and reads them from a file.
+import sim
+import unicode
+import ./book { Book }
+import ./label { Label }
+
+// Each has its singular and plural spellings. None is part of another, or of the words below.
+const sources: List<List<Text>> = [
+  ["oat", "oats"],
+  ["roe", "roes"],
+  ["anchovy", "anchovies"],
+  ["chilli", "chillies", "chillis"],
+  ["cookie", "cookies"],
+  ["brioche", "brioches"],
+  ["octopus", "octopuses"],
+  ["loaf", "loaves"],
+  ["crème", "creme", "cre\u{300}mes"],
+  ["ewe’s curd", "ewes curds"],
+  ["pine kernel", "Pine-Kernels", "pinekernel"],
+  ["soybean", "soybeans", "soy beans"],
+]
+
+const words_before: List<Text> = ["", "wild ", "sun-dried ", "wild"]
+const words_after: List<Text> = ["", " paste", "-mix", "powder"]
+
+fn pick(texts: [Text]) -> Text {
+  text = sim.one_of(texts)
+  if Sim.below(4) == 1 { unicode.upper(text) } else { text }
+}
+
+// Where the list has the name: as the allergen's own, as a source, or by way of another name.
+type Listed = as_allergen | as_source | by_other_name
+
+// Returns whether a label can leave out the allergen, for an ingredient that's inside a sauce.
+fn can_go_unnamed(lists: Str, ingredient: Str, typed: Str) -> Bool {
+  book = Frozen.of(Book.read("{lists}\n[Jar]\n1 g @sauce\n[Sauce]\n1 g {ingredient}"))
+  var label = Label.new(book, book.dishes[0], typed)
+  is_complete = label.mark_complete()
+  expect is_complete == book.allergens_in(label.dish).is_empty()
+  is_complete
+}
+
+test "an ingredient holds an allergen just when one of its names has a listed one" (
+  listed: Listed,
+  is_present: Bool,
+  is_other_name: Bool,
+) {
+  at = Sim.below(sources.size)
+  (term, used) = (pick(sources[at]), if is_present { at } else { (at + 1) % sources.size })
+  name = "{pick(words_before)}{pick(sources[used])}{pick(words_after)}"
+
+  // The file would be refused, for having that name on two lines.
+  if listed is :by_other_name and words.key(name) == words.key(term) { return }
+
+  // An exception for some other ingredient makes no difference.
+  lists = match listed {
+    :as_allergen => "[Allergens]\nmilk\n{term}: not tame {term}\n[Other names]\n"
+    :as_source => "[Allergens]\nmilk\nlupin: not tame {term}, {term}\n[Other names]\n"
+    :by_other_name => "[Allergens]\nlupin: altramuz\n[Other names]\naltramuz: {term}\n"
+  }
+
+  (other_names, ingredient) = if is_other_name {
+    ("filler: {name}", "filler")
+  } else {
+    ("{name}: filler", name[..])
+  }
+
+  expect can_go_unnamed(lists + other_names, ingredient, "filler") == not is_present
+}
+
+test "an exception covers one whole name, for one allergen, unless it's listed too" {
+  (allergens, ingredient, is_held) = each(
+    ("milk: butter, not peanut butter", "Peanut-Butters", false),
+    ("milk: butter, not peanut butter", "peanut butter icing", true),
+    ("milk: butter, not peanut butter", "butter", true),
+    ("milk: butter, not peanut butter\npeanuts", "peanut butter", true),
+    ("milk: butter, not butter", "butter", true),
+    ("milk: notella", "notella", true),
+  )
+  lists = "[Allergens]\n{allergens}\n[Other names]\n{ingredient}: filler"
+  expect can_go_unnamed(lists, ingredient, "filler") == not is_held
+}
+
+test "a listed name is found despite a plural or a space" {
+  (term, name) = each(
+    ("octopuses", "octopus"),
+    ("chillies", "chillipowder"),
+    ("loaf", "loavespowder"),
+    ("soybeans", "soy beans"),
+    ("pinekernel", "wildpine kernel"),
+  )
+  expect Allergen.new(term, [], []).is_in([name])
+}
+
+expect not can_go_unnamed(
+  "[Allergens]\ncrustaceans: prawns\n[Other names]\nprawns: shrimp",
+  "shrimp paste",
+  "shrimp paste",
+)

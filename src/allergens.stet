@@ -6,19 +6,38 @@ pub type AllergenId = Size
 
 pub type Allergen {
   pub readonly name: Text,
-  // The keys of its own name and its sources', and those of its exceptions.
+  // Its own name and its sources', and its exceptions, as she wrote them.
+  pub readonly terms: List<Text>,
+  pub readonly excepted: List<Text>,
+  // The keys of those.
   listed: Set<Text>,
   exceptions: Set<Text>,
   // The ways that a listed name may be spelled inside a longer one.
   fragments: List<Text>,
 }
+  claim @terms.has(@name)
+  claim every term in @terms {
+    @listed.has(words.key(term))
+      and @fragments.has(words.key(term))
+      and @fragments.has(words.plain(term))
+  }
+  claim every key in @exceptions {
+    any name in @excepted { words.key(name) == key }
+  }
 
 pub fn Allergen.new(name: Str, sources: [Text], exceptions: [Text]) -> Allergen {
+  claim result.name == name and result.excepted == exceptions
+  claim every source in sources { result.terms.has(source) }
+
   var terms = copy sources
   terms.push(name)
 
   var fragments = Set<Text>()
-  for term in terms {
+  for at, term in terms {
+    invariant every done in terms[..at] {
+      fragments.has(words.key(done)) and fragments.has(words.plain(done))
+    }
+
     key = words.key(term)
     fragments.extend([key, key.replace(" ", ""), words.plain(term)])
     if words.plural_stem(key) is some(stem) { _ = fragments.add(stem) }
@@ -27,6 +46,8 @@ pub fn Allergen.new(name: Str, sources: [Text], exceptions: [Text]) -> Allergen 
   Allergen {
     name,
     listed: keys_of(terms),
+    terms,
+    excepted: exceptions,
     exceptions: keys_of(exceptions),
     fragments: fragments.keys(),
   }
@@ -36,6 +57,25 @@ pub fn Allergen.new(name: Str, sources: [Text], exceptions: [Text]) -> Allergen 
 // enough, as in "buttermilk". That also finds egg in "eggplant", but she can see such a mistake and
 // add an exception, where she wouldn't see an allergen that was missed.
 pub fn Allergen.is_in(self, names: [Text]) -> Bool {
+  // No exception hides an ingredient that's listed by name.
+  claim if (any name in names {
+    any term in @terms { words.key(name) == words.key(term) }
+  }) {
+    result
+  }
+
+  // Otherwise only an exception for one of its whole names does.
+  claim if (every name in names {
+    every other in @excepted { words.key(name) != words.key(other) }
+  })
+      and (any name in names {
+        any term in @terms {
+          words.key(name).contains(words.key(term)) or words.plain(name).contains(words.plain(term))
+        }
+      }) {
+    result
+  }
+
   keys = keys_of(names)
   if @listed.has_any(keys) { return true }
   if @exceptions.has_any(keys) { return false }

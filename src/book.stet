@@ -17,6 +17,12 @@ pub type Book {
   // The keys of the names and describing words that the file begins with a capital.
   capitalized: Set<Text> = Set(),
 }
+  // Each ingredient has been compared with every allergen on the list.
+  claim every food in @pantry.foods {
+    if not food.is_recipe() {
+      every id, allergen in @allergens { food.allergens.has(id) == allergen.is_in(food.names) }
+    }
+  }
 
 // What's known while a Book is read. The keys are those of names.
 type Index {
@@ -183,14 +189,23 @@ fn Book.add_entry(edit self, entry: recipe_file.Entry, edit index: Index) -> Foo
   if @ids.get(key) is some(known) { return known }
 
   names = index.all_names(entry.name)
+  food = @pantry.add_ingredient(names, held_by(@allergens, names))
+  @add_names(food, names)
+  food
+}
+
+fn held_by(allergens: [Allergen], names: [Text]) -> Set<AllergenId> {
+  claim every id, allergen in allergens { result.has(id) == allergen.is_in(names) }
+
   var held = Set<AllergenId>()
-  for id, allergen in @allergens {
+  for id, allergen in allergens {
+    invariant every done in 0..id { held.has(done) == allergens[done].is_in(names) }
+    invariant every done in held { done < id }
+
     if allergen.is_in(names) { _ = held.add(id) }
   }
 
-  food = @pantry.add_ingredient(names[0], held)
-  @add_names(food, names)
-  food
+  held
 }
 
 fn Book.add_names(edit self, food: FoodId, names: [Text]) {

@@ -17,6 +17,8 @@ pub data Line { food: FoodId, nanograms: Nat }
 pub data Food {
   name: Text,
   allergens: Set<AllergenId>,
+  // All the names that an ingredient's allergens were worked out from.
+  names: List<Text> = [],
   // What one lot is made of. An ingredient has no parts.
   parts: List<Portion> = [],
   lot_weight: Nat = Nat.from_u64(1),
@@ -38,8 +40,12 @@ pub type Pantry { pub readonly foods: List<Food> = [] }
 
 pub fn Pantry.new() -> Pantry { Pantry {} }
 
-pub fn Pantry.add_ingredient(edit self, name: Str, allergens: Set<AllergenId> = Set()) -> FoodId {
-  @foods.push(Food { name, allergens })
+pub fn Pantry.add_ingredient(
+  edit self,
+  names: [Text],
+  allergens: Set<AllergenId> = Set(),
+) -> FoodId {
+  @foods.push(Food { name: names[0], allergens, names })
   @foods.size - 1
 }
 

@@ -2,7 +2,7 @@ fn line(food: FoodId, nanograms: u64) -> Line { Line { food, nanograms: Nat.from
 
 test "a part of a batch is a whole number of lots" {
   var pantry = Pantry.new()
-  (salt, oil) = (pantry.add_ingredient("salt"), pantry.add_ingredient("oil"))
+  (salt, oil) = (pantry.add_ingredient(["salt"]), pantry.add_ingredient(["oil"]))
   sauce = pantry.add_recipe("sauce", [line(salt, 1), line(oil, 2)])
   dish = pantry.add_recipe("dish", [line(sauce, 10), line(salt, 4)])
 

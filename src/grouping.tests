@@ -9,7 +9,7 @@ const salad = 4
 
 fn listed(flattened: [FoodId]) -> List<Text> {
   var pantry = Pantry.new()
-  for name in ["salt", "egg"] { _ = pantry.add_ingredient(name) }
+  for name in ["salt", "egg"] { _ = pantry.add_ingredient([name]) }
   _ = pantry.add_recipe("mayonnaise", lines([(egg, 9), (salt, 1)]))
   _ = pantry.add_recipe("dressing", lines([(mayonnaise, 4), (salt, 1)]))
   _ = pantry.add_recipe("salad", lines([(dressing, 50), (mayonnaise, 48), (salt, 1), (salt, 1)]))
@@ -37,7 +37,7 @@ expect listed([salt, salad]) == listed([])
 
 test "sauces that are shared at every level don't multiply the work" {
   var pantry = Pantry.new()
-  for name in ["salt", "egg"] { _ = pantry.add_ingredient(name) }
+  for name in ["salt", "egg"] { _ = pantry.add_ingredient([name]) }
   for id in 2..80 {
     _ = pantry.add_recipe("sauce {id}", lines([(id - 1, 3), (id - 2, 4)]))
   }

@@ -19,11 +19,12 @@ pub type Label {
     every allergen in @book.pantry.foods[@dish].allergens { is_named(@book, @report, allergen) }
   }
 
-// A complete label names each allergen of every ingredient that there's any of in the jar.
-pub proof fn hides_no_allergen(label: Label, ingredient: FoodId) {
+// A complete label names each allergen on her list that's in any ingredient that's in the jar.
+pub proof fn hides_no_allergen(label: Label, ingredient: FoodId, allergen: AllergenId) {
   require label.is_complete, ingredient < label.book.pantry.foods.size
+  require not label.book.is_recipe(ingredient), allergen < label.book.allergens.size
   require grouping.content(label.book.pantry, label.dish, ingredient) != 0
-  claim every allergen in label.book.pantry.foods[ingredient].allergens {
+  claim if label.book.allergens[allergen].is_in(label.book.pantry.foods[ingredient].names) {
     is_named(label.book, label.report, allergen)
   }
 

@@ -5,6 +5,7 @@ import ./book { Book }
 import ./foods { FoodId, Portion }
 import ./grouping
 import ./order
+import ./rules
 import ./statement { Item, Slip, Statement }
 import ./weights
 import ./words { Span, Word }
@@ -58,7 +59,12 @@ pub spec fn is_in_text_order(mentions: [Mention]) -> Bool {
 }
 
 pub fn check(book: Book, dish: FoodId, text: Str) -> Report {
+  claim result.text == text and result.statement == statement.parse(text, book.joined_names)
   claim is_in_text_order(result.mentions)
+  claim if result.findings.is_empty() {
+    result.statement.slips.is_empty()
+      and rules.is_right(book, result.statement, statement.main_list, foods.whole_dish(dish))
+  }
 
   var report = Report { text, statement: statement.parse(text, book.joined_names) }
   report.findings =
@@ -79,6 +85,29 @@ fn Report.add(edit self, take problem: Problem, span: Span) {
   @findings.push(Finding { problem, span })
 }
 
+// A list's items that have names, and the portions that they should be, heaviest first.
+pub data Expected { items: List<Item>, flattened: List<FoodId>, portions: List<Portion> }
+
+// This is never none. It's optional so that rules.stet can call it.
+pub fn expect_list(book: Book, typed: [Item], whole: Portion) -> Expected? {
+  claim result is not none
+  claim if result is some(expected) {
+    expected.items == typed.filter(item => not item.name.is_empty())
+      and grouping.has_no_repeats(expected.portions)
+      and (if whole.lots.value() > 0 { grouping.are_inside(expected.portions, whole.food) })
+      and every ingredient: FoodId {
+        grouping.total(book.pantry, expected.portions, ingredient)
+          == grouping.amount(book.pantry, whole, ingredient)
+      }
+  }
+
+  items = typed.filter(item => not item.name.is_empty())
+  named = Set.of(items.filter_map(item => book.find(item.name)))
+  flattened = grouping.flattened_by(book.pantry, whole.food, named)
+  portions = book.pantry.heaviest_first(grouping.list_parts(book.pantry, whole, Set.of(flattened)))
+  Expected { items, flattened, portions }
+}
+
 // `empty_at` is where in the text the list is, if it has no items.
 fn Report.check_list(
   edit self,
@@ -88,10 +117,14 @@ fn Report.check_list(
   depth: Size,
   empty_at: Size,
 ) {
-  items = @statement.lists[list].filter(item => not item.name.is_empty())
-  named = Set.of(items.filter_map(item => book.find(item.name)))
-  flattened = grouping.flattened_by(book.pantry, whole.food, named)
-  portions = book.pantry.heaviest_first(grouping.list_parts(book.pantry, whole, Set.of(flattened)))
+  claim @text == old @text and identical(@statement, old @statement)
+  claim @findings.size >= (old @findings).size
+  claim if @findings.size == (old @findings).size and whole.lots.value() > 0 {
+    rules.is_right(book, @statement, list, whole)
+  }
+
+  Expected { items, flattened, portions } =
+    expect_list(book, @statement.lists[list], whole) else panic("there's always a list to expect")
 
   listing = @listings.size
   end = items.last()?.span.end else empty_at
@@ -100,7 +133,19 @@ fn Report.check_list(
   matches = @match_items(book, whole.food, items, portions)
   misplaced = @check_order(book, matches.values())
 
-  for portion in portions {
+  spec is_matched = @findings.size == (old @findings).size
+  prove if is_matched { rules.is_heaviest_first(book, items, portions) }
+  spec matched_count = @findings.size
+  for at, portion in portions {
+    invariant @text == old @text and identical(@statement, old @statement)
+    invariant @findings.size >= matched_count
+    invariant if @findings.size == (old @findings).size and whole.lots.value() > 0 {
+      every done in portions[..at] {
+        matches.get(done.food) is some(found)
+          and rules.has_right_brackets(book, @statement, found.item, done)
+      }
+    }
+
     (food, weight) = (portion.food, book.pantry.weight(portion))
     if matches.get(food) is some(found) {
       mark: Mark = if misplaced.has(food) { :misplaced } else { :correct }
@@ -111,8 +156,37 @@ fn Report.check_list(
     }
   }
 
+  spec is_clean = @findings.size == (old @findings).size and whole.lots.value() > 0
+  prove if is_clean { rules.names_each_once(book, items, portions) }
+  prove if is_clean {
+    every portion in portions {
+      every item in items {
+        if book.find(item.name) == portion.food {
+          rules.has_right_brackets(book, @statement, item, portion)
+        }
+      }
+    }
+  }
+
+  prove if is_clean { rules.is_right(book, @statement, list, whole) }
+
   for food in flattened {
     @rows.push(Row { listing, food, weight: none, item: none, mark: :flattened })
+  }
+}
+
+// Each item, in order, has been matched with the portion that it names.
+spec fn are_matched(
+  book: Book,
+  items: [Item],
+  portions: [Portion],
+  matches: Map<FoodId, Match>,
+) -> Bool {
+  matches.size == items.size and every at, entry in matches.entry_list() {
+    identical(entry.value.item, items[at])
+      and book.find(items[at].name) == entry.key
+      and entry.value.portion.food == entry.key
+      and any portion in portions { identical(portion, entry.value.portion) }
   }
 }
 
@@ -124,8 +198,16 @@ fn Report.match_items(
   items: [Item],
   portions: [Portion],
 ) -> Map<FoodId, Match> {
+  claim @findings.size >= (old @findings).size
+  claim if @findings.size == (old @findings).size { are_matched(book, items, portions, result) }
+
   var matches = Map<FoodId, Match>()
-  for item in items {
+  for at, item in items {
+    invariant @findings.size >= (old @findings).size
+    invariant if @findings.size == (old @findings).size {
+      are_matched(book, items[..at], portions, matches)
+    }
+
     food = book.find(item.name) else {
       @add(:unknown_name, item.name_span)
       continue
@@ -145,12 +227,22 @@ fn Report.match_items(
 
 // Returns the foods that have to move.
 fn Report.check_order(edit self, book: Book, matches: [Match]) -> Set<FoodId> {
+  claim @findings.size >= (old @findings).size
+  claim (@findings.size == (old @findings).size) == every i in 0..matches.size {
+    every j in 0..i {
+      book.pantry.exact_weight(matches[j].portion) >= book.pantry.exact_weight(matches[i].portion)
+    }
+  }
+
   amounts = matches.map(found => book.pantry.weight(found.portion))
   stays = order.in_place(amounts)
   staying = List.filled_by(stays.size, at => at).filter(at => stays[at])
 
   var misplaced = Set<FoodId>()
   for at, found in matches {
+    invariant @findings.size >= (old @findings).size
+    invariant (@findings.size == (old @findings).size) == every done in 0..at { stays[done] }
+
     if stays[at] { continue }
     food = found.portion.food
     heavier_count = staying.partition_point(other => amounts[other].compare(amounts[at]) >= 0)
@@ -169,7 +261,13 @@ fn Report.check_order(edit self, book: Book, matches: [Match]) -> Set<FoodId> {
 
 // Adds the item's row, and then those of its sublist.
 fn Report.check_item(edit self, book: Book, take row: Row, found: Match) {
-  (item, food, depth) = (found.item, row.food, @listings[row.listing].depth)
+  claim @text == old @text and identical(@statement, old @statement)
+  claim @findings.size >= (old @findings).size
+  claim if @findings.size == (old @findings).size and found.portion.lots.value() > 0 {
+    rules.has_right_brackets(book, @statement, found.item, found.portion)
+  }
+
+  (item, food, depth) = (found.item, found.portion.food, @listings[row.listing].depth)
   findings_before = @findings.size
   if book.is_recipe(food) and item.sublist is none { @add(:no_sublist(food), item.name_span) }
   @check_allergens(book, food, item)
@@ -209,19 +307,45 @@ fn Report.check_allergens(edit self, book: Book, food: FoodId, item: Item) {
 
 // Checks what's in an ingredient's brackets, such as "milk" or "from wheat and soya".
 fn Report.check_notes(edit self, book: Book, food: FoodId, list: Size) -> List<Mention> {
+  claim @findings.size >= (old @findings).size
+  claim if @findings.size == (old @findings).size {
+    @statement.lists.get(list) is some(notes) and rules.are_allergens_of(book, food, notes)
+  }
+
   var mentions = List<Mention>()
-  for note in @statement.lists[list].filter(note => not note.name.is_empty()) {
-    name = if note.name[0].plain is "contains" | "from" { note.name[1..] } else { note.name[..] }
-    held = book.allergens_in(food)
-    allergen = held.first_where(id => words.key(book.allergens[id].name) == words.key_of(name))
-    if allergen is some(id) and note.sublist is none and note.percent is none {
-      mentions.append(mentions_in(book, name, id))
+  notes = copy @statement.lists[list]
+  for at, note in notes {
+    invariant @findings.size >= (old @findings).size
+    invariant if @findings.size == (old @findings).size {
+      rules.are_allergens_of(book, food, notes[..at])
+    }
+
+    if note.name.is_empty() { continue }
+    if noted_allergen(book, food, note) is some(id) {
+      mentions.append(mentions_in(book, noted_name(note), id))
     } else {
       @add(:false_note(food), note.span)
     }
   }
 
   mentions
+}
+
+// Returns which of a food's allergens a note names, if it says nothing more.
+pub fn noted_allergen(book: Book, food: FoodId, note: Item) -> AllergenId? {
+  claim if result is some(id) {
+    book.pantry.foods[food].allergens.has(id)
+      and note.sublist is none
+      and words.key(book.allergens[id].name) == words.key_of(noted_name(note))
+  }
+
+  if note.sublist is not none or note.percent is not none { return none }
+  key = words.key_of(noted_name(note))
+  book.allergens_in(food).first_where(id => words.key(book.allergens[id].name) == key)
+}
+
+fn noted_name(note: Item) -> [Word] {
+  if note.name[0].plain is "contains" | "from" { note.name[1..] } else { note.name }
 }
 
 // Only whole words count, so "shellfish" doesn't declare fish. Nor does "gluten-free" declare

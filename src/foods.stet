@@ -33,6 +33,10 @@ pub type Pantry { pub readonly foods: List<Food> = [] }
   claim every id, food in @foods {
     every part in food.parts { part.food < id }
   }
+  // There's some of everything that a recipe lists.
+  claim every food in @foods {
+    food.lot_weight.value() > 0 and every part in food.parts { part.lots.value() > 0 }
+  }
   // A recipe holds every allergen that its parts do.
   claim every food in @foods {
     every part in food.parts { food.allergens.has_all(@foods[part.food].allergens) }
@@ -51,6 +55,7 @@ pub fn Pantry.add_ingredient(
 
 pub fn Pantry.add_recipe(edit self, name: Str, lines: [Line]) -> FoodId {
   require not lines.is_empty(), lines.all(line => line.food < @foods.size)
+  require lines.all(line => not line.nanograms.is_zero())
 
   // Each line has the same share of a lot as it has of the batch that the chef wrote down.
   claim result == (old @foods).size and @foods[..result] == old @foods
@@ -65,6 +70,7 @@ pub fn Pantry.add_recipe(edit self, name: Str, lines: [Line]) -> FoodId {
   var scale = Nat.from_u64(1), batch_nanograms = Nat.zero()
   for at, line in lines {
     invariant batch_nanograms.value() == lines[..at].sum(done => done.nanograms.value())
+    invariant scale.value() > 0 and (at == 0 or batch_nanograms.value() > 0)
 
     scale = least_common_multiple(scale, @foods[line.food].lot_weight)
     batch_nanograms = batch_nanograms.add(line.nanograms)
@@ -73,6 +79,7 @@ pub fn Pantry.add_recipe(edit self, name: Str, lines: [Line]) -> FoodId {
   var parts = List<Portion>(), allergens = Set<AllergenId>()
   for at, line in lines {
     invariant parts.size == at
+    invariant every part in parts { part.lots.value() > 0 }
     invariant every part in parts { allergens.has_all(@foods[part.food].allergens) }
     invariant every done, part in parts {
       part.food == lines[done].food
@@ -103,6 +110,8 @@ pub spec fn Pantry.exact_weight(self, portion: Portion) -> Int {
 
 // Ties stay in the order that they're given.
 pub fn Pantry.heaviest_first(self, take portions: List<Portion>) -> List<Portion> {
+  claim is_permutation(result, old portions)
+
   portions.sort_with((a, b) => @weight(a).compare(@weight(b)) > 0)
   portions
 }

@@ -4,6 +4,7 @@ import ./foods { FoodId, Pantry, Portion }
 // Returns how much of an ingredient is in one lot of a food, however deeply it's nested.
 pub spec fn content(pantry: Pantry, food: Int, ingredient: Int) -> Int {
   decreases (food, 1, 0)
+  claim result >= 0
 
   if not 0 <= food < pantry.foods.size { return 0 }
   parts = pantry.foods[food].parts
@@ -17,6 +18,7 @@ pub spec fn content(pantry: Pantry, food: Int, ingredient: Int) -> Int {
 // The same, for just the first `count` parts of a recipe.
 pub spec fn content_of_first(pantry: Pantry, recipe: Int, count: Int, ingredient: Int) -> Int {
   decreases (recipe, 0, count)
+  claim result >= 0
 
   if not 0 <= recipe < pantry.foods.size { return 0 }
   part = pantry.foods[recipe].parts.get(count - 1) else return 0
@@ -64,6 +66,11 @@ pub spec fn has_no_repeats(portions: [Portion]) -> Bool {
   }
 }
 
+// There's some of each portion, and none is the recipe or could contain it.
+pub spec fn are_inside(portions: [Portion], recipe: Int) -> Bool {
+  every portion in portions { portion.lots.value() > 0 and portion.food < recipe }
+}
+
 // Returns the parts of a recipe, with each sauce in `flattened` replaced by its own parts, and with
 // repeats merged. Regrouping a sauce is leaving it out of `flattened`.
 pub fn list_parts(pantry: Pantry, whole: Portion, flattened: Set<FoodId>) -> List<Portion> {
@@ -75,12 +82,14 @@ pub fn list_parts(pantry: Pantry, whole: Portion, flattened: Set<FoodId>) -> Lis
   }
 
   claim has_no_repeats(result)
+  claim if whole.lots.value() > 0 { are_inside(result, whole.food) }
   claim every portion in result { not is_flattened(pantry, portion, flattened) }
 
   var portions = List<Portion>()
   add_parts(pantry, edit portions, whole)
   loop {
     invariant has_no_repeats(portions)
+    invariant if whole.lots.value() > 0 { are_inside(portions, whole.food) }
 
     // Each step swaps a sauce for exactly what it's made of.
     invariant every ingredient: FoodId {
@@ -113,6 +122,12 @@ fn outermost_sauce(pantry: Pantry, portions: [Portion], flattened: Set<FoodId>) 
 fn add_parts(pantry: Pantry, edit portions: List<Portion>, whole: Portion) {
   require pantry.foods[whole.food].is_recipe()
   claim if has_no_repeats(old portions) { has_no_repeats(portions) }
+  claim every recipe: FoodId {
+    if whole.lots.value() > 0 and whole.food <= recipe and are_inside(old portions, recipe) {
+      are_inside(portions, recipe)
+    }
+  }
+
   claim every ingredient: FoodId {
     total(pantry, portions, ingredient)
       == total(pantry, old portions, ingredient) + amount(pantry, whole, ingredient)
@@ -121,6 +136,12 @@ fn add_parts(pantry: Pantry, edit portions: List<Portion>, whole: Portion) {
   parts = pantry.foods[whole.food].parts
   for at, part in parts {
     invariant if has_no_repeats(old portions) { has_no_repeats(portions) }
+    invariant every recipe: FoodId {
+      if whole.lots.value() > 0 and whole.food <= recipe and are_inside(old portions, recipe) {
+        are_inside(portions, recipe)
+      }
+    }
+
     invariant every ingredient: FoodId {
       total(pantry, portions, ingredient)
         == total(pantry, old portions, ingredient)

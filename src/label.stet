@@ -4,6 +4,8 @@ import ./book { Book }
 import ./check { Report }
 import ./foods { FoodId }
 import ./grouping
+import ./rules
+import ./statement
 import ./words
 
 pub type Label {
@@ -13,7 +15,13 @@ pub type Label {
   pub readonly is_complete: Bool = false,
 }
   claim @dish < @book.pantry.foods.size
+  // The report is on the text that it has, and not on an earlier one.
+  claim @report.statement == statement.parse(@report.text, @book.joined_names)
   claim check.is_in_text_order(@report.mentions)
+  claim if @report.findings.is_empty() {
+    @report.statement.slips.is_empty()
+      and rules.is_right(@book, @report.statement, statement.main_list, foods.whole_dish(@dish))
+  }
   claim if @is_complete { @report.findings.is_empty() }
   claim if @is_complete {
     every allergen in @book.pantry.foods[@dish].allergens { is_named(@book, @report, allergen) }
@@ -31,6 +39,22 @@ pub proof fn hides_no_allergen(label: Label, ingredient: FoodId, allergen: Aller
   grouping.no_allergen_is_hidden(label.book.pantry, label.dish, ingredient)
 }
 
+// A complete label names every ingredient that there's any of in the jar, and no other.
+pub proof fn names_just_the_jar(label: Label, ingredient: FoodId) {
+  require label.is_complete, ingredient < label.book.pantry.foods.size
+  require not label.book.is_recipe(ingredient)
+  claim rules.names(label.book, label.report.statement, statement.main_list, label.dish, ingredient)
+    == (grouping.content(label.book.pantry, label.dish, ingredient) > 0)
+
+  rules.names_just_the_contents(
+    label.book,
+    label.report.statement,
+    statement.main_list,
+    foods.whole_dish(label.dish),
+    ingredient,
+  )
+}
+
 pub fn Label.new(book: Frozen<Book>, dish: FoodId, text: Str) -> Label {
   require dish < book.pantry.foods.size
 
@@ -43,6 +67,9 @@ pub fn Label.text(self) -> Str { @report.text }
 
 // Any change takes away the mark of being complete.
 pub fn Label.set_text(edit self, text: Str) {
+  claim @text() == text
+  claim @is_complete == (old @is_complete and text == (old self).text())
+
   if text != @text() { self = Label.new(@book, @dish, text) }
 }
 

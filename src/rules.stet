@@ -1,0 +1,154 @@
+// What it means for a statement to be right. None of this runs: check.stet is proved against it.
+import ./book { Book }
+import ./check
+import ./foods { FoodId, Portion }
+import ./grouping
+import ./statement { Item, Statement }
+
+// One of a statement's lists is right for a portion of a recipe, and so are the lists inside it.
+pub spec fn is_right(book: Book, parsed: Statement, list: Size, whole: Portion) -> Bool {
+  decreases (whole.food, 1)
+
+  typed = parsed.lists.get(list) else return false
+  expected = check.expect_list(book, typed, whole) else return false
+  (items, portions) = (expected.items, expected.portions)
+  names_each_once(book, items, portions)
+    and is_heaviest_first(book, items, portions)
+    and every portion in portions {
+      portion.food < whole.food and every item in items {
+        if book.find(item.name) == portion.food { has_right_brackets(book, parsed, item, portion) }
+      }
+    }
+}
+
+// The items name every portion, none twice, and nothing else.
+pub spec fn names_each_once(book: Book, items: [Item], portions: [Portion]) -> Bool {
+  (every portion in portions {
+    any item in items { book.find(item.name) == portion.food }
+  })
+    and (every item in items {
+      any portion in portions { book.find(item.name) == portion.food }
+    })
+    and every i in 0..items.size {
+      every j in 0..i { book.find(items[j].name) != book.find(items[i].name) }
+    }
+}
+
+pub spec fn is_heaviest_first(book: Book, items: [Item], portions: [Portion]) -> Bool {
+  every i in 0..items.size {
+    every j in 0..i {
+      every earlier in portions {
+        every later in portions {
+          if book.find(items[j].name) == earlier.food and book.find(items[i].name) == later.food {
+            book.pantry.exact_weight(earlier) >= book.pantry.exact_weight(later)
+          }
+        }
+      }
+    }
+  }
+}
+
+// A sauce has a list of its own. An ingredient's brackets have only its allergens.
+pub spec fn has_right_brackets(
+  book: Book,
+  parsed: Statement,
+  item: Item,
+  portion: Portion,
+) -> Bool {
+  decreases (portion.food, 2)
+
+  food = book.pantry.foods.get(portion.food) else return false
+  inner = item.sublist else return food.parts.is_empty()
+  if not food.parts.is_empty() { return is_right(book, parsed, inner, portion) }
+  parsed.lists.get(inner) is some(notes) and are_allergens_of(book, portion.food, notes)
+}
+
+pub spec fn are_allergens_of(book: Book, food: FoodId, notes: [Item]) -> Bool {
+  every note in notes {
+    note.name.is_empty() or check.noted_allergen(book, food, note) is not none
+  }
+}
+
+// Returns whether a recipe's list names an ingredient, itself or in a sauce's brackets.
+pub spec fn names(
+  book: Book,
+  parsed: Statement,
+  list: Size,
+  recipe: FoodId,
+  ingredient: FoodId,
+) -> Bool {
+  decreases (recipe, 1)
+
+  items = parsed.lists.get(list) else return false
+  any item in items {
+    not item.name.is_empty() and item_names(book, parsed, item, recipe, ingredient)
+  }
+}
+
+pub spec fn item_names(
+  book: Book,
+  parsed: Statement,
+  item: Item,
+  recipe: FoodId,
+  ingredient: FoodId,
+) -> Bool {
+  decreases (recipe, 0)
+
+  food = book.find(item.name) else return false
+  if food == ingredient { return true }
+  inner = item.sublist else return false
+  food < recipe and is_sauce(book, food) and names(book, parsed, inner, food, ingredient)
+}
+
+pub spec fn is_sauce(book: Book, food: Int) -> Bool {
+  book.pantry.foods.get(food) is some(found) and not found.parts.is_empty()
+}
+
+// A list that's right names an ingredient if there's any of it in the recipe, and not otherwise.
+pub proof fn names_just_the_contents(
+  book: Book,
+  parsed: Statement,
+  list: Size,
+  whole: Portion,
+  ingredient: FoodId,
+) {
+  require is_right(book, parsed, list, whole), whole.lots.value() > 0
+  require ingredient < book.pantry.foods.size, not is_sauce(book, ingredient)
+  decreases whole.food
+  claim names(book, parsed, list, whole.food, ingredient)
+    == (grouping.content(book.pantry, whole.food, ingredient) > 0)
+
+  expected = check.expect_list(book, parsed.lists[list], whole) else return
+  (items, portions) = (expected.items, expected.portions)
+
+  // The induction goes into each sauce's brackets.
+  prove every portion in portions {
+    every item in items {
+      if book.find(item.name) == portion.food {
+        item_names(book, parsed, item, whole.food, ingredient)
+          == (grouping.content(book.pantry, portion.food, ingredient) > 0)
+      }
+    }
+  } by {
+    if book.find(item.name) == portion.food
+        and is_sauce(book, portion.food)
+        and item.sublist is some(inner) {
+      names_just_the_contents(book, parsed, inner, portion, ingredient)
+    }
+  }
+
+  prove names(book, parsed, list, whole.food, ingredient)
+    == any item in items { item_names(book, parsed, item, whole.food, ingredient) }
+  prove names(book, parsed, list, whole.food, ingredient)
+    == any portion in portions { grouping.content(book.pantry, portion.food, ingredient) > 0 }
+  prove every portion in portions { grouping.amount(book.pantry, portion, ingredient) >= 0 }
+  prove every portion in portions {
+    (grouping.amount(book.pantry, portion, ingredient) > 0)
+      == (grouping.content(book.pantry, portion.food, ingredient) > 0)
+  }
+
+  prove (grouping.total(book.pantry, portions, ingredient) > 0)
+    == any portion in portions { grouping.amount(book.pantry, portion, ingredient) > 0 }
+  prove (grouping.total(book.pantry, portions, ingredient) > 0)
+    == (grouping.content(book.pantry, whole.food, ingredient) > 0)
+}

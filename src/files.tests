@@ -51,3 +51,25 @@ test "an export never replaces the recipes" {
   expect store.export(label) fails Failure { .. }
   expect io.read_text("work/soup.txt") == "[Soup]\n1 g leeks"
 }
+
+test "any wording is loaded just as it was saved" (text: Text) {
+  run_as_written()
+  expect edit_label(0, text) and statements() == [text, ""]
+}
+
+test "an export that's reported is on disk, and one that fails leaves no part of a label" {
+  var store = Store.new("recipes.txt", "labels")
+  var label = copy store.load().labels[0]
+  label.set_text("leeks")
+  expect label.mark_complete()
+  is_exported = simulate(() => sim.with_crashes(() => {
+    _ = store.export(label) catch _ { return false }
+    true
+  }))
+
+  Disk.restart(Sim.below(9))
+  for (name, contents) in [("soup.txt", "leeks\n"), ("soup.html", export.html(label).text())] {
+    path: Path = "labels/{name}"
+    expect if io.exists(path) { io.read_text(path) == contents } else { not is_exported }
+  }
+}

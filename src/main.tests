@@ -152,3 +152,34 @@ test "it warns if no allergens are listed" {
   io.save("recipes.txt", "[Soup]\n1 g milk")
   expect session(["q"]) == 0 and Stdout.out.contains("no [Allergens] list")
 }
+
+test "a reload that fails keeps my wording" {
+  run_as_written()
+  (path, contents): (Path, Str) =
+    each(("recipes.txt", "[Soup]\n1 g @stok"), (caesar_file, `{"statement":"her words"}`))
+  Stdin.after(2s, "my words\x1b")
+  Stdin.after(2200ms, "r")
+  Stdin.after(3s, "\r, and more")
+  Stdin.after(4s, "\x03")
+  (exit_code, _) = tasks.all(
+    () => session(["\r"]),
+    () => {
+      _ = tasks.sleep(1s)
+      io.make_folders("labels")
+      io.save(path, contents)
+    },
+  )
+  expect Stdout.out.contains("Not reloaded")
+  if contents.contains("her words") {
+    expect exit_code == 1 and Stdout.out.ends_with("my words, and more\n")
+  } else {
+    expect exit_code == 130 and io.read_text(caesar_file).contains("my words, and more")
+  }
+}
+
+test "a reload keeps what I've only just typed" {
+  run_as_written()
+  expect session(["\r", "chicken", "\x1b", "r", "\r", ", salt", "\x03"]) == 130
+  expect Stdout.out.contains("The recipes are reloaded.")
+  expect saved_caesar() == ("chicken, salt", false)
+}

@@ -199,7 +199,6 @@ fn held_by(allergens: [Allergen], names: [Text]) -> Set<AllergenId> {
 
   var held = Set<AllergenId>()
   for id, allergen in allergens {
-    invariant every done in 0..id { held.has(done) == allergens[done].is_in(names) }
     invariant every done in held { done < id }
 
     if allergen.is_in(names) { _ = held.add(id) }

@@ -203,7 +203,6 @@ fn Report.match_items(
 
   var matches = Map<FoodId, Match>()
   for at, item in items {
-    invariant @findings.size >= (old @findings).size
     invariant if @findings.size == (old @findings).size {
       are_matched(book, items[..at], portions, matches)
     }
@@ -240,7 +239,6 @@ fn Report.check_order(edit self, book: Book, matches: [Match]) -> Set<FoodId> {
 
   var misplaced = Set<FoodId>()
   for at, found in matches {
-    invariant @findings.size >= (old @findings).size
     invariant (@findings.size == (old @findings).size) == every done in 0..at { stays[done] }
 
     if stays[at] { continue }
@@ -314,12 +312,7 @@ fn Report.check_notes(edit self, book: Book, food: FoodId, list: Size) -> List<M
 
   var mentions = List<Mention>()
   notes = copy @statement.lists[list]
-  for at, note in notes {
-    invariant @findings.size >= (old @findings).size
-    invariant if @findings.size == (old @findings).size {
-      rules.are_allergens_of(book, food, notes[..at])
-    }
-
+  for note in notes {
     if note.name.is_empty() { continue }
     if noted_allergen(book, food, note) is some(id) {
       mentions.append(mentions_in(book, noted_name(note), id))

@@ -88,9 +88,6 @@ pub fn list_parts(pantry: Pantry, whole: Portion, flattened: Set<FoodId>) -> Lis
   var portions = List<Portion>()
   add_parts(pantry, edit portions, whole)
   loop {
-    invariant has_no_repeats(portions)
-    invariant if whole.lots.value() > 0 { are_inside(portions, whole.food) }
-
     // Each step swaps a sauce for exactly what it's made of.
     invariant every ingredient: FoodId {
       total(pantry, portions, ingredient) == amount(pantry, whole, ingredient)

@@ -81,14 +81,24 @@ pub fn Allergen.is_in(self, names: [Text]) -> Bool {
   if @exceptions.has_any(keys) { return false }
 
   spellings = keys.keys() + names.map(name => words.plain(name))
-  spellings.any(spelling => @fragments.any(fragment => has_fragment(spelling, fragment)))
+
+  // This step keeps the proof quick.
+  prove every name in names {
+    spellings.has(words.key(name)) and spellings.has(words.plain(name))
+  }
+
+  spellings.any(spelling => has_fragment(spelling, @fragments))
 }
 
 // "soy beans" has "soybean". A short name would turn up by chance, as "rye" does in "celery
 // extract".
-fn has_fragment(spelling: Str, fragment: Str) -> Bool {
-  spelling.contains(fragment)
-    or (fragment.size >= 6 and spelling.replace(" ", "").contains(fragment))
+fn has_fragment(spelling: Str, fragments: [Text]) -> Bool {
+  claim every fragment in fragments { result or not spelling.contains(fragment) }
+
+  unspaced = spelling.replace(" ", "")
+  fragments.any(fragment => {
+    spelling.contains(fragment) or (fragment.size >= 6 and unspaced.contains(fragment))
+  })
 }
 
 // Returns whether one of these names is exactly the allergen's, or one of its sources'.

@@ -23,8 +23,8 @@
 - A list's opening capital stays at its start. The item that had it keeps it too if the recipe file spells it that way, or if its first word has other capitals.
 - A regrouped sauce is written with the name in its recipe's heading.
 - A percentage is of the recipe whose list it's in, to as many places as were typed, with halves rounded up.
-- An allergen is declared only by its whole name, so not by "buttermilk" or "milk-free". An ingredient's brackets may hold only its own allergens, each perhaps after "contains" or "from".
-- An allergen's other names count as sources, and so do a source's. A listed name of six letters or more is also found where an ingredient spells it with more spaces, as "soybeans" is in "soy beans".
+- An allergen is declared only by its whole name, so not by "buttermilk" or "milk-free". An ingredient's brackets may hold only its own allergens, each perhaps after "contains" or "from". Giving one twice there isn't a mistake.
+- A listed name of six letters or more is also found where an ingredient spells it with more spaces, as "soybeans" is in "soy beans".
 - An exception covers the one ingredient that has exactly that name, under all of its names, unless one of those is listed exactly.
 - A recipe's name gives it no allergens. If the allergen list names a recipe, one of its ingredients has to hold that allergen, or the file is refused.
 - The file is also refused if a recipe is empty, is defined twice, contains itself or is used without `@`, or if a name has one of `,;:()[]{}%@#`. A weight may have six decimal places.

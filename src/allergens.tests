@@ -97,3 +97,10 @@ expect not can_go_unnamed(
   "shrimp paste",
   "shrimp paste",
 )
+
+test "each name in a list counts, though there's no comma between them" {
+  line = each("milk: cream and parmesan", "milk: cream, and parmesan", "milk: cream/parmesan")
+  expect not can_go_unnamed("[Allergens]\n{line}", "parmesan", "parmesan")
+}
+
+expect not can_go_unnamed("[Allergens]\nsulphur dioxide and sulphites", "sulphites", "sulphites")

@@ -72,6 +72,9 @@ test "an allergen is found at any depth, and only where it is" {
 
 expect refusal("[Allergens]\negg\neggs: meringue") == "3: eggs is on an earlier line too"
 
+expect refusal("[Allergens]\nmilk: cream,\n  parmesan")
+  == "2: the list for milk is unfinished, and has to be on one line"
+
 expect refusal("[Allergens]\nfish: garum\n[Garum]\n1 g sprats")
   == "3: Garum is listed for fish, but none of its ingredients is"
 

@@ -104,3 +104,27 @@ test "each name in a list counts, though there's no comma between them" {
 }
 
 expect not can_go_unnamed("[Allergens]\nsulphur dioxide and sulphites", "sulphites", "sulphites")
+
+const separators: List<Text> = [", ", ",", " and ", ", and ", " & ", " or ", "/", " and/or "]
+
+test "however a list is punctuated, just its names hold the allergen, or the file is refused" (
+  is_wrapped: Bool,
+) {
+  (count, used) = (1 + Sim.below(4), Sim.below(5))
+  break_at = if is_wrapped { Sim.below(count) } else { -1 }
+  var line = "lupin"
+  for at in 0..count {
+    line.add(if at == 0 { ": " } else { pick(separators) })
+    if at == break_at { line.add("\n  ") }
+    line.add(pick(sources[at]))
+  }
+
+  name = pick(sources[used]) + pick(words_after)
+  book = Book.read("[Allergens]\n{line}\n[Jar]\n1 g {name}") catch _ {
+    expect is_wrapped
+    return
+  }
+
+  held = book.allergens_in(book.dishes[0]).map(id => book.allergens[id].name)
+  expect held == if used < count { ["lupin"] } else { [] }
+}

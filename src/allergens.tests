@@ -128,3 +128,9 @@ test "however a list is punctuated, just its names hold the allergen, or the fil
   held = book.allergens_in(book.dishes[0]).map(id => book.allergens[id].name)
   expect held == if used < count { ["lupin"] } else { [] }
 }
+
+test "a food's own name isn't split at its \"and\", and nor are initials" {
+  lists = each("fish: Lea & Perrins\n[Dip]\n1 g Lea & Perrins sauce", "milk: M&Ms")
+  book = Book.read("[Salad]\n1 g mixed leaves\n[Allergens]\n{lists}")
+  expect book.allergens_in(book.dishes[0]) == []
+}

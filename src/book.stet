@@ -28,6 +28,7 @@ pub type Book {
 type Index {
   synonyms: Map<Text, List<Text>>,
   recipes: Map<Text, Recipe> = Map(),
+  ingredients: Set<Text> = Set(),
   unfinished: Set<Text> = Set(),
 }
 
@@ -93,13 +94,12 @@ fn read_allergens(lists: [NameList], index: Index) -> List<Allergen> {
   for list in lists {
     if not seen.add(words.key(list.name)) { fail repeated(list.name, list.line_number) }
 
-    // If prawns are also called shrimp, "shrimp paste" holds what "prawn paste" does.
-    var sources = index.all_names(list.name), exceptions = List<Text>()
+    var sources = index.sources_for(list.name), exceptions = List<Text>()
     for other in list.others {
       if other.lower_ascii().starts_with("not ") {
         exceptions.push(other[4..])
       } else {
-        sources.append(index.all_names(other))
+        sources.append(index.sources_for(other))
       }
     }
 
@@ -131,6 +131,15 @@ fn Index.all_names(self, name: Str) -> List<Text> {
   if @synonyms.get(words.key(name)) is some(names) { names } else { [name] }
 }
 
+// Returns what to look for, given one name on her allergen list. If prawns are also called shrimp,
+// "shrimp paste" holds what "prawn paste" does. "cream and parmesan" is two names, unless some food
+// is called that, as "sweet and sour sauce" may be.
+fn Index.sources_for(self, listed: Str) -> List<Text> {
+  (names, key) = (@all_names(listed), words.key(listed))
+  if @recipes.has(key) or @ingredients.any(ingredient => ingredient.contains(key)) { return names }
+  names + words.joined_parts(listed).flat_map(part => @all_names(part))
+}
+
 fn Index.add_recipe(edit self, recipe: Recipe) {
   line_number = recipe.line_number
   if recipe.entries.is_empty() {
@@ -142,6 +151,11 @@ fn Index.add_recipe(edit self, recipe: Recipe) {
   }
 
   for name in @all_names(recipe.name) { @recipes[words.key(name)] = recipe }
+  for entry in recipe.entries {
+    if not entry.is_recipe {
+      @ingredients.extend(@all_names(entry.name).map(name => words.key(name)))
+    }
+  }
 }
 
 // Adds a recipe after everything that's in it, unless it's there already.

@@ -70,11 +70,22 @@ fn parse_entry(line: Str, line_number: Int) -> Entry {
 
 fn parse_name_list(line: Str, line_number: Int) -> NameList {
   (name, others) = line.cut(':')
+
+  // The rest of the list would be taken for the start of another.
+  if is_unfinished(line) {
+    message = "the list for {unicode.trim(name)} is unfinished, and has to be on one line"
+    fail Mistake { line_number, message }
+  }
+
   NameList {
     line_number,
     name: parse_name(name, line_number),
     others: parse_names(others else "", line_number),
   }
+}
+
+fn is_unfinished(line: Str) -> Bool {
+  line.bytes is [.., ',' | ':' | '/'] or words.split(line).last()?.key is some("and" | "or")
 }
 
 fn parse_names(text: Str, line_number: Int) -> List<Text> {

@@ -42,6 +42,14 @@ pub fn plural_stem(singular_key: Str) -> Text? {
   "{try singular_key.strip_suffix("y")}i"
 }
 
+// Returns what's on each side of every "and", "or" and slash. Initials, as in "M&Ms", are left out.
+pub fn joined_parts(name: Str) -> List<Text> {
+  split(name.replace("/", " or "))
+    .split_where(word => word.key is "and" | "or")
+    .map(part => part.map(word => word.plain).join(" "))
+    .filter(part => part.size > 2)
+}
+
 // Returns whether `text` begins with all the words of `phrase`.
 pub fn begins_with(text: [Word], phrase: [Word]) -> Bool {
   if phrase.size > text.size { return false }

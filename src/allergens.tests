@@ -134,3 +134,11 @@ test "a food's own name isn't split at its \"and\", and nor are initials" {
   book = Book.read("[Salad]\n1 g mixed leaves\n[Allergens]\n{lists}")
   expect book.allergens_in(book.dishes[0]) == []
 }
+
+test "an allergen that's listed as holding another passes that on" {
+  book = Book.read("[Allergens]\ngluten: wheat, barley\nwheat: soy sauce\n[Jar]\n1 g soy sauce")
+  var label = Label.new(Frozen.of(book), book.dishes[0], "soy sauce (wheat)")
+  expect not label.mark_complete()
+  label.set_text("soy sauce (wheat, gluten)")
+  expect label.mark_complete()
+}

@@ -142,3 +142,30 @@ test "an allergen that's listed as holding another passes that on" {
   label.set_text("soy sauce (wheat, gluten)")
   expect label.mark_complete()
 }
+
+// Each link says that one allergen is in another. They may run either way, or round in a circle.
+test "an ingredient holds each allergen that her list leads to, in any number of steps" (
+  links: List<(u8, u8)>,
+  has_exception: Bool,
+) {
+  count = 4
+  pairs = links.first_items(6).map(((outer, inner)) => (Int(outer) % count, Int(inner) % count))
+  var file = "[Jar]\n1 g wild loaf\n[Allergens]\n"
+  for id in 0..count {
+    var listed = pairs.filter(pair => pair.0 == id).map(pair => pick(sources[pair.1]))
+    if id == 0 { listed.push("loaves") }
+    if id == 1 and has_exception { listed.push("not wild loaf") }
+    file.add(pick(sources[id]) + if listed.is_empty() { "\n" } else { ": {listed.join(", ")}\n" })
+  }
+
+  var expected = Set.of([0])
+  for _ in 0..count {
+    for (outer, inner) in pairs {
+      if expected.has(inner) { _ = expected.add(outer) }
+    }
+  }
+
+  if has_exception { _ = expected.swap_remove(1) }
+  book = Book.read(file)
+  expect book.allergens_in(book.dishes[0]).map(id => Int(id)) == expected.keys().sorted()
+}

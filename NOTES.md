@@ -26,6 +26,7 @@
 - An allergen is declared only by its whole name, so not by "buttermilk" or "milk-free". An ingredient's brackets may hold only its own allergens, each perhaps after "contains" or "from". Giving one twice there isn't a mistake.
 - A listed name of six letters or more is also found where an ingredient spells it with more spaces, as "soybeans" is in "soy beans".
 - "and", "or" or a slash in a name on the allergen list makes each side a listed name too, unless a recipe has that whole name or an ingredient's name contains it. So "sulphur dioxide and sulphites" is found in "sulphites".
+- If one allergen is listed under another, as in "gluten: wheat", so is everything on its own line. Each allergen needs its own exceptions.
 - An exception covers the one ingredient that has exactly that name, under all of its names, unless one of those is listed exactly.
 - A recipe's name gives it no allergens. If the allergen list names a recipe, one of its ingredients has to hold that allergen, or the file is refused.
 - The file is also refused if a recipe is empty, is defined twice, contains itself or is used without `@`, or if a name has one of `,;:()[]{}%@#`. So is a line of allergens or other names that ends in a comma, a colon, a slash, "and" or "or", as if it ran on. A weight may have six decimal places.

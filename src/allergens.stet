@@ -53,6 +53,22 @@ pub fn Allergen.new(name: Str, sources: [Text], exceptions: [Text]) -> Allergen 
   }
 }
 
+// If gluten is in wheat and wheat is in soy sauce, gluten is looked for in soy sauce too. That
+// isn't listing it by name, so she can still make an exception for it.
+pub fn Allergen.with_indirect_sources(self, all: [Allergen]) -> Allergen {
+  var indirect = List<Text>(), seen = Set.of([@name]), waiting: List<Allergen> = [self]
+  while waiting.pop() is some(outer) {
+    for inner in all {
+      if outer.listed.has(words.key(inner.name)) and seen.add(inner.name) {
+        indirect.extend(inner.fragments)
+        waiting.push(inner)
+      }
+    }
+  }
+
+  Allergen { ..self, fragments: @fragments + indirect }
+}
+
 // Returns whether an ingredient that goes by these names holds the allergen. Part of a word is
 // enough, as in "buttermilk". That also finds egg in "eggplant", but she can see such a mistake and
 // add an exception, where she wouldn't see an allergen that was missed.

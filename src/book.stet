@@ -106,7 +106,7 @@ fn read_allergens(lists: [NameList], index: Index) -> List<Allergen> {
     allergens.push(Allergen.new(list.name, sources, exceptions))
   }
 
-  allergens
+  allergens.map(allergen => allergen.with_indirect_sources(allergens))
 }
 
 fn repeated(name: Str, line_number: Int) -> Mistake {

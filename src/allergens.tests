@@ -169,3 +169,9 @@ test "an ingredient holds each allergen that her list leads to, in any number of
   book = Book.read(file)
   expect book.allergens_in(book.dishes[0]).map(id => Int(id)) == expected.keys().sorted()
 }
+
+expect not can_go_unnamed(
+  "[Allergens]\nsesame\n[Other names]\ntahini: sesame paste\n[Describing words]\norganic",
+  "organic tahini",
+  "organic tahini",
+)

@@ -48,6 +48,10 @@ expect refusal("[A]\n[B]\n1 g salt") == "1: A is empty"
 expect refusal("[A]\n1 g salt\n[a]\n1 g oil") == "3: there's already a recipe for a"
 expect refusal("[A]\n1 g @mayonaise") == "2: there's no recipe for mayonaise"
 expect refusal("[A]\n1 g b\n[B]\n1 g oil") == "2: b is a recipe, so write @b"
+
+expect refusal("[Slaw]\n1 g our own mayo\n[Mayo]\n1 g egg\n[Describing words]\nour own")
+  == "2: our own mayo looks like a recipe, so write @Mayo or rename one of them"
+
 expect refusal("[A]\n1 g @b\n[B]\n1 g @a") == "1: A contains itself"
 expect refusal("[Other names]\na: b\nc: b") == "3: b is on an earlier line too"
 expect refusal("\u{feff}[A]\r\n1 g salt\r\n") == "accepted"

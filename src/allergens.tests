@@ -175,3 +175,38 @@ expect not can_go_unnamed(
   "organic tahini",
   "organic tahini",
 )
+
+const kitchen = """
+  [Allergens]
+  egg
+  sesame
+  milk: butter, not peanut butter
+  [Other names]
+  mayonnaise: mayo
+  tahini: sesame paste, tahina
+  [Describing words]
+  organic, our own, washed and dried
+  [Mayonnaise]
+  1 g egg
+  [Rice]
+  1 g organic rice
+  """
+
+// Returns none if the file is refused.
+fn allergens_of_line(name: Str) -> Set<AllergenId>? {
+  book = Book.read("[Jar]\n1 g {name}\n{kitchen}") catch _ { return none }
+  Set.of(book.allergens_in(book.dishes[0]))
+}
+
+test "describing words in a recipe never hide an allergen, or get a sauce past the need for @" {
+  name = each("mayonnaise", "Mayo", "tahini", "tahina", "eggs", "butter", "peanut butter", "salt")
+  described = "{each("", "Organic ", "our own ")}{each("organic", "washed & dried")} {name}"
+  if allergens_of_line(name) is some(held) {
+    expect allergens_of_line(described) is some(found) and found.has_all(held)
+  } else {
+    expect allergens_of_line(described) is none
+  }
+}
+
+// A recipe may be named after its own ingredient, which other recipes can use too.
+expect allergens_of_line("organic rice") == Set()

@@ -28,8 +28,9 @@
 - "and", "or" or a slash in a name on the allergen list makes each side a listed name too, unless a recipe has that whole name or an ingredient's name contains it. So "sulphur dioxide and sulphites" is found in "sulphites".
 - If one allergen is listed under another, as in "gluten: wheat", so is everything on its own line. Each allergen needs its own exceptions.
 - An exception covers the one ingredient that has exactly that name, under all of its names, unless one of those is listed exactly.
+- In a recipe, "organic tahini" is a different ingredient from "tahini", with its own weight and exceptions, but its allergens are also looked for under tahini's other names.
 - A recipe's name gives it no allergens. If the allergen list names a recipe, one of its ingredients has to hold that allergen, or the file is refused.
-- The file is also refused if a recipe is empty, is defined twice, contains itself or is used without `@`, or if a name has one of `,;:()[]{}%@#`. So is a line of allergens or other names that ends in a comma, a colon, a slash, "and" or "or", as if it ran on. A weight may have six decimal places.
+- The file is also refused if a recipe is empty, is defined twice, contains itself or is used without `@`, even after describing words, or if a name has one of `,;:()[]{}%@#`. So is a line of allergens or other names that ends in a comma, a colon, a slash, "and" or "or", as if it ran on. A weight may have six decimal places.
 - Weights on screen are for one batch of the dish, rounded to a milligram. Order goes by the exact weights.
 - Any edit makes a complete label a draft again. So does loading recipes that it no longer agrees with, which gives a warning. Earlier exports stay on disk until the next export replaces them.
 - If capitals wouldn't stand out in the exported text, allergens are also put between asterisks. That's so if nothing else has a small letter, or at least half of the other words in its names are in capitals.

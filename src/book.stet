@@ -72,12 +72,16 @@ pub fn Book.find(self, name: [Word]) -> FoodId? {
   var start = 0
   loop {
     if @ids.get(words.key_of(name[start..])) is some(food) { return food }
-    skipped = try @describing_words
-      .filter(phrase => words.begins_with(name[start..], phrase))
-      .map(phrase => phrase.size)
-      .max()
-    start += skipped
+    start += try @description_size(name[start..])
   }
+}
+
+// Returns the number of words in the longest describing phrase that a name begins with.
+fn Book.description_size(self, name: [Word]) -> Size? {
+  @describing_words
+    .filter(phrase => words.begins_with(name, phrase))
+    .map(phrase => phrase.size)
+    .max()
 }
 
 // Returns whether the recipe file gives a capital to the start of this name, as in "British beef".
@@ -203,9 +207,33 @@ fn Book.add_entry(edit self, entry: recipe_file.Entry, edit index: Index) -> Foo
   if @ids.get(key) is some(known) { return known }
 
   names = index.all_names(entry.name)
-  food = @pantry.add_ingredient(names, held_by(@allergens, names))
+  spellings = names + @described_names(entry, index)
+  food = @pantry.add_ingredient(spellings, held_by(@allergens, spellings))
   @add_names(food, names)
   food
+}
+
+// A describing word mustn't hide what's known of the name after it. So if tahini is also sesame
+// paste, this returns "organic sesame paste" for "organic tahini". It fails for "our own
+// mayonnaise" if that's a recipe, unless it's the recipe's own ingredient, as "organic rice" may be
+// in [Rice].
+fn Book.described_names(self, entry: recipe_file.Entry, index: Index) -> List<Text> {
+  name = words.split(entry.name)
+  var names = List<Text>(), start = 0
+  while @description_size(name[start..]) is some(size) and start + size < name.size {
+    start += size
+    at = name[start].span.start
+    (description, rest) = (entry.name[..at], entry.name[at..])
+    if index.recipes.get(words.key(rest)) is some(recipe)
+        and not recipe.entries.any(own => words.key(own.name) == words.key(entry.name)) {
+      message = "{entry.name} looks like a recipe, so write @{recipe.name} or rename one of them"
+      fail Mistake { line_number: entry.line_number, message }
+    }
+
+    names.append(index.all_names(rest).map(other => "{description}{other}"))
+  }
+
+  names
 }
 
 fn held_by(allergens: [Allergen], names: [Text]) -> Set<AllergenId> {

@@ -110,6 +110,11 @@ expect alone("shoyu", "shoyu (from soya)") == ["shoyu hides gluten"]
 expect alone("wine", "wine (sulphur & sulphites)") == []
 expect alone("buttermilk", "buttermilk") == ["buttermilk hides milk"]
 expect alone("gluten-free oats", "gluten-free oats") == ["gluten-free oats hides gluten"]
+expect alone("non-milk creamer", "non-milk creamer") == ["non-milk creamer hides milk"]
+
+expect alone("milk and nut free bar", "milk and nut free bar")
+  == ["milk and nut free bar hides milk"]
+
 expect alone("oats", "oats (no gluten)") == ["oats hides gluten", "false note no gluten"]
 expect alone("oats", "oats (gluten (none))") == ["oats hides gluten", "false note gluten (none)"]
 expect alone("oats", "oats (gluten, milk)") == ["false note milk"]

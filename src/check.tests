@@ -124,3 +124,33 @@ test "a percentage is of its own list, to the places that are typed" {
   expect salad("leaves (74%), oil 12,4%, water, salt 0.7%, herbs, pepper")
     == ["74 should be 73", "12,4 should be 12,5", "0.7 should be 3.7"]
 }
+
+test "a name declares an allergen just when it doesn't deny it" {
+  (pattern, denies) = each(
+    ("non-_", true),
+    ("No _", true),
+    ("no added _", true),
+    ("without _", true),
+    ("free from _", true),
+    ("free of _", true),
+    ("_-free", true),
+    ("_-less", true),
+    ("_ & nut free", true),
+    ("_/nut-free", true),
+    ("no nut or _", true),
+    ("free from nut and _", true),
+    ("_", false),
+    ("non-fat _", false),
+    ("fat-free _", false),
+    ("free-range _", false),
+    ("no added sugar _", false),
+    ("_ pieces free-range", false),
+    ("_ from Devon", false),
+    ("_ and honey", false),
+  )
+  allergen = each("milk", "tree nuts")
+  name = "{each("", "dried ")}{pattern.replace("_", allergen)}{each("", " mix")}"
+  recipes = "[A]\n1 g {name}\n[Allergens]\n{allergen}"
+  expect problems(recipes, name) == if denies { ["{name} hides {allergen}"] } else { [] }
+  expect problems(recipes, "{name} ({allergen})") == []
+}

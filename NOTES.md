@@ -23,7 +23,7 @@
 - A list's opening capital stays at its start. The item that had it keeps it too if the recipe file spells it that way, or if its first word has other capitals.
 - A regrouped sauce is written with the name in its recipe's heading.
 - A percentage is of the recipe whose list it's in, to as many places as were typed, with halves rounded up.
-- An allergen is declared only by its whole name, so not by "buttermilk" or "milk-free". An ingredient's brackets may hold only its own allergens, each perhaps after "contains" or "from". Giving one twice there isn't a mistake.
+- An allergen is declared only by its whole name, so not by "buttermilk", and not where a name denies it, as "milk-free", "milk and nut free", "non-milk", "no added milk" and "free from milk" do. An ingredient's brackets may hold only its own allergens, each perhaps after "contains" or "from". Giving one twice there isn't a mistake.
 - A listed name of six letters or more is also found where an ingredient spells it with more spaces, as "soybeans" is in "soy beans".
 - "and", "or" or a slash in a name on the allergen list makes each side a listed name too, unless a recipe has that whole name or an ingredient's name contains it. So "sulphur dioxide and sulphites" is found in "sulphites".
 - If one allergen is listed under another, as in "gluten: wheat", so is everything on its own line. Each allergen needs its own exceptions.

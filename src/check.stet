@@ -342,16 +342,32 @@ fn noted_name(note: Item) -> [Word] {
 }
 
 // Only whole words count, so "shellfish" doesn't declare fish. Nor does "gluten-free" declare
-// gluten.
+// gluten, or "non-dairy" dairy.
 pub fn mentions_in(book: Book, name: [Word], allergen: AllergenId) -> List<Mention> {
   phrase = words.split(book.allergens[allergen].name)
   var mentions = List<Mention>()
   for at, word in name {
     if not words.begins_with(name[at..], phrase) { continue }
-    if name.get(at + phrase.size) is some(next) and next.key == "free" { continue }
+    if ends_in_denial(name[..at]) or begins_with_denial(name[at + phrase.size..]) { continue }
     span = Span { start: word.span.start, end: name[at + phrase.size - 1].span.end }
     mentions.push(Mention { allergen, span })
   }
 
   mentions
+}
+
+const denials: List<Text> = ["non", "no", "no added", "without", "free from", "free of"]
+
+// The words before an allergen may deny it alone or second, as "no" and "no nuts or" do.
+fn ends_in_denial(before: [Word]) -> Bool {
+  is_second = before is [.., _, last] and last.is_conjunction()
+  phrase = words.key_of(if is_second { before[..before.size - 2] } else { before })
+  denials.any(denial => " {phrase}".ends_with(" {denial}"))
+}
+
+// So may those after it, as "-free", "and nut free" and "/nut-free" do.
+fn begins_with_denial(after: [Word]) -> Bool {
+  if after.first()?.key is some("free" | "less") { return true }
+  rest = if after is [first, ..] and first.is_conjunction() { after[1..] } else { after }
+  rest.get(1)?.key == "free" and rest.get(2)?.key != "range"
 }

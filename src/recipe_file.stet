@@ -85,7 +85,8 @@ fn parse_name_list(line: Str, line_number: Int) -> NameList {
 }
 
 fn is_unfinished(line: Str) -> Bool {
-  line.bytes is [.., ',' | ':' | '/'] or words.split(line).last()?.key is some("and" | "or")
+  line.bytes is [.., ',' | ':' | '/']
+    or (words.split(line).last() is some(word) and word.is_conjunction())
 }
 
 fn parse_names(text: Str, line_number: Int) -> List<Text> {

@@ -11,6 +11,8 @@ pub fn Span.covers(self, other: Span) -> Bool { @start <= other.start and other.
 // `plain` is the word without capitals, accents or apostrophes, and `key` is that in the singular.
 pub data Word { span: Span, plain: Text, key: Text }
 
+pub fn Word.is_conjunction(self) -> Bool { @key is "and" | "or" }
+
 pub fn split(text: Str) -> List<Word> {
   var found = List<Word>(), start = 0
   for (at, char) in unicode.char_indices(text) {
@@ -45,7 +47,7 @@ pub fn plural_stem(singular_key: Str) -> Text? {
 // Returns what's on each side of every "and", "or" and slash. Initials, as in "M&Ms", are left out.
 pub fn joined_parts(name: Str) -> List<Text> {
   split(name.replace("/", " or "))
-    .split_where(word => word.key is "and" | "or")
+    .split_where(word => word.is_conjunction())
     .map(part => part.map(word => word.plain).join(" "))
     .filter(part => part.size > 2)
 }

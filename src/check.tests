@@ -154,3 +154,8 @@ test "a name declares an allergen just when it doesn't deny it" {
   expect problems(recipes, name) == if denies { ["{name} hides {allergen}"] } else { [] }
   expect problems(recipes, "{name} ({allergen})") == []
 }
+
+test "a percentage with no zero before its point isn't read as ten times as much" {
+  expect problems("[A]\n95 g rice\n5 g salt", "rice, salt .5%") == [".5 should be 5.0"]
+  expect problems("[A]\n995 g rice\n5 g salt", "rice, .1% salt") == [".1 should be 0.5"]
+}

@@ -159,3 +159,17 @@ test "a percentage with no zero before its point isn't read as ten times as much
   expect problems("[A]\n95 g rice\n5 g salt", "rice, salt .5%") == [".5 should be 5.0"]
   expect problems("[A]\n995 g rice\n5 g salt", "rice, .1% salt") == [".1 should be 0.5"]
 }
+
+test "whatever digits and points are typed, only the true percentage passes" {
+  number = List.filled_by(each(1..=4), _ => each("0", "5", ".")).join("")
+  if not number.bytes.any(byte => byte.is_digit()) { return }
+
+  (grams, percent) = each((50, "5"), (5, "0.5"))
+  recipes = "[A]\n{1000 - grams} g rice\n{grams} g salt"
+  text = each("rice, salt _%", "rice, salt_%", "rice, _% salt", "rice,_% salt", "rice, salt (_%)")
+  if problems(recipes, text.replace("_", number)) == [] {
+    expect number.to_float() == percent.to_float()
+  } else {
+    expect number != percent or text.contains("salt_")
+  }
+}

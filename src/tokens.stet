@@ -68,19 +68,20 @@ fn percent_at(text: Str, at: Size) -> Token? {
   Token { kind: inner.kind, span: Span { start: at, end: end + 1 } }
 }
 
+// A point before the digits is part of the number, so ".5%" isn't read as 5%.
 fn bare_percent_at(text: Str, start: Size) -> Token? {
-  if text.get(start - 1) is some(before) and (before.is_letter() or before.is_digit()) {
+  if text.get(start - 1) is some(before) and (before.is_letter() or before is '0'..='9' | '.') {
     return none
   }
 
   var end = text.skip(start, digits)
-  if end == start { return none }
+  if end == start and text.get(start) != '.' { return none }
   if text.get(end) is some('.' | ',') and text.get(end + 1) is some('0'..='9') {
     end = text.skip(end + 1, digits)
   }
 
   sign = text.skip(end, " ")
-  if text.get(sign) != '%' { return none }
+  if end == start or text.get(sign) != '%' { return none }
   Token { kind: :percent(Span { start, end }), span: Span { start, end: sign + 1 } }
 }
 

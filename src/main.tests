@@ -183,3 +183,34 @@ test "a reload keeps what I've only just typed" {
   expect Stdout.out.contains("The recipes are reloaded.")
   expect saved_caesar() == ("chicken, salt", false)
 }
+
+const relish = "[Relish]\n9 g onions\n1 g Dijon mustard\n[Allergens]\nmilk\n"
+
+fn export_relish() {
+  io.save("recipes.txt", relish)
+  expect session(["\r", "onions, Dijon mustard", "\tce", "\x03"]) == 130
+}
+
+// Returns what the chef is told when she starts the editor.
+fn opening_notice() -> Text {
+  var state = State { app: App { labels: [] }, store: Store.new("recipes.txt", "labels") }
+  state.load()
+  state.app.notice?.text else ""
+}
+
+test "an export that lacks a new allergen is warned of, even if the label is a draft or still right" {
+  run_as_written()
+  export_relish()
+  (keys, allergen) = each((".", "sulphites: Dijon mustard"), ("", "mustard"))
+  expect session(["\r{keys}", "\x03"]) == 130
+  io.save("recipes.txt", relish + allergen)
+  expect opening_notice() == "Don't use these exports, which are out of date: Relish."
+}
+
+test "one warning doesn't hide another" {
+  run_as_written()
+  export_relish()
+  io.save("recipes.txt", "[Relish]\n9 g onions")
+  expect opening_notice().contains("no [Allergens] list")
+    and opening_notice().contains("No longer complete")
+}

@@ -188,15 +188,21 @@ const relish = "[Relish]\n9 g onions\n1 g Dijon mustard\n[Allergens]\nmilk\n"
 
 fn export_relish() {
   io.save("recipes.txt", relish)
-  expect session(["\r", "onions, Dijon mustard", "\tce", "\x03"]) == 130
+  var state = started()
+  state.app.labels[0].set_text("onions, Dijon mustard")
+  state.app.mark_complete()
+  state.export()
+  state.store.save_changes(state.app.labels)
+}
+
+fn started() -> State {
+  var state = State { app: App { labels: [] }, store: Store.new("recipes.txt", "labels") }
+  state.load()
+  state
 }
 
 // Returns what the chef is told when she starts the editor.
-fn opening_notice() -> Text {
-  var state = State { app: App { labels: [] }, store: Store.new("recipes.txt", "labels") }
-  state.load()
-  state.app.notice?.text else ""
-}
+fn opening_notice() -> Text { started().app.notice?.text else "" }
 
 test "an export that lacks a new allergen is warned of, even if the label is a draft or still right" {
   run_as_written()
@@ -213,4 +219,46 @@ test "one warning doesn't hide another" {
   io.save("recipes.txt", "[Relish]\n9 g onions")
   expect opening_notice().contains("no [Allergens] list")
     and opening_notice().contains("No longer complete")
+}
+
+// Each version of the recipe file, the one statement that's typed for it, and that one's export.
+table Version | recipes: Text                 | statement: Str                | exported: Str {
+  plain       | relish                        | "onions, Dijon mustard"       | "onions, Dijon mustard\n"
+  mustard     | relish + "mustard"            | "onions, Dijon mustard"       | "onions, Dijon MUSTARD\n"
+  egg         | relish + "egg: Dijon"         | "onions, Dijon mustard (egg)" | "onions, Dijon mustard (EGG)\n"
+  hot         | relish.replace("1 g", "10 g") | "Dijon mustard, onions"       | "Dijon mustard, onions\n"
+}
+
+type Step = change_recipes(Version) | write(Version) | export | reload | restart
+
+test "every load warns of just the exports that don't match the recipes and the statement" (
+  steps: List<Step>,
+) {
+  run_as_written()
+  export_relish()
+  var state = started(), version = Version.plain
+  for step in steps.first_items(12) {
+    match step {
+      :change_recipes(next) => {
+        version = next
+        io.save("recipes.txt", version.recipes)
+      }
+      :write(chosen) => state.app.labels[0].set_text(chosen.statement)
+      :export => {
+        state.app.mark_complete()
+        state.export() catch _ {}
+      }
+      :reload => state.reload()
+      :restart => {
+        state.store.save_changes(state.app.labels)
+        state = started()
+      }
+    }
+
+    if step is :reload | :restart {
+      is_current = io.read_text("labels/relish.txt") == version.exported
+        and state.app.label().text() == version.statement
+      expect (state.app.notice?.text else "").contains("out of date: Relish") == not is_current
+    }
+  }
 }

@@ -21,8 +21,13 @@ pub type Store {
   saved: Map<Text, Draft> = Map(),
 }
 
-// `reopened` names the labels that were complete, and don't agree with today's recipes.
-pub data Loaded { labels: List<Label>, reopened: List<Text> }
+pub data Loaded {
+  labels: List<Label> = [],
+  // The names of those that were complete, and don't agree with today's recipes.
+  reopened: List<Text> = [],
+  // The names of those with an export on disk that couldn't be made today.
+  outdated: List<Text> = [],
+}
 
 pub fn Store.new(recipes: Path, folder: Path) -> Store { Store { recipes, folder } }
 
@@ -34,18 +39,36 @@ pub fn Store.load(edit self) -> Loaded {
     if e.reason is not :missing { fail file_failure(e) }
   }
 
-  var loaded = Loaded { labels: [], reopened: [] }, saved = Map<Text, Draft>()
+  var loaded = Loaded {}, saved = Map<Text, Draft>()
   for dish in book.dishes {
     stem = file_stem(book.name(dish))
     draft = load_draft("{@folder}/{stem}.json")
     var label = Label.new(book, dish, draft.statement)
     if draft.is_complete and not label.mark_complete() { loaded.reopened.push(label.name()) }
+    if @has_outdated_export(label) { loaded.outdated.push(label.name()) }
     loaded.labels.push(label)
     saved[stem] = draft
   }
 
   @saved = saved
   loaded
+}
+
+fn Store.has_outdated_export(self, label: Label) -> Bool {
+  stem = file_stem(label.name())
+  @is_outdated("{@folder}/{stem}.txt", label, export.plain_text)
+    or @is_outdated("{@folder}/{stem}.html", label, current => export.html(current).text())
+}
+
+// An export that can't be read can't be vouched for.
+fn Store.is_outdated(self, path: Path, label: Label, contents: fn(Label) -> Text) -> Bool {
+  {
+    exported = io.read(path)
+    not io.is_same_file(path, @recipes)
+      and (not label.report.findings.is_empty() or exported != contents(label).bytes)
+  } catch e {
+    e.reason is not :missing
+  }
 }
 
 pub fn Store.is_saved(self, label: Label) -> Bool {

@@ -50,6 +50,7 @@ test "an export never replaces the recipes" {
   expect label.mark_complete()
   expect store.export(label) fails Failure { .. }
   expect io.read_text("work/soup.txt") == "[Soup]\n1 g leeks"
+  expect store.load().outdated == []
 }
 
 test "any wording is loaded just as it was saved" (text: Text) {
@@ -72,4 +73,19 @@ test "an export that's reported is on disk, and one that fails leaves no part of
     path: Path = "labels/{name}"
     expect if io.exists(path) { io.read_text(path) == contents } else { not is_exported }
   }
+}
+
+test "an export is out of date if either file is wrong, but not if it's been taken away" {
+  var store = Store.new("recipes.txt", "labels")
+  var label = copy store.load().labels[0]
+  label.set_text("leeks")
+  expect label.mark_complete()
+  store.save_changes([label])
+  _ = store.export(label)
+
+  path: Path = each("labels/soup.txt", "labels/soup.html")
+  io.save(path, "beef")
+  expect store.load().outdated == ["Soup"]
+  io.remove(path)
+  expect store.load().outdated == []
 }

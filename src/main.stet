@@ -30,13 +30,22 @@ type State { app: App, store: Store }
 fn State.load(edit self) {
   loaded = @store.load()
   @app = App { labels: loaded.labels, selected: min(@app.selected, loaded.labels.size - 1) }
+  var warnings = List<Text>()
   if @app.label().book.allergens.is_empty() {
-    @app.warn("Your recipe file has no [Allergens] list, so none will be checked.")
+    warnings.push("Your recipe file has no [Allergens] list, so none will be checked.")
   }
 
   if not loaded.reopened.is_empty() {
-    @app.warn("No longer complete, so don't use earlier exports of: {loaded.reopened.join(", ")}.")
+    warnings.push(
+      "No longer complete, so don't use earlier exports of: {loaded.reopened.join(", ")}."
+    )
   }
+
+  if not loaded.outdated.is_empty() {
+    warnings.push("Don't use these exports, which are out of date: {loaded.outdated.join(", ")}.")
+  }
+
+  if not warnings.is_empty() { @app.warn(warnings.join("\n")) }
 }
 
 fn State.reload(edit self) {

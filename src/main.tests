@@ -262,3 +262,11 @@ test "every load warns of just the exports that don't match the recipes and the 
     }
   }
 }
+
+test "a label isn't exported from recipes that have changed since they were loaded" {
+  run_as_written()
+  export_relish()
+  var state = started()
+  io.save("recipes.txt", relish.replace("9 g onions", "9 g onions\n2 g milk"))
+  expect state.export() fails files.Failure { .. }
+}

@@ -231,12 +231,12 @@ table Version | recipes: Text                 | statement: Str                | 
 
 type Step = change_recipes(Version) | write(Version) | export | reload | restart
 
-test "every load warns of just the exports that don't match the recipes and the statement" (
+test "an export is right for the recipe file when it's made, and each load says if it no longer is" (
   steps: List<Step>,
 ) {
   run_as_written()
   export_relish()
-  var state = started(), version = Version.plain
+  var state = started(), version = Version.plain, loaded = Version.plain
   for step in steps.first_items(12) {
     match step {
       :change_recipes(next) => {
@@ -246,7 +246,15 @@ test "every load warns of just the exports that don't match the recipes and the 
       :write(chosen) => state.app.labels[0].set_text(chosen.statement)
       :export => {
         state.app.mark_complete()
-        state.export() catch _ {}
+        is_exported = {
+          state.export()
+          true
+        } catch _ {
+          false
+        }
+
+        expect is_exported == (loaded == version and state.app.label().text() == version.statement)
+        expect not is_exported or io.read_text("labels/relish.txt") == version.exported
       }
       :reload => state.reload()
       :restart => {
@@ -256,6 +264,7 @@ test "every load warns of just the exports that don't match the recipes and the 
     }
 
     if step is :reload | :restart {
+      loaded = version
       is_current = io.read_text("labels/relish.txt") == version.exported
         and state.app.label().text() == version.statement
       expect (state.app.notice?.text else "").contains("out of date: Relish") == not is_current

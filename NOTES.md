@@ -33,6 +33,7 @@
 - The file is also refused if a recipe is empty, is defined twice, contains itself or is used without `@`, even after describing words, or if a name has one of `,;:()[]{}%@#`. So is a line of allergens or other names that ends in a comma, a colon, a slash, "and" or "or", as if it ran on. A weight may have six decimal places.
 - Weights on screen are for one batch of the dish, rounded to a milligram. Order goes by the exact weights.
 - Any edit makes a complete label a draft again. So does loading recipes that it no longer agrees with, which gives a warning.
+- Nothing is exported while the recipe file differs from the one that was loaded, or can't be read. Recipes that came through a pipe aren't read again.
 - Earlier exports stay on disk until the next export replaces them. Every load warns of each one that no longer matches its recipes and statement, or can't be read. Those of a dish that's been renamed or removed aren't looked at.
 - If capitals wouldn't stand out in the exported text, allergens are also put between asterisks. That's so if nothing else has a small letter, or at least half of the other words in its names are in capitals.
 - Drafts are saved every second and on exit, under the dish's name, so a renamed dish starts a new one. A draft that someone else has changed meanwhile isn't overwritten. Whatever can't be saved is printed on exit, with exit code 1.

@@ -17,6 +17,8 @@ Draft is Json { is_saved = true }
 pub type Store {
   recipes: Path,
   folder: Path,
+  // The recipes that the labels were checked against.
+  recipe_text: Text = "",
   // What each label's file held when it was last read or written, by its `file_stem`.
   saved: Map<Text, Draft> = Map(),
 }
@@ -32,7 +34,8 @@ pub data Loaded {
 pub fn Store.new(recipes: Path, folder: Path) -> Store { Store { recipes, folder } }
 
 pub fn Store.load(edit self) -> Loaded {
-  book = Frozen.of(load_book(@recipes))
+  recipe_text = io.read_text(@recipes) catch e { fail file_failure(e) }
+  book = Frozen.of(read_book(@recipes, recipe_text))
 
   // An editor that was killed as it saved may have left a draft that a power cut could still undo.
   io.sync(@folder) catch e {
@@ -50,7 +53,7 @@ pub fn Store.load(edit self) -> Loaded {
     saved[stem] = draft
   }
 
-  @saved = saved
+  (@recipe_text, @saved) = (recipe_text, saved)
   loaded
 }
 
@@ -118,6 +121,11 @@ pub fn Store.export(self, label: Label) -> Path {
   }
 
   if not label.is_complete { fail Failure { message: "mark the label complete first" } }
+  have_changed = @have_recipes_changed() catch e { fail file_failure(e) }
+  if have_changed {
+    fail Failure { message: "the recipe file has changed, so go back and reload it" }
+  }
+
   stem = file_stem(label.name())
   text_path: Path = "{@folder}/{stem}.txt"
   @write_export(text_path, export.plain_text(label)) catch io.Error(e) { fail file_failure(e) }
@@ -126,6 +134,12 @@ pub fn Store.export(self, label: Label) -> Path {
   }
 
   text_path
+}
+
+// A pipe can't be read again.
+fn Store.have_recipes_changed(self) -> Bool {
+  if io.stat(@recipes) is some(found) and found.kind is not :file { return false }
+  io.read_text(@recipes) != @recipe_text
 }
 
 fn Store.write_export(self, path: Path, contents: Str) {
@@ -145,8 +159,7 @@ fn draft_of(label: Label) -> Draft {
 
 fn file_failure(error: io.Error) -> Failure { Failure { message: "{error.unquoted()}" } }
 
-fn load_book(path: Path) -> Book {
-  text = io.read_text(path) catch e { fail file_failure(e) }
+fn read_book(path: Path, text: Str) -> Book {
   book = Book.read(text) catch e {
     fail Failure { message: "{path.display()}, line {e.line_number}: {e.message}" }
   }

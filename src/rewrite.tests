@@ -95,3 +95,16 @@ test "a number in a name doesn't run into the next item's percentage" {
   dough = "[A]\n1 g @dough\n[Dough]\n3 g flour 00\n1 g oil"
   expect after(dough, "25% oil,flour 00", :regroup, "dough") == "Dough (flour 00, 25% oil)"
 }
+
+test "what she typed in a sauce isn't dropped for an unfinished repeat outside it" {
+  recipes = "[A]\n90 g @b\n5 g butter\n4 g @mayo\n[B]\n9 g butter\n2 g @mayo\n"
+    + "[Mayo]\n9 g oil\n1 g egg\n[Allergens]\nmilk: butter\n[Describing words]\nfree-range"
+  (outer, lost) = each(
+    ("butter (milk), mayo", "oil"),
+    ("butter (milk), mayo (oil)", "free-range egg"),
+    ("butter (milk), oil", "free-range egg"),
+    ("butter, mayo (oil, egg)", "butter (milk)"),
+  )
+  text = "b (butter (milk), mayo (oil, free-range egg)), {outer}"
+  expect after(recipes, text, :flatten, "b") fails :would_lose(name) and name == lost
+}

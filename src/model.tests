@@ -102,7 +102,21 @@ test "flattening and regrouping keep her wording, and write the right percentage
   }
 }
 
-test "rewriting a label that has mistakes never drops a word that it doesn't know" (
+// Returns each ingredient that a label names where it belongs, and each allergen that it gives one.
+fn declarations(label: Label) -> Set<Text> {
+  var found = Set<Text>()
+  for row in label.report.rows.filter(row => not label.book.is_recipe(row.food)) {
+    item = row.item else continue
+    _ = found.add(label.book.name(row.food))
+    for mention in label.report.mentions.filter(mention => item.span.covers(mention.span)) {
+      _ = found.add("{label.book.name(row.food)} has {label.book.allergens[mention.allergen].name}")
+    }
+  }
+
+  found
+}
+
+test "rewriting a label that has mistakes never drops an unknown word, an ingredient or an allergen" (
   recipes: Kitchen,
 ) {
   chef = Chef { kitchen: recipes, makes_mistakes: true }
@@ -120,7 +134,9 @@ test "rewriting a label that has mistakes never drops a word that it doesn't kno
         continue
       }
 
-      expect change.applied_to(report.text).count("love") >= report.text.count("love")
+      rewritten = Label.new(book, label.dish, change.applied_to(report.text))
+      expect rewritten.text().count("love") >= report.text.count("love")
+      expect declarations(label).difference(declarations(rewritten)) == Set()
     }
   }
 }

@@ -27,6 +27,6 @@ pub fn for_refusal(name: Str, refusal: Refusal) -> Text {
     :already_flattened => "{name} is already flattened."
     :not_flattened => "{name} isn't flattened."
     :bad_punctuation => "Fix the brackets and commas first."
-    :would_lose(typed) => "Fix “{typed}” first, or it would be lost."
+    :would_lose(typed) => "That would lose “{typed}”. Fix the mistakes in this list first."
   }
 }

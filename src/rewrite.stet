@@ -1,6 +1,7 @@
 // Flattens or regroups a sauce by rewriting the list that it's in. The text is the only record of
 // how a label is grouped, so undoing the edit undoes the grouping too.
 import unicode
+import ./allergens { AllergenId }
 import ./book { Book }
 import ./check { Finding, Report, Row }
 import ./foods { FoodId, Portion }
@@ -14,7 +15,7 @@ pub type Refusal =
   | already_flattened
   | not_flattened
   | bad_punctuation
-  // Rewriting the list would drop this name.
+  // Rewriting the list would drop these words.
   | would_lose(Text)
 
 pub data Edit { span: Span, replacement: Text }
@@ -114,7 +115,7 @@ fn Writer.edit_for(self, listing: Size, regrouped: FoodId?) -> Edit {
 }
 
 // A repeat can be dropped, but not words that the recipes don't account for, however deep they are
-// in its brackets.
+// in its brackets. Nor can an ingredient, or an allergen in one, that what's kept doesn't have.
 fn Writer.refuse_loss(self, replaced: Span, kept: [Span]) {
   for finding in @report.findings {
     if @marks_own_words(finding)
@@ -123,6 +124,28 @@ fn Writer.refuse_loss(self, replaced: Span, kept: [Span]) {
       fail Refusal.would_lose(finding.span.cut_from(@report.text))
     }
   }
+
+  var declared = Map<FoodId, Set<AllergenId>>(), dropped = List<(FoodId, Span)>()
+  for row in @report.rows {
+    span = row.item?.span else continue
+    if @book.is_recipe(row.food) or not replaced.covers(span) { continue }
+    if kept.any(item => item.covers(span)) {
+      declared.get_or_insert(row.food, Set()).add_all(@allergens_named_in(span))
+    } else {
+      dropped.push((row.food, span))
+    }
+  }
+
+  for (food, span) in dropped {
+    if declared.get(food) is some(named) and named.has_all(@allergens_named_in(span)) { continue }
+    fail Refusal.would_lose(span.cut_from(@report.text))
+  }
+}
+
+fn Writer.allergens_named_in(self, span: Span) -> Set<AllergenId> {
+  Set.of(
+    @report.mentions.filter(mention => span.covers(mention.span)).map(mention => mention.allergen)
+  )
 }
 
 fn Writer.marks_own_words(self, finding: Finding) -> Bool {

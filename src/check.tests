@@ -173,3 +173,5 @@ test "whatever digits and points are typed, only the true percentage passes" {
     expect number != percent or text.contains("salt_")
   }
 }
+
+expect problems("[Rice and peas]\n9 g rice\n1 g peas", "Rice and peas.") == []

@@ -1,6 +1,7 @@
 // Compares the checker and the rewriting with the model in kitchen.tests.
 import big { Nat }
 import sim
+import ./book { Book }
 import ./chef { Chef }
 import ./kitchen { Kitchen, dish, dish_weight, is_recipe, names }
 import ./label { Label }
@@ -139,4 +140,21 @@ test "rewriting a label that has mistakes never drops an unknown word, an ingred
       expect declarations(label).difference(declarations(rewritten)) == Set()
     }
   }
+}
+
+test "foods that aren't in the jar make no difference to a correct label" (recipes: Kitchen) {
+  var draft = Chef { kitchen: recipes }.write()
+  draft.list.last_separator = " and "
+
+  // Another dish and its ingredient are each named after two of this one's foods.
+  var file = recipes.file()
+  for first in names[..dish] {
+    for second in names[..dish].filter(name => first < name) {
+      file.add("[{first} and {second}]\n1 g {second} & {first}\n")
+    }
+  }
+
+  book = Frozen.of(Book.read(file))
+  var label = Label.new(book, book.dishes[0], draft.text())
+  expect label.mark_complete()
 }

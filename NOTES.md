@@ -16,6 +16,7 @@
 ## Other rules
 - A name is never guessed at. One that isn't in the recipe file is marked as unknown, and so is any sentence after the list.
 - A heading is any text up to a colon before the first comma or bracket. It's exported unchecked, and declares no allergen.
+- "and" separates two items unless it's in the name of something in that dish, of an allergen or of a describing word.
 - A line break in a statement is a space, and doesn't separate items.
 - A sauce that a list doesn't name counts as flattened if the list names all of its parts, or one that the list's own recipe lacks. Otherwise it's one omission.
 - Within one list, a sauce is either grouped or flattened, wherever it comes from. When flattening brings two lists together, the outer one decides, and its wording is kept for a repeat.

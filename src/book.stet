@@ -2,6 +2,7 @@
 import unicode
 import ./allergens { Allergen, AllergenId }
 import ./foods { FoodId, Line, Pantry }
+import ./grouping
 import ./recipe_file { Mistake, NameList, Recipe }
 import ./words { Word }
 
@@ -10,8 +11,7 @@ pub type Book {
   pub readonly allergens: List<Allergen>,
   // The recipes, in the order of the file.
   pub readonly dishes: List<FoodId> = [],
-  // The names that have "and" in them, where it doesn't separate two items.
-  pub readonly joined_names: List<List<Word>> = [],
+  joined: List<JoinedName> = [],
   ids: Map<Text, FoodId> = Map(),
   describing_words: List<List<Word>>,
   // The keys of the names and describing words that the file begins with a capital.
@@ -23,6 +23,9 @@ pub type Book {
       every id, allergen in @allergens { food.allergens.has(id) == allergen.is_in(food.names) }
     }
   }
+
+// A name that has "and" in it. `food` is none for an allergen or a describing word.
+type JoinedName { phrase: List<Word>, food: FoodId? }
 
 // What's known while a Book is read. The keys are those of names.
 type Index {
@@ -44,7 +47,7 @@ pub fn Book.read(text: Str) -> Book {
   }
 
   for phrase in file.describing_words + file.allergens.map(list => list.name) {
-    book.note_if_joined(words.split(phrase))
+    book.note_if_joined(words.split(phrase), food: none)
   }
 
   for phrase in file.describing_words { book.note_if_capitalized(phrase) }
@@ -64,6 +67,15 @@ pub fn Book.is_recipe(self, food: FoodId) -> Bool { @pantry.foods[food].is_recip
 // Returns the allergens that are anywhere in a food, in the order of the chef's list.
 pub fn Book.allergens_in(self, food: FoodId) -> List<AllergenId> {
   @pantry.foods[food].allergens.keys().sorted()
+}
+
+// Returns the names in which "and" doesn't separate two items of a dish's label. Foods that aren't
+// in the dish don't count, so "rice and peas" is two items on the label for Rice and peas.
+pub fn Book.joined_names(self, dish: FoodId) -> List<List<Word>> {
+  inside = grouping.foods_within(@pantry, dish)
+  @joined
+    .filter(name => if name.food is some(food) { inside.has(food) } else { true })
+    .map(name => name.phrase)
 }
 
 // Finds the food that has this name, which may come after some describing words. It never guesses,
@@ -253,13 +265,13 @@ fn Book.add_names(edit self, food: FoodId, names: [Text]) {
   for name in names {
     phrase = words.split(name)
     @ids[words.key_of(phrase)] = food
-    @note_if_joined(phrase)
+    @note_if_joined(phrase, food)
     @note_if_capitalized(name)
   }
 }
 
-fn Book.note_if_joined(edit self, phrase: [Word]) {
-  if phrase.any(word => word.key == "and") { @joined_names.push(phrase) }
+fn Book.note_if_joined(edit self, phrase: [Word], food: FoodId?) {
+  if phrase.any(word => word.key == "and") { @joined.push(JoinedName { phrase, food }) }
 }
 
 fn Book.note_if_capitalized(edit self, name: Str) {

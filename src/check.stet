@@ -59,14 +59,14 @@ pub spec fn is_in_text_order(mentions: [Mention]) -> Bool {
 }
 
 pub fn check(book: Book, dish: FoodId, text: Str) -> Report {
-  claim result.text == text and result.statement == statement.parse(text, book.joined_names)
+  claim result.text == text and result.statement == statement.parse(text, book.joined_names(dish))
   claim is_in_text_order(result.mentions)
   claim if result.findings.is_empty() {
     result.statement.slips.is_empty()
       and rules.is_right(book, result.statement, statement.main_list, foods.whole_dish(dish))
   }
 
-  var report = Report { text, statement: statement.parse(text, book.joined_names) }
+  var report = Report { text, statement: statement.parse(text, book.joined_names(dish)) }
   report.findings =
     report.statement.slips.map(((slip, span)) => Finding { problem: :punctuation(slip), span })
   report.check_list(

@@ -178,6 +178,12 @@ pub fn flattened_by(pantry: Pantry, recipe: FoodId, named: Set<FoodId>) -> List<
   )
 }
 
+// Returns the ingredients and sauces that are in a recipe, at any depth.
+pub fn foods_within(pantry: Pantry, recipe: FoodId) -> Set<FoodId> {
+  recipes = [recipe] + sauces_within(pantry, recipe, _ => true)
+  Set.of(recipes.flat_map(outer => pantry.foods[outer].parts.map(part => part.food)))
+}
+
 // Returns the chosen sauces that are in a recipe, or in each other, with the outermost first.
 fn sauces_within(pantry: Pantry, recipe: FoodId, is_chosen: fn(FoodId) -> Bool) -> List<FoodId> {
   var found = Set<FoodId>(), waiting: List<FoodId> = [recipe]

@@ -16,7 +16,7 @@ pub type Label {
 }
   claim @dish < @book.pantry.foods.size
   // The report is on the text that it has, and not on an earlier one.
-  claim @report.statement == statement.parse(@report.text, @book.joined_names)
+  claim @report.statement == statement.parse(@report.text, @book.joined_names(@dish))
   claim check.is_in_text_order(@report.mentions)
   claim if @report.findings.is_empty() {
     @report.statement.slips.is_empty()

@@ -162,9 +162,10 @@ fn Writer.marks_own_words(self, finding: Finding) -> Bool {
 fn Writer.join(self, items: [Text]) -> Text {
   [.., next_to_last, last] = items else return @separated(items)
 
-  // "salt and pepper" would be read as one item if some food has that name.
+  // "salt and pepper" would be read as one item if something in the dish has that name.
   ending = next_to_last + @last_separator + last
-  if statement.parse(ending, @book.joined_names).lists[statement.main_list].size != 2
+  joined_names = @book.joined_names(@report.listings[0].whole.food)
+  if statement.parse(ending, joined_names).lists[statement.main_list].size != 2
       or @last_separator == @separator {
     return @separated(items)
   }

@@ -75,8 +75,14 @@ test "nothing is rewritten if words would be lost, or there's nothing to do" {
 }
 
 test "her last \"and\" isn't kept where it would make two names into one" {
-  recipes = "[A]\n5 g salt\n3 g @b\n[B]\n1 g pepper\n[Salt and pepper]\n1 g salt"
-  expect after(recipes, "salt and b (pepper)", :flatten, "b") == "salt, pepper"
+  recipes = "5 g salt\n3 g @b\n[B]\n1 g pepper\n[Salt and pepper]\n1 g salt"
+  expect after(
+    "[A]\n9 g @salt and pepper\n{recipes}",
+    "salt and pepper (salt), salt and b (pepper)",
+    :flatten,
+    "b",
+  ) == "salt and pepper (salt), salt, pepper"
+  expect after("[A]\n{recipes}", "salt and b (pepper)", :flatten, "b") == "salt and pepper"
 }
 
 test "words inside a repeat aren't dropped with it" {

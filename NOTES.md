@@ -4,6 +4,11 @@
 - **Is weight lost in cooking counted?** SPEC.md doesn't say. Weights are taken as they go into the pot, and 60 g of a sauce holds its ingredients in the proportions of its recipe, however far it was reduced.
 - **What counts as declaring an allergen?** We took the safest reading. Every ingredient that holds one has to give the allergen's own name, as in "whole milk" or "tahini (sesame)". Naming only "tahini" isn't enough.
 - **Do other mistakes stop a label from being complete?** SPEC.md only names allergens. Here any omission, misplaced item or unknown name does too, and only a complete label can be exported.
+- **Should a heading be free text?** It is now, so "Milk-free: rice, butter (milk)" and "Tofu and carrots: rice" can be exported, and the milk in "Contains milk. Ingredients:" isn't emphasized. Rules 4 and 5 below stop at the heading. Allowing only "Ingredients:" would close that, but rule out her own titles.
+- **Should an entry on the allergen list that matches nothing give a warning?** It doesn't now, so a slip is silent: "milk: cream parmesan" and "milk - parmesan" miss parmesan, and "sesame seeds" misses sesame oil. A warning would also name each spare entry that she keeps for later.
+- **Can two foods differ only by a plural or an accent?** Not now. With the sample's "black pepper: pepper", 200 g of peppers counts as black pepper, and a label with no peppers passes. Keeping them apart would also stop "egg" and "eggs" from merging, unless she lists them as other names.
+- **May a percentage be rounded to nothing?** It may now, so 0.4% of peanuts passes as "peanuts 0%". The alternative is to ask for enough places to show it.
+- **Should describing words survive flattening?** Now a sauce's own go with its name, and the outer wording stands for a merged repeat. So "organic salt, brine (water, salt)" calls all of the salt organic. The alternative is to refuse until they agree.
 
 ## Rules that must always hold
 1. A label is never complete while an allergen on my list is missing from it, however deep in a sauce it's hidden.

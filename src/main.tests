@@ -279,3 +279,31 @@ test "a label isn't exported from recipes that have changed since they were load
   io.save("recipes.txt", relish.replace("9 g onions", "9 g onions\n2 g milk"))
   expect state.export() fails files.Failure { .. }
 }
+
+// Returns the text on the screen after these keys.
+fn State.press(edit self, edit screen: ui.Session, keys: Str) -> Text {
+  screen.send_keys(keys)
+  screen
+    .render((edit provider) => with ui.View = edit provider {
+      view.show(edit @app)
+      @use_files()
+    })
+    .text()
+}
+
+test "a slip in the allergen list is named until it's put right, and a spare entry blocks nothing" {
+  run_as_written()
+  recipes = "[Risotto]\n200 g rice\n20 g parmesan\n10 g butter\n[Allergens]\n_\nlupin"
+  io.save("recipes.txt", recipes.replace("_", "milk: cream parmesan, butter, not peanut butter"))
+  var state = started(), screen = ui.Session.new((80, 24))
+  expect state.press(edit screen, "").contains("│ “cream parmesan”, “lupin”  ")
+  expect state.press(edit screen, "\x1b[B").contains("│ “cream parmesan”, “lupin”  ")
+  expect state.press(edit screen, "\r").contains("To fix")
+  expect state.press(edit screen, "\x1b").contains("│ “cream parmesan”, “lupin”  ")
+
+  io.save("recipes.txt", recipes.replace("_", "milk: parmesan, butter"))
+  expect state.press(edit screen, "r").contains("│ “lupin”  ")
+  expect state.press(edit screen, "\rrice, parmesan (milk), butter (milk)\r\te")
+    .contains("Exported")
+  expect io.read_text("labels/risotto.txt") == "rice, parmesan (MILK), butter (MILK)\n"
+}

@@ -1,4 +1,5 @@
 // A Session runs the view with no terminal.
+import sim
 import ./book { Book }
 import ./samples
 
@@ -7,10 +8,10 @@ const escape = "\x1b"
 
 type Screen { app: App, session: ui.Session }
 
-fn Screen.new() -> Screen {
-  book = Frozen.of(Book.read(samples.recipes))
+fn Screen.new(recipes: Str = samples.recipes, size: (Size, Size) = (100, 30)) -> Screen {
+  book = Frozen.of(Book.read(recipes))
   app = App { labels: book.dishes.map(dish => Label.new(book, dish, "")) }
-  Screen { app, session: ui.Session.new((100, 30)) }
+  Screen { app, session: ui.Session.new(size) }
 }
 
 // Opens the first dish, and pastes a statement.
@@ -95,4 +96,76 @@ test "no keys make the screen fail, or complete a wrong label" (choices: List<u8
       expect not label.is_complete or label.text().contains("anchovies (fish)")
     }
   }
+}
+
+// Returns whatever the screen has in quotes.
+fn quoted(shown: Str) -> Set<Text> {
+  Set.of(shown.split_text("“").list()[1..].map(part => copy part.cut_text("”").0))
+}
+
+// Each is how her list spells a name, and an ingredient that it's found in. The first three are
+// allergens, which may also be listed under each other.
+const listed_and_used: List<(Text, Text)> = [
+  ("lupin", "lupin flour"),
+  ("Mustard", "mustardseed"),
+  ("celery", "wild celery"),
+  ("oats", "oat bran"),
+  ("crème", "double creme"),
+  ("prawns", "shrimp paste"),
+  ("anchovies", "garum"),
+]
+
+// The names after an allergen's colon, and the ingredient that it makes an exception for.
+data AllergenLine { sources: List<Int>, exception: Int }
+
+fn holds(lines: [AllergenLine], allergen: Int, ingredient: Int) -> Bool {
+  var reached = Set.of([allergen])
+  for _ in lines {
+    for id, line in lines {
+      if reached.has(id) { reached.extend(line.sources) }
+    }
+  }
+
+  reached.has(ingredient) and lines[allergen].exception != ingredient
+}
+
+test "just the entries of the allergen list that match no ingredient are named" (
+  is_used: [Bool; 7],
+) {
+  used = List.filled_by(is_used.size, at => at).filter(at => is_used[at])
+  var file =
+    "[Other names]\nprawns: shrimp\ngarum: anchovy sauce\n[Jar]\n1 g @base\n[Base]\n1 g rice\n"
+  for at in used { file.add("1 g {listed_and_used[at].1}\n") }
+
+  lines = List.filled_by(3, _ => AllergenLine {
+    sources: List.filled_by(Sim.below(4), _ => Sim.below(is_used.size)),
+    exception: Sim.below(is_used.size - 1),
+  })
+
+  file.add("[Allergens]\n")
+  var expected = Set<Text>()
+  for id, line in lines {
+    sources = line.sources.map(at => listed_and_used[at].0).join(", ")
+    file.add("{listed_and_used[id].0}: {sources}, not {listed_and_used[line.exception].1}\n")
+    holders = used.filter(at => holds(lines, id, at))
+    if holders.is_empty() { _ = expected.add(listed_and_used[id].0) }
+    for source in line.sources {
+      if not holders.any(at => at == source or (source < lines.size and holds(lines, source, at))) {
+        _ = expected.add(listed_and_used[source].0)
+      }
+    }
+  }
+
+  var screen = Screen.new(file)
+  expect quoted(screen.press(sim.one_of(["", down, "x", "\t"]))) == expected
+}
+
+test "every unmatched entry can be read, however many there are and however small the screen is" {
+  (count, size) = (each(1, 40, 300), each((100, 30), (80, 24), (40, 10)))
+  entries = List.filled_by(count, number => "spare{number}")
+  var screen = Screen.new("[Jar]\n1 g milk\n[Allergens]\nmilk: {entries.join(", ")}", size)
+  var seen = quoted(screen.press("\t"))
+  for _ in 0..count / 2 { seen.add_all(quoted(screen.press(down))) }
+  expect seen == Set.of(entries)
+  expect screen.press("").contains("Jar")
 }

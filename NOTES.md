@@ -5,7 +5,6 @@
 - **What counts as declaring an allergen?** We took the safest reading. Every ingredient that holds one has to give the allergen's own name, as in "whole milk" or "tahini (sesame)". Naming only "tahini" isn't enough.
 - **Do other mistakes stop a label from being complete?** SPEC.md only names allergens. Here any omission, misplaced item or unknown name does too, and only a complete label can be exported.
 - **Should a heading be free text?** It is now, so "Milk-free: rice, butter (milk)" and "Tofu and carrots: rice" can be exported, and the milk in "Contains milk. Ingredients:" isn't emphasized. Rules 4 and 5 below stop at the heading. Allowing only "Ingredients:" would close that, but rule out her own titles.
-- **Should an entry on the allergen list that matches nothing give a warning?** It doesn't now, so a slip is silent: "milk: cream parmesan" and "milk - parmesan" miss parmesan, and "sesame seeds" misses sesame oil. A warning would also name each spare entry that she keeps for later.
 - **Can two foods differ only by a plural or an accent?** Not now. With the sample's "black pepper: pepper", 200 g of peppers counts as black pepper, and a label with no peppers passes. Keeping them apart would also stop "egg" and "eggs" from merging, unless she lists them as other names.
 - **May a percentage be rounded to nothing?** It may now, so 0.4% of peanuts passes as "peanuts 0%". The alternative is to ask for enough places to show it.
 - **Should describing words survive flattening?** Now a sauce's own go with its name, and the outer wording stands for a merged repeat. So "organic salt, brine (water, salt)" calls all of the salt organic. The alternative is to refuse until they agree.
@@ -35,6 +34,7 @@
 - If one allergen is listed under another, as in "gluten: wheat", so is everything on its own line. Each allergen needs its own exceptions.
 - An exception covers the one ingredient that has exactly that name, under all of its names, unless one of those is listed exactly.
 - In a recipe, "organic tahini" is a different ingredient from "tahini", with its own weight and exceptions, but its allergens are also looked for under tahini's other names.
+- A name after an allergen's colon is matched only by an ingredient that holds that allergen, so not by an exception, a recipe's name or an other name that no recipe uses. One that's an allergen itself is also matched by what holds that. If just one side of an "and", "or" or slash matches, the other is named as unmatched.
 - A recipe's name gives it no allergens. If the allergen list names a recipe, one of its ingredients has to hold that allergen, or the file is refused.
 - The file is also refused if a recipe is empty, is defined twice, contains itself or is used without `@`, even after describing words, or if a name has one of `,;:()[]{}%@#`. So is a line of allergens or other names that ends in a comma, a colon, a slash, "and" or "or", as if it ran on. A weight may have six decimal places.
 - Weights on screen are for one batch of the dish, rounded to a milligram. Order goes by the exact weights.

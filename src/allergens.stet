@@ -106,6 +106,30 @@ pub fn Allergen.is_in(self, names: [Text]) -> Bool {
   spellings.any(spelling => has_fragment(spelling, @fragments))
 }
 
+// The ingredients that hold one allergen, for seeing which of the names on its line found any.
+pub type Holders {
+  spellings: List<Text> = [],
+  // The keys of all the allergens that they hold.
+  allergens: Set<Text> = Set(),
+}
+
+pub fn Holders.new() -> Holders { Holders {} }
+
+pub fn Holders.is_empty(self) -> Bool { @spellings.is_empty() }
+
+pub fn Holders.add(edit self, names: [Text], allergens: [Text]) {
+  @spellings.append(names.map(name => words.key(name)) + names.map(name => words.plain(name)))
+  @allergens.add_all(keys_of(allergens))
+}
+
+// Returns whether a source that goes by these names is in one of the ingredients. It may be another
+// allergen, as wheat is in "gluten: wheat".
+pub fn Holders.have(self, source: [Text]) -> Bool {
+  fragments = Allergen.new(source[0], source, []).fragments
+  @allergens.has_any(keys_of(source))
+    or @spellings.any(spelling => has_fragment(spelling, fragments))
+}
+
 // "soy beans" has "soybean". A short name would turn up by chance, as "rye" does in "celery
 // extract".
 fn has_fragment(spelling: Str, fragments: [Text]) -> Bool {

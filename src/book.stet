@@ -1,6 +1,6 @@
 // The chef's recipes, and the names that she may use for what's in them.
 import unicode
-import ./allergens { Allergen, AllergenId }
+import ./allergens { Allergen, AllergenId, Holders }
 import ./foods { FoodId, Line, Pantry }
 import ./grouping
 import ./recipe_file { Mistake, NameList, Recipe }
@@ -11,6 +11,8 @@ pub type Book {
   pub readonly allergens: List<Allergen>,
   // The recipes, in the order of the file.
   pub readonly dishes: List<FoodId> = [],
+  // The entries of her allergen list that match no ingredient.
+  pub readonly unmatched: List<Text> = [],
   joined: List<JoinedName> = [],
   ids: Map<Text, FoodId> = Map(),
   describing_words: List<List<Word>>,
@@ -57,6 +59,7 @@ pub fn Book.read(text: Str) -> Book {
     book.dishes.push(dish)
   }
 
+  book.unmatched = book.unmatched_entries(file.allergens, index)
   book
 }
 
@@ -112,7 +115,7 @@ fn read_allergens(lists: [NameList], index: Index) -> List<Allergen> {
 
     var sources = index.sources_for(list.name), exceptions = List<Text>()
     for other in list.others {
-      if other.lower_ascii().starts_with("not ") {
+      if is_exception(other) {
         exceptions.push(other[4..])
       } else {
         sources.append(index.sources_for(other))
@@ -123,6 +126,27 @@ fn read_allergens(lists: [NameList], index: Index) -> List<Allergen> {
   }
 
   allergens.map(allergen => allergen.with_indirect_sources(allergens))
+}
+
+fn is_exception(listed: Str) -> Bool { listed.lower_ascii().starts_with("not ") }
+
+fn Book.unmatched_entries(self, lists: [NameList], index: Index) -> List<Text> {
+  var unmatched = Set<Text>()
+  for id, list in lists {
+    var holders = Holders.new()
+    for food in @pantry.foods {
+      if not food.is_recipe() and food.allergens.has(id) {
+        holders.add(food.names, food.allergens.map(held => @allergens[held].name))
+      }
+    }
+
+    if holders.is_empty() { _ = unmatched.add(list.name) }
+    for other in list.others {
+      if not is_exception(other) { unmatched.extend(index.unmatched_in(other, holders)) }
+    }
+  }
+
+  unmatched.keys()
 }
 
 fn repeated(name: Str, line_number: Int) -> Mistake {
@@ -148,12 +172,26 @@ fn Index.all_names(self, name: Str) -> List<Text> {
 }
 
 // Returns what to look for, given one name on her allergen list. If prawns are also called shrimp,
-// "shrimp paste" holds what "prawn paste" does. "cream and parmesan" is two names, unless some food
-// is called that, as "sweet and sour sauce" may be.
+// "shrimp paste" holds what "prawn paste" does.
 fn Index.sources_for(self, listed: Str) -> List<Text> {
-  (names, key) = (@all_names(listed), words.key(listed))
-  if @recipes.has(key) or @ingredients.any(ingredient => ingredient.contains(key)) { return names }
-  names + words.joined_parts(listed).flat_map(part => @all_names(part))
+  @all_names(listed) + @parts_of(listed).flat_map(part => @all_names(part))
+}
+
+// "cream and parmesan" is two names, unless some food is called that, as "sweet and sour sauce" may
+// be.
+fn Index.parts_of(self, listed: Str) -> List<Text> {
+  key = words.key(listed)
+  if @recipes.has(key) or @ingredients.any(ingredient => ingredient.contains(key)) { return [] }
+  words.joined_parts(listed)
+}
+
+// Returns a listed name if it matches nothing, or else those of its parts that don't. So cream
+// doesn't hide the slip in "cream and parmesn".
+fn Index.unmatched_in(self, listed: Str, holders: Holders) -> List<Text> {
+  if holders.have(@all_names(listed)) { return [] }
+  parts = @parts_of(listed)
+  unmatched = parts.filter(part => not holders.have(@all_names(part)))
+  if unmatched == parts { [listed] } else { unmatched }
 }
 
 fn Index.add_recipe(edit self, recipe: Recipe) {

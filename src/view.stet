@@ -39,19 +39,34 @@ pub fn show(edit app: App) {
 }
 
 fn dish_list(edit app: App) {
-  ui.panel("Ingredient labels", () => {
-    app.selected = ui.table_list(
-      "dishes",
-      dish_columns,
-      app.labels.size,
-      app.selected,
-      (row, column) => { dish_cell(app.labels[row], column) },
-    )
+  ui.with_size((_, rows) => {
+    ui.panel("Ingredient labels", () => {
+      app.selected = ui.table_list(
+        "dishes",
+        dish_columns,
+        app.labels.size,
+        app.selected,
+        (row, column) => { dish_cell(app.labels[row], column) },
+      )
+    })
+
+    unmatched_entries(app.label().book.unmatched, max_rows: rows.ceil_div(4))
   })
 
   if ui.is_pressed(:enter, help: "edit the label") { app.open_label() }
   if ui.is_pressed(:char('r'), help: "reload the recipes") { app.request = :reload }
   if ui.is_pressed(:char('q'), help: "quit") { ui.quit() }
+}
+
+// Unlike a notice, this stays for as long as it's true.
+fn unmatched_entries(entries: [Text], max_rows: Size) {
+  if entries.is_empty() { return }
+
+  ui.panel("Allergen entries that match no ingredient (Tab to scroll)", padding: (1, 0), () => {
+    ui.scroll("unmatched", height: :at_most(max_rows), () => {
+      ui.text(entries.map(entry => "“{entry}”").join(", "), style: Style { color: :yellow })
+    })
+  })
 }
 
 fn dish_cell(label: Label, column: Size) {

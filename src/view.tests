@@ -169,3 +169,10 @@ test "every unmatched entry can be read, however many there are and however smal
   expect seen == Set.of(entries)
   expect screen.press("").contains("Jar")
 }
+
+test "the keys go back to the recipes after the unmatched entries have had them" {
+  var screen = Screen.new()
+  expect screen.press("{down}\t{down}\r").starts_with(" Caesar dressing")
+  _ = screen.press(escape)
+  expect screen.press("{down}\r").starts_with(" Mayonnaise")
+}

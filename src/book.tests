@@ -1,3 +1,5 @@
+import ./label { Label }
+
 const soup = """
   # A recipe can use one that comes later.
   [Tomato soup]
@@ -96,3 +98,26 @@ expect unmatched("milk - cream\nsesame seeds") == ["milk - cream", "sesame seeds
 expect unmatched("milk: cream, ghee, butter, not peanut butter, not ice") == ["ghee", "butter"]
 expect unmatched("milk: cream and parmesn, Curds & Whey") == ["parmesn", "Curds & Whey"]
 expect unmatched("sesame: relish, tahini\nseeds: sesame, tahini") == ["relish", "tahini"]
+
+const stir_fry =
+  "[Stir-fry]\n300 g rice\n200 g peppers\n2 g black pepper\n[Other names]\nblack pepper: pepper"
+
+test "peppers aren't taken for black pepper" {
+  expect refusal(stir_fry)
+    == "6: “peppers” on line 3 and “pepper” on line 6 differ only by a plural or an accent, so "
+      + "rename one, or put both on one line of [Other names]"
+
+  book = Frozen.of(Book.read(stir_fry.replace("peppers", "bell peppers")))
+  var label = Label.new(book, book.dishes[0], "rice, black pepper")
+  expect not label.mark_complete()
+  label.set_text("rice, bell peppers, pepper")
+  expect label.mark_complete()
+}
+
+test "two spellings are one food only if she says so, or they differ just in case" {
+  eggs = "[A]\n300 g rice\n20 g egg\n[B]\n30 g eggs"
+  expect refusal(eggs).starts_with("5: “egg” on line 3 and “eggs” on line 5")
+  expect refusal("{eggs}\n[Other names]\negg: eggs") == "accepted"
+  expect refusal("[A]\n1 g pâté\n1 g pate").starts_with("3: “pâté” on line 2 and “pate” on line 3")
+  expect refusal("[A]\n1 g Salt\n1 g salt") == "accepted"
+}

@@ -1,3 +1,4 @@
+import sim
 import ./label { Label }
 
 const soup = """
@@ -120,4 +121,58 @@ test "two spellings are one food only if she says so, or they differ just in cas
   expect refusal("{eggs}\n[Other names]\negg: eggs") == "accepted"
   expect refusal("[A]\n1 g pâté\n1 g pate").starts_with("3: “pâté” on line 2 and “pate” on line 3")
   expect refusal("[A]\n1 g Salt\n1 g salt") == "accepted"
+}
+
+// These are all one name in a statement. Those in a row differ only in case, punctuation, spacing
+// or how an accent is encoded, and the rows differ by a plural or an accent.
+const spellings: List<List<Text>> = [
+  ["chef's pate", "Chefs  PATE", "chef’s-pate"],
+  ["chef's pates", "CHEF'S PATES"],
+  ["chef's pâté", "Chef's PÂTÉ", "chef's pa\u{302}te\u{301}"],
+  ["chef's pâte"],
+]
+
+// A file, and the line and row of each of those spellings that it has.
+data Spelled { text: Text = "", uses: List<(Int, Int, Text)> = [] }
+
+fn Spelled.add(edit self, before: Str, row: Int, after: Str) {
+  name = sim.one_of(spellings[row])
+  @text.add(before)
+  @uses.push((@text.count("\n") + 1, row, name))
+  @text.add(name + after)
+}
+
+test "a file loads just when she has put any two different spellings on one line of other names" (
+  is_recipe: Bool,
+  is_name_first: Bool,
+) {
+  var file = Spelled { text: "[Allergens]\nmeat: chéf's pates\n" }
+  rows = List.filled_by(spellings.size, row => row)
+  joined = rows.filter(_ => Sim.below(2) == 1)
+  for at, row in joined {
+    opening = if is_name_first { "[Other names]\n" } else { "[Other names]\nterrine: " }
+    file.add(
+      if at == 0 { opening } else if at == 1 and is_name_first { ": " } else { ", " },
+      row,
+      "",
+    )
+  }
+
+  for dish in 0..1 + Sim.below(2) {
+    file.add("\n[Dish {dish}]\n1 g {if is_recipe { "@" } else { "" }}", sim.one_of(rows), "")
+  }
+
+  if is_recipe { file.add("\n[", sim.one_of(rows), "]\n1 g pork") }
+
+  used = Set.of(file.uses.map(use => use.1))
+  message = refusal(file.text)
+  if used.size == 1 or used.all(row => joined.has(row)) {
+    expect message == "accepted"
+  } else {
+    expect file.uses.any(((line, row, name)) => file.uses.any(((other_line, other_row, other)) => {
+      row != other_row
+        and not (joined.has(row) and joined.has(other_row))
+        and message.contains("“{name}” on line {line} and “{other}” on line {other_line} ")
+    }))
+  }
 }

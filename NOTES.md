@@ -5,7 +5,6 @@
 - **What counts as declaring an allergen?** We took the safest reading. Every ingredient that holds one has to give the allergen's own name, as in "whole milk" or "tahini (sesame)". Naming only "tahini" isn't enough.
 - **Do other mistakes stop a label from being complete?** SPEC.md only names allergens. Here any omission, misplaced item or unknown name does too, and only a complete label can be exported.
 - **Should a heading be free text?** It is now, so "Milk-free: rice, butter (milk)" and "Tofu and carrots: rice" can be exported, and the milk in "Contains milk. Ingredients:" isn't emphasized. Rules 4 and 5 below stop at the heading. Allowing only "Ingredients:" would close that, but rule out her own titles.
-- **Can two foods differ only by a plural or an accent?** Not now. With the sample's "black pepper: pepper", 200 g of peppers counts as black pepper, and a label with no peppers passes. Keeping them apart would also stop "egg" and "eggs" from merging, unless she lists them as other names.
 - **May a percentage be rounded to nothing?** It may now, so 0.4% of peanuts passes as "peanuts 0%". The alternative is to ask for enough places to show it.
 - **Should describing words survive flattening?** Now a sauce's own go with its name, and the outer wording stands for a merged repeat. So "organic salt, brine (water, salt)" calls all of the salt organic. The alternative is to refuse until they agree.
 
@@ -16,6 +15,7 @@
 4. A label that passes names everything in the jar, once in each list, and nothing else.
 5. What I export is the text that was checked, with its allergens emphasized.
 6. My wording is never lost, whether I flatten a sauce or leave the program.
+7. Two spellings in my recipe file that differ by a plural or an accent are never one food unless I've said so.
 
 ## Other rules
 - A name is never guessed at. One that isn't in the recipe file is marked as unknown, and so is any sentence after the list.
@@ -36,6 +36,7 @@
 - In a recipe, "organic tahini" is a different ingredient from "tahini", with its own weight and exceptions, but its allergens are also looked for under tahini's other names.
 - A name after an allergen's colon is matched only by an ingredient that holds that allergen, so not by an exception, a recipe's name or an other name that no recipe uses. One that's an allergen itself is also matched by what holds that. If just one side of an "and", "or" or slash matches, the other is named as unmatched.
 - A recipe's name gives it no allergens. If the allergen list names a recipe, one of its ingredients has to hold that allergen, or the file is refused.
+- Names in the file that differ only in case, spacing or punctuation, or by "&" for "and", are one food. A plural that isn't recognized, such as "geese", is a different food, so its file isn't refused.
 - The file is also refused if a recipe is empty, is defined twice, contains itself or is used without `@`, even after describing words, or if a name has one of `,;:()[]{}%@#`. So is a line of allergens or other names that ends in a comma, a colon, a slash, "and" or "or", as if it ran on. A weight may have six decimal places.
 - Weights on screen are for one batch of the dish, rounded to a milligram. Order goes by the exact weights.
 - Any edit makes a complete label a draft again. So does loading recipes that it no longer agrees with, which gives a warning.

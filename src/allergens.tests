@@ -182,6 +182,7 @@ const kitchen = """
   sesame
   milk: butter, not peanut butter
   [Other names]
+  egg: eggs
   mayonnaise: mayo
   tahini: sesame paste, tahina
   [Describing words]

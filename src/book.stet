@@ -4,6 +4,7 @@ import ./allergens { Allergen, AllergenId, Holders }
 import ./foods { FoodId, Line, Pantry }
 import ./grouping
 import ./recipe_file { Mistake, NameList, Recipe }
+import ./spellings
 import ./words { Word }
 
 pub type Book {
@@ -39,6 +40,8 @@ type Index {
 
 pub fn Book.read(text: Str) -> Book {
   file = recipe_file.parse(text)
+  spellings.refuse_clashes(file)
+
   var index = Index { synonyms: index_synonyms(file.other_names) }
   for recipe in file.recipes { index.add_recipe(recipe) }
 
@@ -257,8 +260,8 @@ fn Book.add_entry(edit self, entry: recipe_file.Entry, edit index: Index) -> Foo
   if @ids.get(key) is some(known) { return known }
 
   names = index.all_names(entry.name)
-  spellings = names + @described_names(entry, index)
-  food = @pantry.add_ingredient(spellings, held_by(@allergens, spellings))
+  searched = names + @described_names(entry, index)
+  food = @pantry.add_ingredient(searched, held_by(@allergens, searched))
   @add_names(food, names)
   food
 }

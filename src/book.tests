@@ -125,7 +125,7 @@ test "two spellings are one food only if she says so, or they differ just in cas
 
 // These are all one name in a statement. Those in a row differ only in case, punctuation, spacing
 // or how an accent is encoded, and the rows differ by a plural or an accent.
-const spellings: List<List<Text>> = [
+const variants: List<List<Text>> = [
   ["chef's pate", "Chefs  PATE", "chef’s-pate"],
   ["chef's pates", "CHEF'S PATES"],
   ["chef's pâté", "Chef's PÂTÉ", "chef's pa\u{302}te\u{301}"],
@@ -136,7 +136,7 @@ const spellings: List<List<Text>> = [
 data Spelled { text: Text = "", uses: List<(Int, Int, Text)> = [] }
 
 fn Spelled.add(edit self, before: Str, row: Int, after: Str) {
-  name = sim.one_of(spellings[row])
+  name = sim.one_of(variants[row])
   @text.add(before)
   @uses.push((@text.count("\n") + 1, row, name))
   @text.add(name + after)
@@ -146,8 +146,8 @@ test "a file loads just when she has put any two different spellings on one line
   is_recipe: Bool,
   is_name_first: Bool,
 ) {
-  var file = Spelled { text: "[Allergens]\nmeat: chéf's pates\n" }
-  rows = List.filled_by(spellings.size, row => row)
+  var file = Spelled { text: "[Allergens]\nmeat: pork, chéf's pates\n" }
+  rows = List.filled_by(variants.size, row => row)
   joined = rows.filter(_ => Sim.below(2) == 1)
   for at, row in joined {
     opening = if is_name_first { "[Other names]\n" } else { "[Other names]\nterrine: " }
@@ -176,3 +176,10 @@ test "a file loads just when she has put any two different spellings on one line
     }))
   }
 }
+
+expect refusal("[Egg]\n1 g a\n[Eggs]\n1 g b").starts_with("3: “Egg” on line 1 and “Eggs” on line 3")
+
+expect refusal("[Other names]\na: egg\nb: eggs")
+  .starts_with("3: “egg” on line 2 and “eggs” on line 3")
+
+expect refusal("[A]\n1 g salt & pepper\n1 g salt and pepper") == "accepted"

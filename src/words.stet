@@ -36,6 +36,12 @@ pub fn key_of(phrase: [Word]) -> Text { phrase.map(word => word.key).join(" ") }
 
 pub fn plain(name: Str) -> Text { split(name).map(word => word.plain).join(" ") }
 
+// Two names have the same spelling if they differ only in case, spacing or punctuation.
+pub fn spelling(name: Str) -> Text {
+  text = name.replace("&", " and ")
+  split(text).map(word => letters_of(word.span.cut_from(text), keeps_accents: true)).join(" ")
+}
+
 // Returns what a key's plural begins with, if that may not be the key itself. The key of "chillies"
 // ends in a y, which "chillipowder" lacks.
 pub fn plural_stem(singular_key: Str) -> Text? {
@@ -68,14 +74,19 @@ fn is_word_char(char: Char) -> Bool {
 
 fn is_apostrophe(char: Char) -> Bool { char is '\'' | '’' }
 
-fn add_word(edit found: List<Word>, text: Str, span: Span) {
+fn letters_of(word: Str, keeps_accents: Bool) -> Text {
   var letters = ""
-  for char in unicode.nfkd(unicode.fold_full(span.cut_from(text))).chars {
+  for char in unicode.nfkd(unicode.fold_full(word)).chars {
+    if is_apostrophe(char) or unicode.is_default_ignorable(char) { continue }
     is_accent = char is '\u{300}'..='\u{36f}'
-    if is_accent or is_apostrophe(char) or unicode.is_default_ignorable(char) { continue }
-    letters.push_char(char)
+    if keeps_accents or not is_accent { letters.push_char(char) }
   }
 
+  letters
+}
+
+fn add_word(edit found: List<Word>, text: Str, span: Span) {
+  letters = letters_of(span.cut_from(text), keeps_accents: false)
   if not letters.is_empty() {
     found.push(Word { span, plain: letters, key: singular(letters) })
   }

@@ -307,3 +307,14 @@ test "a slip in the allergen list is named until it's put right, and a spare ent
     .contains("Exported")
   expect io.read_text("labels/risotto.txt") == "rice, parmesan (MILK), butter (MILK)\n"
 }
+
+test "a complete label with a heading of her own reopens as a draft, with its wording" {
+  run_as_written()
+  io.save("recipes.txt", "[Pilaf]\n200 g rice\n20 g butter\n[Allergens]\nmilk: butter\npeanuts")
+  io.make_folders("labels")
+  io.save("labels/pilaf.json", `{"statement":"Our best: rice, butter (milk)","is_complete":true}`)
+  state = started()
+  expect not state.app.label().is_complete
+  expect state.app.label().text() == "Our best: rice, butter (milk)"
+  expect opening_notice() == "No longer complete, so don't use earlier exports of: Pilaf."
+}

@@ -30,6 +30,7 @@ const name_lists = """
   tahini: sesame cream
   stock: sweet and sour stock
   sauce: egg sauce
+  dish: egg and more, Évora pot, egg-free dish, eggless dish, dish with no tree nuts
   [Describing words]
   organic, our own, British, washed and dried
 
@@ -76,6 +77,41 @@ pub fn Kitchen.holds(self, food: Int, ingredient: Int) -> Bool {
     @pour(food, dish_weight, sauces).has(ingredient)
   } else {
     food == ingredient
+  }
+}
+
+// What a heading says of the jar.
+pub type Saying = its_name | lacks(Int) | something_else
+
+pub const headings: List<(Text, Saying)> = [
+  ("", :its_name),
+  (" ", :its_name),
+  ("Ingredients: ", :its_name),
+  ("INGREDIENT :", :its_name),
+  ("Dishes: ", :its_name),
+  ("Dish ingredients: ", :its_name),
+  ("<Egg & more>:\n", :its_name),
+  ("Our own evora pot - ingredients: ", :its_name),
+  ("Egg-free dish: ", :lacks(egg)),
+  ("Eggless dish ingredients: ", :lacks(egg)),
+  ("Dish with no tree nuts: ", :lacks(tahini)),
+  (": ", :something_else),
+  ("Egg-free: ", :something_else),
+  ("Sauce: ", :something_else),
+  ("Salt ingredients: ", :something_else),
+  ("Organic ingredients: ", :something_else),
+  ("Ingredients dish: ", :something_else),
+  ("Dish ingredients ingredients: ", :something_else),
+  ("Dish 0%: ", :something_else),
+  ("No nuts. Ingredients: ", :something_else),
+]
+
+pub fn Kitchen.allows(self, heading: Str) -> Bool {
+  (_, saying) = headings.first_where(known => known.0 == heading) else panic("it's one of those")
+  match saying {
+    :its_name => true
+    :lacks(ingredient) => not @holds(dish, ingredient)
+    :something_else => false
   }
 }
 

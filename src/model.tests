@@ -8,7 +8,7 @@ import ./label { Label }
 import ./regrouping { Described }
 import ./rewrite
 import ./samples
-import ./wording { Written }
+import ./wording { Draft, Written }
 
 // Adds up each ingredient over all of the label's lists, and compares that with the recipes.
 fn expect_same_totals(recipes: Kitchen, label: Label) {
@@ -33,7 +33,18 @@ test "a label can be completed exactly when it has no mistake" (recipes: Kitchen
   for _ in 0..4 {
     draft = chef.write()
     label.set_text(draft.text())
-    expect label.mark_complete() == recipes.is_right(dish, dish_weight, draft.list)
+    expect label.mark_complete()
+      == (recipes.allows(draft.heading) and recipes.is_right(dish, dish_weight, draft.list))
+  }
+}
+
+test "a correct list can be completed under just the headings that are allowed" (recipes: Kitchen) {
+  chef = Chef { kitchen: recipes }
+  var draft = chef.write(), label = chef.label("")
+  for (heading, _) in kitchen.headings {
+    draft.heading = heading
+    label.set_text(draft.text())
+    expect label.mark_complete() == recipes.allows(heading)
   }
 }
 
@@ -94,7 +105,8 @@ test "flattening and regrouping keep her wording, and write the right percentage
   recipes: Kitchen,
 ) {
   chef = Chef { kitchen: recipes, uses_capitals: Sim.below(4) == 1 }
-  var draft = chef.write(), label = chef.label(draft.text())
+  var draft = Draft { ..chef.write(), heading: sim.one_of(kitchen.headings).0 }
+  var label = chef.label(draft.text())
   for _ in 0..6 {
     model = Described { kitchen: recipes, recipe: dish, weight: dish_weight, list: draft.list }
     draft.list = change_both(model, edit label, 0)

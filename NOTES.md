@@ -4,9 +4,10 @@
 - **Is weight lost in cooking counted?** SPEC.md doesn't say. Weights are taken as they go into the pot, and 60 g of a sauce holds its ingredients in the proportions of its recipe, however far it was reduced.
 - **What counts as declaring an allergen?** We took the safest reading. Every ingredient that holds one has to give the allergen's own name, as in "whole milk" or "tahini (sesame)". Naming only "tahini" isn't enough.
 - **Do other mistakes stop a label from being complete?** SPEC.md only names allergens. Here any omission, misplaced item or unknown name does too, and only a complete label can be exported.
-- **Should a heading be free text?** It is now, so "Milk-free: rice, butter (milk)" and "Tofu and carrots: rice" can be exported, and the milk in "Contains milk. Ingredients:" isn't emphasized. Rules 4 and 5 below stop at the heading. Allowing only "Ingredients:" would close that, but rule out her own titles.
 - **May a percentage be rounded to nothing?** It may now, so 0.4% of peanuts passes as "peanuts 0%". The alternative is to ask for enough places to show it.
 - **Should describing words survive flattening?** Now a sauce's own go with its name, and the outer wording stands for a merged repeat. So "organic salt, brine (water, salt)" calls all of the salt organic. The alternative is to refuse until they agree.
+- **May describing words come before the dish's name in a heading?** A heading is "matched as names are", and they may come before any name, so "Organic pilaf:" passes. Like all describing words, they aren't checked against the recipes, though one that denies an allergen is refused.
+- **Which names of a dish deny an allergen?** Only those that deny the allergen's own name or one of its other names, in the ways given below. So with butter in the jar, "Vegan pilaf:" and "Butter-free pilaf:" pass if the dish is called that, and "Dairy-free pilaf:" does unless Other names has "milk: dairy".
 
 ## Rules that must always hold
 1. A label is never complete while an allergen on my list is missing from it, however deep in a sauce it's hidden.
@@ -16,10 +17,11 @@
 5. What I export is the text that was checked, with its allergens emphasized.
 6. My wording is never lost, whether I flatten a sauce or leave the program.
 7. Two spellings in my recipe file that differ by a plural or an accent are never one food unless I've said so.
+8. A complete label has no heading but those allowed.
 
 ## Other rules
 - A name is never guessed at. One that isn't in the recipe file is marked as unknown, and so is any sentence after the list.
-- A heading is any text up to a colon before the first comma or bracket. It's exported unchecked, and declares no allergen.
+- A heading is any text up to a colon before the first comma or bracket. A colon with no words before it isn't allowed. A heading declares no allergen, and isn't emphasized. It denies one as an ingredient's name does, or in one word, as "eggless", "eggfree" and "nondairy" do. A bad one doesn't stop flattening or regrouping.
 - "and" separates two items unless it's in the name of something in that dish, of an allergen or of a describing word.
 - A line break in a statement is a space, and doesn't separate items.
 - A sauce that a list doesn't name counts as flattened if the list names all of its parts, or one that the list's own recipe lacks. Otherwise it's one omission.

@@ -1,12 +1,19 @@
 // What the chef is told about each problem.
 import ./book { Book }
 import ./check { Finding }
+import ./foods { FoodId }
 import ./rewrite { Refusal }
 
-pub fn for_finding(book: Book, text: Str, finding: Finding) -> Text {
+pub fn for_finding(book: Book, dish: FoodId, text: Str, finding: Finding) -> Text {
   marked = finding.span.cut_from(text)
   match finding.problem {
     :punctuation(slip) => "“{marked}”: {slip.message}"
+    :bad_heading(:not_allowed) =>
+      "The heading can only be “Ingredients”, or a name of the dish, as in “{book.name(dish)}” or "
+        + "“{book.name(dish)} ingredients”."
+    :bad_heading(:denies(allergen)) =>
+      "The heading denies the {book.allergens[allergen].name} in the jar. Use “Ingredients”, or "
+        + "a name of the dish that doesn't."
     :unknown_name => "“{marked}” isn't a name in your recipes."
     :stray(_, recipe) => "“{marked}” doesn't belong in the list for {book.name(recipe)}."
     :repeated(_) => "“{marked}” is repeated. Name it once, at its combined weight."

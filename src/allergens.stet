@@ -6,6 +6,8 @@ pub type AllergenId = Size
 
 pub type Allergen {
   pub readonly name: Text,
+  // That name, and any others for the allergen itself.
+  pub readonly own_names: List<Text>,
   // Its own name and its sources', and its exceptions, as she wrote them.
   pub readonly terms: List<Text>,
   pub readonly excepted: List<Text>,
@@ -25,7 +27,12 @@ pub type Allergen {
     any name in @excepted { words.key(name) == key }
   }
 
-pub fn Allergen.new(name: Str, sources: [Text], exceptions: [Text]) -> Allergen {
+pub fn Allergen.new(
+  name: Str,
+  sources: [Text],
+  exceptions: [Text],
+  other_names: [Text] = [],
+) -> Allergen {
   claim result.name == name and result.excepted == exceptions
   claim every source in sources { result.terms.has(source) }
 
@@ -45,6 +52,7 @@ pub fn Allergen.new(name: Str, sources: [Text], exceptions: [Text]) -> Allergen 
 
   Allergen {
     name,
+    own_names: other_names + [name],
     listed: keys_of(terms),
     terms,
     excepted: exceptions,

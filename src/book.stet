@@ -116,7 +116,8 @@ fn read_allergens(lists: [NameList], index: Index) -> List<Allergen> {
   for list in lists {
     if not seen.add(words.key(list.name)) { fail repeated(list.name, list.line_number) }
 
-    var sources = index.sources_for(list.name), exceptions = List<Text>()
+    other_names = index.sources_for(list.name)
+    var sources = copy other_names, exceptions = List<Text>()
     for other in list.others {
       if is_exception(other) {
         exceptions.push(other[4..])
@@ -125,7 +126,7 @@ fn read_allergens(lists: [NameList], index: Index) -> List<Allergen> {
       }
     }
 
-    allergens.push(Allergen.new(list.name, sources, exceptions))
+    allergens.push(Allergen.new(list.name, sources, exceptions, other_names))
   }
 
   allergens.map(allergen => allergen.with_indirect_sources(allergens))

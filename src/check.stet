@@ -4,14 +4,17 @@ import ./allergens { AllergenId }
 import ./book { Book }
 import ./foods { FoodId, Portion }
 import ./grouping
+import ./heading
 import ./order
 import ./rules
 import ./statement { Item, Slip, Statement }
+import ./tokens
 import ./weights
 import ./words { Span, Word }
 
 pub type Problem =
   | punctuation(Slip)
+  | bad_heading(heading.Fault)
   | unknown_name
   | stray(food: FoodId, recipe: FoodId)
   | repeated(FoodId)
@@ -63,12 +66,17 @@ pub fn check(book: Book, dish: FoodId, text: Str) -> Report {
   claim is_in_text_order(result.mentions)
   claim if result.findings.is_empty() {
     result.statement.slips.is_empty()
+      and heading.fault_in(book, dish, text) is none
       and rules.is_right(book, result.statement, statement.main_list, foods.whole_dish(dish))
   }
 
   var report = Report { text, statement: statement.parse(text, book.joined_names(dish)) }
   report.findings =
     report.statement.slips.map(((slip, span)) => Finding { problem: :punctuation(slip), span })
+  if heading.fault_in(book, dish, text) is some(fault) {
+    report.add(:bad_heading(fault), Span { start: 0, end: tokens.heading_end(text) })
+  }
+
   report.check_list(
     book,
     foods.whole_dish(dish),
@@ -348,12 +356,17 @@ pub fn mentions_in(book: Book, name: [Word], allergen: AllergenId) -> List<Menti
   var mentions = List<Mention>()
   for at, word in name {
     if not words.begins_with(name[at..], phrase) { continue }
-    if ends_in_denial(name[..at]) or begins_with_denial(name[at + phrase.size..]) { continue }
+    if is_denied(name, at, at + phrase.size) { continue }
     span = Span { start: word.span.start, end: name[at + phrase.size - 1].span.end }
     mentions.push(Mention { allergen, span })
   }
 
   mentions
+}
+
+// Returns whether the rest of a name denies the words in `start..end`.
+pub fn is_denied(name: [Word], start: Size, end: Size) -> Bool {
+  ends_in_denial(name[..start]) or begins_with_denial(name[end..])
 }
 
 const denials: List<Text> = ["non", "no", "no added", "without", "free from", "free of"]

@@ -7,6 +7,8 @@ fn problems(recipes: Str, text: Str) -> List<Text> {
     marked = finding.span.cut_from(text)
     match finding.problem {
       :punctuation(slip) => "{slip} {marked}"
+      :bad_heading(:not_allowed) => "heading {marked}"
+      :bad_heading(:denies(allergen)) => "{marked} denies {book.allergens[allergen].name}"
       :unknown_name => "unknown {marked}"
       :stray(_, recipe) => "stray {marked} in {book.name(recipe)}"
       :repeated(_) => "repeated {marked}"
@@ -153,6 +155,11 @@ test "a name declares an allergen just when it doesn't deny it" {
   recipes = "[A]\n1 g {name}\n[Allergens]\n{allergen}"
   expect problems(recipes, name) == if denies { ["{name} hides {allergen}"] } else { [] }
   expect problems(recipes, "{name} ({allergen})") == []
+
+  // The same goes for a dish's name in a heading.
+  dish = "[{name} pie]\n1 g {allergen}\n[Allergens]\n{allergen}"
+  expect problems(dish, "{name} pie: {allergen}")
+    == if denies { ["{name} pie: denies {allergen}"] } else { [] }
 }
 
 test "a percentage with no zero before its point isn't read as ten times as much" {
@@ -175,3 +182,12 @@ test "whatever digits and points are typed, only the true percentage passes" {
 }
 
 expect problems("[Rice and peas]\n9 g rice\n1 g peas", "Rice and peas.") == []
+
+test "a heading can't deny an allergen in one word, by its other name or by a describing word" {
+  recipes = "[Pie]\n1 g butter\n[Allergens]\nmilk: butter\n[Describing words]\nmilk-free\n"
+    + "[Other names]\nmilk: dairy\npie: milkfree pie, nonmilk pie, dairy-free pie"
+  name = each("Milkfree", "Nonmilk", "Dairy-free", "Milk-free")
+  expect problems(recipes, "{name} pie: butter (milk)") == ["{name} pie: denies milk"]
+}
+
+expect problems("[Secret ingredients]\n1 g salt", "Secret ingredients: salt") == []

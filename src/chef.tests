@@ -44,7 +44,8 @@ pub data Chef { kitchen: Kitchen, makes_mistakes: Bool = false, uses_capitals: B
 pub fn Chef.write(self) -> Draft {
   list = @write_list(kitchen.dish, kitchen.dish_weight)
   is_careless = @makes_mistakes and Sim.below(3) == 1
-  headings = kitchen.headings.map(known => known.0).filter(text => is_careless or @kitchen.allows(text))
+  headings =
+    kitchen.headings.map(known => known.0).filter(text => is_careless or @kitchen.allows(text))
   Draft { heading: pick(headings), list, ending: pick(["", ".", ". \n"]) }
 }
 

@@ -3,10 +3,14 @@ import ./book { Book }
 import ./chef { Chef }
 import ./kitchen { Kitchen }
 
-fn label_for(ingredient: Str, text: Str) -> Label {
+fn draft_for(ingredient: Str, text: Str) -> Label {
   allergens = "[Allergens]\nmilk: butter, not coconut milk\nnuts: pecans, not coconut milk\ntree nuts: pecans\n卵"
   book = Frozen.of(Book.read("[Fish & chips]\n2 g coconut milk\n1 g {ingredient}\n{allergens}"))
-  var label = Label.new(book, book.dishes[0], text)
+  Label.new(book, book.dishes[0], text)
+}
+
+fn label_for(ingredient: Str, text: Str) -> Label {
+  var label = draft_for(ingredient, text)
   expect label.mark_complete()
   label
 }
@@ -17,8 +21,8 @@ test "only the allergens change, and they stand out in any style" {
     ("butter", "COCONUT MILK, BUTTER (milk)", "COCONUT MILK, BUTTER (*MILK*)\n"),
     (
       "butter",
-      "In it: COCONUT MILK and BUTTER (milk)",
-      "In it: COCONUT MILK and BUTTER (*MILK*)\n",
+      "Ingredients: COCONUT MILK and BUTTER (milk)",
+      "Ingredients: COCONUT MILK and BUTTER (*MILK*)\n",
     ),
     ("UHT milk", "coconut milk, UHT milk", "coconut milk, UHT MILK\n"),
     ("tree nuts", "coconut milk, tree nuts", "coconut milk, TREE NUTS\n"),
@@ -28,7 +32,7 @@ test "only the allergens change, and they stand out in any style" {
 }
 
 test "the page has allergens in bold, and nothing typed becomes markup" {
-  page = html(label_for("butter", "<i>: coconut milk & butter (milk)"))
+  page = html(draft_for("butter", "<i>: coconut milk & butter (milk)"))
   expect page.text().contains(">&lt;i&gt;: coconut milk &amp; butter (<b>milk</b>)</p>")
   expect page.text().contains("<title>Fish &amp; chips</title>")
 }
@@ -90,6 +94,6 @@ test "a heading with any characters reaches the page unchanged" (heading: Text) 
     .filter(char => not `:,;()[]{}‹›`.contains("{char}"))
     .map(char => "{char}")
     .join("")
-  expect read_page(html(label_for("milk", "{typed}: coconut milk, milk")))
+  expect read_page(html(draft_for("milk", "{typed}: coconut milk, milk")))
     == "{typed}: coconut milk, ‹milk›"
 }

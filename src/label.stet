@@ -4,6 +4,7 @@ import ./book { Book }
 import ./check { Report }
 import ./foods { FoodId }
 import ./grouping
+import ./heading
 import ./rules
 import ./statement
 import ./words
@@ -20,6 +21,7 @@ pub type Label {
   claim check.is_in_text_order(@report.mentions)
   claim if @report.findings.is_empty() {
     @report.statement.slips.is_empty()
+      and heading.fault_in(@book, @dish, @report.text) is none
       and rules.is_right(@book, @report.statement, statement.main_list, foods.whole_dish(@dish))
   }
   claim if @is_complete { @report.findings.is_empty() }

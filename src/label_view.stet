@@ -146,7 +146,7 @@ fn finding_list(edit app: App) {
   app.selected_finding = ui.list("findings", findings.size, app.selected_finding, at => {
     ui.row(gap: 1, () => {
       ui.label("•", style: bad)
-      ui.text(advice.for_finding(label.book, label.text(), findings[at]), width: :fill)
+      ui.text(advice.for_finding(label.book, label.dish, label.text(), findings[at]), width: :fill)
     })
   })
 

@@ -37,8 +37,8 @@ pub fn split(text: Str, joined_names: [List<Word>]) -> List<Token> {
   tokens
 }
 
-// A statement may begin with a heading such as "Ingredients:".
-fn heading_end(text: Str) -> Size {
+// A statement may begin with a heading such as "Ingredients:". Returns 0 if it doesn't.
+pub fn heading_end(text: Str) -> Size {
   colon = text.find(':') else return 0
   if text[..colon].find_in(marks) is none { colon + 1 } else { 0 }
 }

@@ -176,3 +176,13 @@ test "the keys go back to the recipes after the unmatched entries have had them"
   _ = screen.press(escape)
   expect screen.press("{down}\r").starts_with(" Mayonnaise")
 }
+
+test "a bad heading is under \"To fix\", with what's allowed" {
+  var screen = Screen.new("[Eggless pie]\n1 g egg\n[Allergens]\negg", (400, 20))
+  (heading, advice) = each(
+    ("Our best", "only be “Ingredients”, or a name of the dish, as in “Eggless pie” or"),
+    ("Eggless pie", "denies the egg in the jar. Use “Ingredients”"),
+  )
+  shown = screen.press("\r{heading}: egg\r")
+  expect shown.contains(advice) and shown.contains("Not complete: 1 thing to fix.")
+}

@@ -186,3 +186,32 @@ test "a bad heading is under \"To fix\", with what's allowed" {
   shown = screen.press("\r{heading}: egg\r")
   expect shown.contains(advice) and shown.contains("Not complete: 1 thing to fix.")
 }
+
+// Flattens the brine in a statement, and returns the screen and the statement afterward.
+fn with_brine_flattened(text: Str) -> (Text, Text) {
+  var screen = Screen.new("""
+    [Ham]
+    300 g pork
+    100 g @brine
+    20 g salt
+    [Brine]
+    90 g water
+    10 g salt
+    [Other names]
+    salt: sea salt
+    [Describing words]
+    organic
+    """)
+  shown = screen.press("\r{text}\t{down}f")
+  (shown, screen.app.label().text())
+}
+
+test "flattening doesn't call all of the salt organic, or none of it" {
+  text = each("pork, brine (water, salt), organic salt", "pork, brine (water, organic salt), salt")
+  (shown, after) = with_brine_flattened(text)
+  expect after == text
+  expect shown.lines().any(line => line.contains("“organic salt”") and line.contains("“salt”"))
+}
+
+expect with_brine_flattened("pork, brine (water, organic sea salt), organic salt").1
+  == "pork, water, organic salt"

@@ -24,8 +24,15 @@ const tahini_notes: List<Text> = [
   "(from ‹sesame›; ‹tree-nut›)",
 ]
 
-const describing_words: List<Text> = [
-  "", "", "", "organic ", "British ", "our own organic ", "washed and dried ",
+// Those in a row say the same.
+const describing_words: List<List<Text>> = [
+  [""],
+  [""],
+  [""],
+  ["organic "],
+  ["British "],
+  ["our own organic ", "organic our own "],
+  ["washed and dried "],
 ]
 
 type Mistake =
@@ -39,7 +46,13 @@ type Mistake =
   | wrong_percent
 
 // What she takes for a mistake may not be one, as when she swaps a tie. Only the model can say.
-pub data Chef { kitchen: Kitchen, makes_mistakes: Bool = false, uses_capitals: Bool = false }
+pub data Chef {
+  kitchen: Kitchen,
+  makes_mistakes: Bool = false,
+  uses_capitals: Bool = false,
+  // If she has one, it decides each food's describing words, so that its repeats agree.
+  habit: u8? = none,
+}
 
 pub fn Chef.write(self) -> Draft {
   list = @write_list(kitchen.dish, kitchen.dish_weight)
@@ -72,7 +85,9 @@ fn Chef.write_list(self, recipe: Int, weight: Int) -> Written {
 }
 
 fn Chef.write_entry(self, food: Int, share: Int, whole: Int) -> Entry {
-  var entry = Entry { food, name: pick(describing_words) + pick(spellings[food]) }
+  choice = if @habit is some(habit) { Int(habit) + food } else { Sim.below(describing_words.size) }
+  described = describing_words[choice % describing_words.size]
+  var entry = Entry { food, name: pick(described) + pick(spellings[food]), description: described[0] }
   if food == kitchen.tahini { entry.notes = pick(tahini_notes) }
   if is_recipe(food) {
     entry.parts = @write_list(food, share)

@@ -136,3 +136,25 @@ pub fn Kitchen.is_right(self, recipe: Int, weight: Int, list: Written) -> Bool {
 
   true
 }
+
+// Returns the describing words that a right list gives each food, by its route through the recipes.
+fn Kitchen.descriptions(self, recipe: Int, list: Written) -> Map<Text, Text> {
+  var found = Map<Text, Text>()
+  for (food, _) in @lines(recipe) {
+    entry = list.entries.first_where(typed => typed.food == food)
+    if entry is some(typed) { found[names[food]] = typed.description }
+    if is_recipe(food) {
+      for route, description in @descriptions(food, entry?.parts else list) {
+        found["{names[food]}/{route}"] = description
+      }
+    }
+  }
+
+  found
+}
+
+// Whatever the new list names has to have the describing words that it had in the old one.
+pub fn Kitchen.keeps_descriptions(self, before: Written, after: Written) -> Bool {
+  had = @descriptions(dish, before)
+  @descriptions(dish, after).all((route, description) => description == (had.get(route) else ""))
+}

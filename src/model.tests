@@ -2,6 +2,7 @@
 import big { Nat }
 import sim
 import ./book { Book }
+import ./check { Row }
 import ./chef { Chef }
 import ./kitchen { Kitchen, dish, dish_weight, is_recipe, names }
 import ./label { Label }
@@ -48,8 +49,25 @@ test "a correct list can be completed under just the headings that are allowed" 
   }
 }
 
-test "flattening and regrouping keep a label correct, and its totals the same" (recipes: Kitchen) {
-  chef = Chef { kitchen: recipes }
+// Flattens or regroups a sauce in a correct list, and returns false if that's refused.
+fn try_to_change(edit label: Label, row: Row) -> Bool {
+  change = (if row.mark is :flattened {
+    rewrite.regroup(label.book, label.report, row)
+  } else {
+    rewrite.flatten(label.book, label.report, row)
+  }) catch _ {
+    return false
+  }
+
+  label.set_text(change.applied_to(label.text()))
+  true
+}
+
+test "flattening and regrouping keep a label correct, and its totals the same" (
+  recipes: Kitchen,
+  habit: u8?,
+) {
+  chef = Chef { kitchen: recipes, habit }
   var label = chef.label(chef.write().text())
   expect label.mark_complete()
   for _ in 0..6 {
@@ -58,13 +76,8 @@ test "flattening and regrouping keep a label correct, and its totals the same" (
 
     row = sauces[Sim.below(sauces.size)]
     (place, was_flattened) = (label.report.listings[row.listing].span.start, row.mark is :flattened)
-    change = if was_flattened {
-      rewrite.regroup(label.book, label.report, row)
-    } else {
-      rewrite.flatten(label.book, label.report, row)
-    }
+    if not try_to_change(edit label, row) { continue }
 
-    label.set_text(change.applied_to(label.text()))
     expect label.mark_complete()
     expect_same_totals(recipes, label)
     expect label.report.listings.any(listing => {
@@ -85,7 +98,7 @@ fn change_both(model: Described, edit label: Label, listing: Size) -> Written {
   row = report.rows.first_where(row => row.listing == listing and row.food == food)
     else panic("each sauce has a row")
   at = model.list.entries.find_where(entry => entry.food == sauce) else {
-    label.set_text(rewrite.regroup(book, report, row).applied_to(report.text))
+    expect try_to_change(edit label, row)
     return model.regroup(sauce)
   }
 
@@ -97,19 +110,21 @@ fn change_both(model: Described, edit label: Label, listing: Size) -> Written {
     return list
   }
 
-  label.set_text(rewrite.flatten(book, report, row).applied_to(report.text))
+  _ = try_to_change(edit label, row)
   model.flatten(at)
 }
 
 test "flattening and regrouping keep her wording, and write the right percentages" (
   recipes: Kitchen,
+  habit: u8?,
 ) {
-  chef = Chef { kitchen: recipes, uses_capitals: Sim.below(4) == 1 }
+  chef = Chef { kitchen: recipes, uses_capitals: Sim.below(4) == 1, habit }
   var draft = Draft { ..chef.write(), heading: sim.one_of(kitchen.headings).0 }
   var label = chef.label(draft.text())
   for _ in 0..6 {
     model = Described { kitchen: recipes, recipe: dish, weight: dish_weight, list: draft.list }
-    draft.list = change_both(model, edit label, 0)
+    changed = change_both(model, edit label, 0)
+    if recipes.keeps_descriptions(draft.list, changed) { draft.list = changed }
     expect label.text() == draft.text()
     expect recipes.is_right(dish, dish_weight, draft.list)
   }
@@ -129,10 +144,28 @@ fn declarations(label: Label) -> Set<Text> {
   found
 }
 
-test "rewriting a label that has mistakes never drops an unknown word, an ingredient or an allergen" (
+// Returns each claim such as "organic salt" that a label makes anywhere, and of how much.
+fn described_weights(label: Label) -> Map<Text, Nat> {
+  var found = Map<Text, Nat>()
+  for item in label.report.statement.lists.flat_map(list => list) {
+    food = label.book.find(item.name) else continue
+    if label.book.is_recipe(food) { continue }
+    weight =
+      label.report.rows.first_where(row => row.item?.span == item.span)?.weight else Nat.zero()
+    for word in item.name.filter(word => word.plain is "organic" | "british" | "own" | "washed") {
+      edit total = found.get_or_insert("{word.plain} {label.book.name(food)}", Nat.zero())
+      total = total.add(weight)
+    }
+  }
+
+  found
+}
+
+test "rewriting a label that has mistakes never drops an unknown word, an ingredient or an allergen, or changes what's described" (
   recipes: Kitchen,
+  habit: u8?,
 ) {
-  chef = Chef { kitchen: recipes, makes_mistakes: true }
+  chef = Chef { kitchen: recipes, makes_mistakes: true, habit }
   var label = chef.label("")
   for _ in 0..4 {
     label.set_text(chef.write().text())
@@ -150,6 +183,7 @@ test "rewriting a label that has mistakes never drops an unknown word, an ingred
       rewritten = Label.new(book, label.dish, change.applied_to(report.text))
       expect rewritten.text().count("love") >= report.text.count("love")
       expect declarations(label).difference(declarations(rewritten)) == Set()
+      expect described_weights(rewritten) == described_weights(label)
     }
   }
 }

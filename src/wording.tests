@@ -15,6 +15,8 @@ pub data Entry {
   // This is none if the name isn't in the recipe file.
   food: Int?,
   name: Text,
+  // The describing words in that name, in one order.
+  description: Text = "",
   // Whether it's been given a capital for coming first.
   has_opening_capital: Bool = false,
   percent: Percent? = none,

@@ -5,9 +5,9 @@
 - **What counts as declaring an allergen?** We took the safest reading. Every ingredient that holds one has to give the allergen's own name, as in "whole milk" or "tahini (sesame)". Naming only "tahini" isn't enough.
 - **Do other mistakes stop a label from being complete?** SPEC.md only names allergens. Here any omission, misplaced item or unknown name does too, and only a complete label can be exported.
 - **May a percentage be rounded to nothing?** It may now, so 0.4% of peanuts passes as "peanuts 0%". The alternative is to ask for enough places to show it.
-- **Should describing words survive flattening?** Now a sauce's own go with its name, and the outer wording stands for a merged repeat. So "organic salt, brine (water, salt)" calls all of the salt organic. The alternative is to refuse until they agree.
 - **May describing words come before the dish's name in a heading?** A heading is "matched as names are", and they may come before any name, so "Organic pilaf:" passes. Like all describing words, they aren't checked against the recipes, though one that denies an allergen is refused.
 - **Which names of a dish deny an allergen?** Only those that deny the allergen's own name or one of its other names, in the ways given below. So with butter in the jar, "Vegan pilaf:" and "Butter-free pilaf:" pass if the dish is called that, and "Dairy-free pilaf:" does unless Other names has "milk: dairy".
+- **Does something that she hasn't named count as a repeat?** We took it to have no describing words, since the merged item would otherwise claim them for it. So flattening the brine in "pork, brine, organic salt" is refused until its list has "organic salt". So is merging a sauce that's flattened in the inner list into "our own mayo" in the outer one.
 
 ## Rules that must always hold
 1. A label is never complete while an allergen on my list is missing from it, however deep in a sauce it's hidden.
@@ -18,6 +18,7 @@
 6. My wording is never lost, whether I flatten a sauce or leave the program.
 7. Two spellings in my recipe file that differ by a plural or an accent are never one food unless I've said so.
 8. A complete label has no heading but those allowed.
+9. Merging repeats never adds or drops a describing word.
 
 ## Other rules
 - A name is never guessed at. One that isn't in the recipe file is marked as unknown, and so is any sentence after the list.
@@ -27,6 +28,7 @@
 - A sauce that a list doesn't name counts as flattened if the list names all of its parts, or one that the list's own recipe lacks. Otherwise it's one omission.
 - Within one list, a sauce is either grouped or flattened, wherever it comes from. When flattening brings two lists together, the outer one decides, and its wording is kept for a repeat.
 - Flattening and regrouping sort the list, update its percentages and fill in what it left out. They're refused while that list has a name that doesn't belong, or the statement has a punctuation mistake. They're also refused if they would drop a repeat that has such a name in its brackets, or a repeat in the same list that has any brackets, or an ingredient or allergen that the rest of the list doesn't name.
+- Repeats whose describing words differ aren't merged, even inside the brackets of a repeated sauce, or when they're typed twice in one list. A describing phrase such as "our own" counts as one word, and one that's part of a food's name in the file doesn't count. A flattened sauce's own describing words go with its name.
 - A list's opening capital stays at its start. The item that had it keeps it too if the recipe file spells it that way, or if its first word has other capitals.
 - A regrouped sauce is written with the name in its recipe's heading.
 - A percentage is of the recipe whose list it's in, to as many places as were typed, with halves rounded up. It needs a digit before its point, so ".5%" has to be "0.5%".

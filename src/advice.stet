@@ -35,5 +35,8 @@ pub fn for_refusal(name: Str, refusal: Refusal) -> Text {
     :not_flattened => "{name} isn't flattened."
     :bad_punctuation => "Fix the brackets and commas first."
     :would_lose(typed) => "That would lose “{typed}”. Fix the mistakes in this list first."
+    :would_merge(clash) =>
+      "That would merge “{clash.kept}” with “{clash.merged}”. Name both with the same describing "
+        + "words first."
   }
 }

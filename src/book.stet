@@ -94,6 +94,19 @@ pub fn Book.find(self, name: [Word]) -> FoodId? {
   }
 }
 
+// Returns the keys of the describing phrases that `find` passes over in a name.
+pub fn Book.description(self, name: Str) -> Set<Text> {
+  typed = words.split(name)
+  var phrases = Set<Text>(), start = 0
+  while not @ids.has(words.key_of(typed[start..]))
+      and @description_size(typed[start..]) is some(size) {
+    _ = phrases.add(words.key_of(typed[start..start + size]))
+    start += size
+  }
+
+  phrases
+}
+
 // Returns the number of words in the longest describing phrase that a name begins with.
 fn Book.description_size(self, name: [Word]) -> Size? {
   @describing_words

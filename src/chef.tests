@@ -87,7 +87,12 @@ fn Chef.write_list(self, recipe: Int, weight: Int) -> Written {
 fn Chef.write_entry(self, food: Int, share: Int, whole: Int) -> Entry {
   choice = if @habit is some(habit) { Int(habit) + food } else { Sim.below(describing_words.size) }
   described = describing_words[choice % describing_words.size]
-  var entry = Entry { food, name: pick(described) + pick(spellings[food]), description: described[0] }
+  var entry = Entry {
+    food,
+    name: pick(described) + pick(spellings[food]),
+    description: described[0],
+  }
+
   if food == kitchen.tahini { entry.notes = pick(tahini_notes) }
   if is_recipe(food) {
     entry.parts = @write_list(food, share)

@@ -55,7 +55,8 @@ fn try_to_change(edit label: Label, row: Row) -> Bool {
     rewrite.regroup(label.book, label.report, row)
   } else {
     rewrite.flatten(label.book, label.report, row)
-  }) catch _ {
+  }) catch refusal {
+    expect refusal is :would_merge(_)
     return false
   }
 
@@ -176,7 +177,8 @@ test "rewriting a label that has mistakes never drops an unknown word, an ingred
       } else {
         rewrite.flatten(book, report, row)
       }) catch refusal {
-        expect not report.findings.is_empty() and refusal is :would_lose(_) | :bad_punctuation
+        expect refusal is :would_merge(_)
+          or (not report.findings.is_empty() and refusal is :would_lose(_) | :bad_punctuation)
         continue
       }
 

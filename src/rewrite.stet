@@ -6,6 +6,7 @@ import ./book { Book }
 import ./check { Finding, Report, Row }
 import ./foods { FoodId, Portion }
 import ./grouping
+import ./merging { Clash }
 import ./statement { Item }
 import ./weights
 import ./words { Span }
@@ -17,6 +18,7 @@ pub type Refusal =
   | bad_punctuation
   // Rewriting the list would drop these words.
   | would_lose(Text)
+  | would_merge(Clash)
 
 pub data Edit { span: Span, replacement: Text }
 
@@ -110,6 +112,7 @@ fn Writer.edit_for(self, listing: Size, regrouped: FoodId?) -> Edit {
   }
 
   @refuse_loss(span, written.filter_map(portion => @typed.get(portion.food)?.span))
+  @refuse_clash(listing, regrouped)
   if @is_sentence() { items[0] = with_first_letter(items[0], unicode.title_char) }
   Edit { span, replacement: @join(items) }
 }
@@ -139,6 +142,15 @@ fn Writer.refuse_loss(self, replaced: Span, kept: [Span]) {
   for (food, span) in dropped {
     if declared.get(food) is some(named) and named.has_all(@allergens_named_in(span)) { continue }
     fail Refusal.would_lose(span.cut_from(@report.text))
+  }
+}
+
+fn Writer.refuse_clash(self, listing: Size, regrouped: FoodId?) {
+  // A regrouped sauce's parts keep the wording that they have in the list.
+  var flattened = copy @flattened
+  if regrouped is some(sauce) { _ = flattened.add(sauce) }
+  if merging.find_clash(@book, @report, listing, flattened, @typed) is some(clash) {
+    fail Refusal.would_merge(clash)
   }
 }
 

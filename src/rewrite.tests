@@ -114,3 +114,55 @@ test "what she typed in a sauce isn't dropped for an unfinished repeat outside i
   text = "b (butter (milk), mayo (oil, free-range egg)), {outer}"
   expect after(recipes, text, :flatten, "b") fails :would_lose(name) and name == lost
 }
+
+const slaw = """
+  [Slaw]
+  90 g @b
+  5 g @mayo
+  1 g oil
+  [B]
+  9 g salt
+  2 g @mayo
+  1 g oil
+  [Mayo]
+  9 g oil
+  1 g egg
+  [Other names]
+  oil: rapeseed, fresh pressed oil
+  [Describing words]
+  organic, fresh, our own
+  """
+
+test "repeats aren't merged if their describing words differ, wherever they are" {
+  (inner, outer, kept, merged) = each(
+    ("mayo (oil, egg), fresh oil", "mayo (oil, egg), organic oil", "organic oil", "fresh oil"),
+    ("mayo (oil, organic egg), oil", "mayo (oil, egg), oil", "egg", "organic egg"),
+    ("our own mayo (oil, egg), oil", "mayo (oil, egg), oil", "mayo", "our own mayo"),
+    ("oil, organic egg", "mayo (oil, egg), oil", "egg", "organic egg"),
+    ("mayo (oil, egg), oil", "oil, organic egg", "organic egg", "egg"),
+    ("oil, egg", "our own mayo (oil, egg), oil", "our own mayo", "Mayo"),
+    ("oil, egg, organic egg", "oil, egg", "egg", "organic egg"),
+    ("oil, organic egg", "oil", "organic egg", "egg"),
+  )
+  expect after(slaw, "b (salt, {inner}), {outer}", :flatten, "b") fails :would_merge(clash)
+    and clash == Clash { kept, merged }
+}
+
+expect after(slaw, "salt, organic oil, egg, oil", :regroup, "b") fails :would_merge(_)
+expect after(slaw, "b, oil, organic egg", :flatten, "b") fails :would_merge(_)
+
+test "describing words are no obstacle if they agree, aren't merged or are a flattened sauce's own" {
+  (text, flat) = each(
+    (
+      "b (salt, Organic fresh rapeseed, egg), fresh organic oil, egg",
+      "salt, fresh organic oil, egg",
+    ),
+    ("b (salt, fresh pressed oil, egg), oil, egg", "salt, oil, egg"),
+    (
+      "b (salt, mayo (oil, egg), organic oil), mayo (oil, egg), organic oil",
+      "salt, mayo (oil, egg), organic oil",
+    ),
+    ("our own b (organic salt, fresh mayo (oil, egg), oil), oil, egg", "organic salt, oil, egg"),
+  )
+  expect after(slaw, text, :flatten, "b") == flat
+}

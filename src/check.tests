@@ -191,3 +191,12 @@ test "a heading can't deny an allergen in one word, by its other name or by a de
 }
 
 expect problems("[Secret ingredients]\n1 g salt", "Secret ingredients: salt") == []
+
+test "a percentage can't read as none or as all, unless it's all" {
+  recipes = "[A]\n996 g rice\n4 g peanuts\n[Allergens]\npeanuts"
+  expect problems(recipes, "rice, peanuts 0%") == ["0 should be 0.4"]
+  expect problems(recipes, "rice 100%, peanuts") == ["100 should be 99.6"]
+  expect problems(recipes.replace("996", "99996"), "rice, peanuts 0.00%")
+    == ["0.00 should be 0.004"]
+  expect problems("[A]\n1 g rice", "rice 100%") == []
+}

@@ -166,3 +166,13 @@ test "describing words are no obstacle if they agree, aren't merged or are a fla
   )
   expect after(slaw, text, :flatten, "b") == flat
 }
+
+test "flattening adds the places that a small percentage needs" {
+  recipes =
+    "[A]\n990 g rice\n10 g @dukkah\n[Dukkah]\n60 g cumin\n40 g peanuts\n[Allergens]\npeanuts"
+  flat = after(recipes, "rice 99%, dukkah (cumin, peanuts 40%)", :flatten, "dukkah")
+  expect flat == "rice 99%, cumin, peanuts 0.4%"
+
+  book = Book.read(recipes)
+  expect check.check(book, book.dishes[0], flat).findings == []
+}

@@ -200,3 +200,30 @@ test "a percentage can't read as none or as all, unless it's all" {
     == ["0.00 should be 0.004"]
   expect problems("[A]\n1 g rice", "rice 100%") == []
 }
+
+// Returns the figure that "To fix" gives for a typed one, or that one if it passes.
+fn accepted_percent(recipes: Str, text: Str, typed: Str) -> Text {
+  [problem] = problems(recipes, text.replace("_", typed)) else return typed
+  figure = problem.trim_prefix("{typed} should be ")
+  expect problems(recipes, text.replace("_", figure)) == []
+  figure
+}
+
+test "no share of any size is shown as none or as all, or with a place that it doesn't need" {
+  // There's some of each, and 5 in 1,000 is just where a whole number rounds up.
+  (trace_amount, total) = (each(1, 4, 5, 6, 49), 10.pow(each(2..=8)))
+  recipes = "[A]\n1 g @b\n[B]\n{total - trace_amount} g rice\n{trace_amount} g salt"
+  (text, share) = each(("b (rice, salt _%)", trace_amount), ("rice _%, salt", total - trace_amount))
+  (typed, places) = each(("0", 0), ("7", 0), ("100", 0), ("0,0", 1), ("100.00", 2))
+
+  figure = accepted_percent(recipes, text, typed)
+  (whole, fraction) = figure.replace(",", ".").cut('.')
+  (shown, one) = (fraction else "", 10.pow((fraction else "").size))
+  units = "{whole}{shown}".to_int() else panic("it's a number")
+  expect 0 < units < 100 * one and (units * total - share * 100 * one).abs() * 2 <= total
+  expect figure.contains(",") == typed.contains(",") and shown.size >= places
+  if shown.size > places {
+    coarser = (share * 20 * one + total) / (2 * total)
+    expect coarser == 0 or coarser == 10 * one
+  }
+}

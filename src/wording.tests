@@ -30,11 +30,19 @@ pub type Place = before_name | after_name | in_brackets | at_end
 // `units` counts the last decimal place.
 pub data Percent { place: Place, decimals: Int, point: Text, units: Int = 0 }
 
-// Returns the right percentage, in the same style.
+// Returns the right percentage, in the same style. It has more places if it would read as none, or
+// wrongly as all.
 pub fn Percent.of(self, share: Int, whole: Int) -> Percent {
   scaled = i128(share) * 10.pow(@decimals + 2)
   is_rounded_up = scaled % whole * 2 >= whole
-  Percent { ..self, units: Int(scaled / whole) + if is_rounded_up { 1 } else { 0 } }
+  units = Int(scaled / whole) + if is_rounded_up { 1 } else { 0 }
+  if units > 0 and (units < 10.pow(@decimals + 2) or share == whole) {
+    return Percent { ..self, units }
+  }
+
+  // A whole number doesn't show which decimal mark she likes.
+  point: Text = if @decimals == 0 { "." } else { @point }
+  Percent { ..self, decimals: @decimals + 1, point }.of(share, whole)
 }
 
 fn Percent.number(self) -> Text {

@@ -1,10 +1,6 @@
 # Notes
 
 ## Open questions
-- **Is weight lost in cooking counted?** SPEC.md doesn't say. Weights are taken as they go into the pot, and 60 g of a sauce holds its ingredients in the proportions of its recipe, however far it was reduced.
-- **What counts as declaring an allergen?** We took the safest reading. Every ingredient that holds one has to give the allergen's own name, as in "whole milk" or "tahini (sesame)". Naming only "tahini" isn't enough.
-- **Do other mistakes stop a label from being complete?** SPEC.md only names allergens. Here any omission, misplaced item or unknown name does too, and only a complete label can be exported.
-- **May a percentage be rounded to nothing?** It may now, so 0.4% of peanuts passes as "peanuts 0%". The alternative is to ask for enough places to show it.
 - **May describing words come before the dish's name in a heading?** A heading is "matched as names are", and they may come before any name, so "Organic pilaf:" passes. Like all describing words, they aren't checked against the recipes, though one that denies an allergen is refused.
 - **Which names of a dish deny an allergen?** Only those that deny the allergen's own name or one of its other names, in the ways given below. So with butter in the jar, "Vegan pilaf:" and "Butter-free pilaf:" pass if the dish is called that, and "Dairy-free pilaf:" does unless Other names has "milk: dairy".
 - **Does something that she hasn't named count as a repeat?** We took it to have no describing words, since the merged item would otherwise claim them for it. So flattening the brine in "pork, brine, organic salt" is refused until its list has "organic salt". So is merging a sauce that's flattened in the inner list into "our own mayo" in the outer one.
@@ -17,10 +13,13 @@
 5. What I export is the text that was checked, with its allergens emphasized.
 6. My wording is never lost, whether I flatten a sauce or leave the program.
 7. Two spellings in my recipe file that differ by a plural or an accent are never one food unless I've said so.
-8. A complete label has no heading but those allowed.
+8. A complete label has no heading but those allowed, and never shows something that's in the jar as 0%.
 9. Merging repeats never adds or drops a describing word.
 
 ## Other rules
+- Weight lost in cooking isn't counted. Weights are taken as they go into the pot, and 60 g of a sauce holds its ingredients in the proportions of its recipe, however far it was reduced.
+- Every ingredient that holds an allergen has to give the allergen's own name, as in "whole milk" or "tahini (sesame)".
+- Any mistake stops a label from being complete, and only a complete label can be exported.
 - A name is never guessed at. One that isn't in the recipe file is marked as unknown, and so is any sentence after the list.
 - A heading is any text up to a colon before the first comma or bracket. A colon with no words before it isn't allowed. A heading declares no allergen, and isn't emphasized. It denies one as an ingredient's name does, or in one word, as "eggless", "eggfree" and "nondairy" do. A bad one doesn't stop flattening or regrouping.
 - "and" separates two items unless it's in the name of something in that dish, of an allergen or of a describing word.
@@ -31,7 +30,7 @@
 - Repeats whose describing words differ aren't merged, even inside the brackets of a repeated sauce, or when they're typed twice in one list. A describing phrase such as "our own" counts as one word, and one that's part of a food's name in the file doesn't count. A flattened sauce's own describing words go with its name.
 - A list's opening capital stays at its start. The item that had it keeps it too if the recipe file spells it that way, or if its first word has other capitals.
 - A regrouped sauce is written with the name in its recipe's heading.
-- A percentage is of the recipe whose list it's in, to as many places as were typed, with halves rounded up. It needs a digit before its point, so ".5%" has to be "0.5%".
+- A percentage is of the recipe whose list it's in, to as many places as were typed, with halves rounded up. It needs a digit before its point, so ".5%" has to be "0.5%". Places that are added to a whole number come after a point, and not a comma.
 - An allergen is declared only by its whole name, so not by "buttermilk", and not where a name denies it, as "milk-free", "milk and nut free", "non-milk", "no added milk" and "free from milk" do. An ingredient's brackets may hold only its own allergens, each perhaps after "contains" or "from". Giving one twice there isn't a mistake.
 - A listed name of six letters or more is also found where an ingredient spells it with more spaces, as "soybeans" is in "soy beans".
 - "and", "or" or a slash in a name on the allergen list makes each side a listed name too, unless a recipe has that whole name or an ingredient's name contains it. So "sulphur dioxide and sulphites" is found in "sulphites".

@@ -286,7 +286,8 @@ fn Report.check_item(edit self, book: Book, take row: Row, found: Match) {
   }
 }
 
-// A percentage is of the recipe whose list it's in, rounded to as many places as were typed.
+// A percentage is of the recipe whose list it's in, rounded to as many places as were typed. It's
+// wrong if those are too few to tell it from none or all.
 fn Report.check_percent(edit self, book: Book, found: Match, whole: Portion) {
   number = found.item.percent else return
   typed = number.cut_from(@text)

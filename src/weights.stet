@@ -35,10 +35,30 @@ pub fn percent(part: Nat, whole: Nat, places: Size) -> Text {
 }
 
 // Prints `part / whole` as a percentage, with as many places as `example` and the same decimal
-// mark.
+// mark. It has more if it would otherwise read as none, or wrongly as all.
 pub fn percent_like(example: Str, part: Nat, whole: Nat) -> Text {
-  point = example.find_in(ascii_set(".,")) else return percent(part, whole, 0)
-  percent(part, whole, example.size - point - 1).replace(".", example[point..point + 1])
+  needed = places_needed(part, whole)
+  point = example.find_in(ascii_set(".,")) else return percent(part, whole, needed)
+  percent(part, whole, max(example.size - point - 1, needed))
+    .replace(".", example[point..point + 1])
+}
+
+// Returns the fewest places at which a percentage isn't rounded to 0, or up to 100.
+fn places_needed(part: Nat, whole: Nat) -> Size {
+  require not part.is_zero()
+
+  rest = whole.checked_sub(part) else panic("a part weighs no more than its whole")
+  if rest.is_zero() { return 0 }
+
+  // Divided by `whole`, these are its distances from 0 and from 100, in halves of its last place.
+  // Exactly one half is rounded up, which is away from 0 but toward 100.
+  var from_none = part.mul(Nat.from_u64(200)), from_all = rest.mul(Nat.from_u64(200)), places = 0
+  while from_none.compare(whole) < 0 or from_all.compare(whole) <= 0 {
+    (from_none, from_all) = (from_none.mul(Nat.from_u64(10)), from_all.mul(Nat.from_u64(10)))
+    places += 1
+  }
+
+  places
 }
 
 // Halves are rounded up.

@@ -195,11 +195,12 @@ fn Index.sources_for(self, listed: Str) -> List<Text> {
 }
 
 // "cream and parmesan" is two names, unless some food is called that, as "sweet and sour sauce" may
-// be.
+// be. Returns nothing for a single name.
 fn Index.parts_of(self, listed: Str) -> List<Text> {
-  key = words.key(listed)
+  (parts, key) = (words.joined_parts(listed), words.key(listed))
+  if parts == [words.plain(listed)] { return [] }
   if @recipes.has(key) or @ingredients.any(ingredient => ingredient.contains(key)) { return [] }
-  words.joined_parts(listed)
+  parts
 }
 
 // Returns a listed name if it matches nothing, or else those of its parts that don't. So cream

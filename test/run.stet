@@ -1,6 +1,6 @@
 // Types into the built program, PROGRAM, on a terminal of its own, and checks what it draws and
-// exports. The file is far larger than a kitchen's: 1,000 sauces, each inside the last, and a dish
-// with 1,000 ingredients.
+// exports. The file is far larger than a kitchen's: 1,000 sauces, each inside the last, a dish
+// with 1,000 ingredients, and 1,000 spare entries on the allergen list.
 import exec
 import io
 import net
@@ -19,7 +19,8 @@ fn wait_for(terminal: net.Conn, edit screen: tui.Pane, text: Str) {
 fn fillers() -> List<Text> { List.filled_by(1000, number => "filler {number}") }
 
 fn recipes() -> Text {
-  var text = "[Allergens]\nfish: anchovies\n[Jar]\n9 kg @brine\n"
+  spares = List.filled_by(1000, number => "spare{number}").join(", ")
+  var text = "[Allergens]\nfish: anchovies, {spares}\n[Jar]\n9 kg @brine\n"
   for number, name in fillers() { text.add("{2000 - number} g {name}\n") }
   text.add("1 g anchovies\n[Brine]\n9 g water\n1 g @sauce 0\n")
   for number in 0..999 {
@@ -44,6 +45,11 @@ fn main() {
   terminal = Exec.stream(child, :input) else panic("it has no terminal")
   var screen = tui.Pane.new(80, 24, 0)
   wait_for(terminal, edit screen, "Not started")
+
+  // Tab and End go to the last of the spare entries.
+  wait_for(terminal, edit screen, "“spare0”")
+  terminal.add("\t\x1b[F".bytes)
+  wait_for(terminal, edit screen, "“spare999”")
 
   rest = fillers().join(", ")
   terminal.add("\r\x1b[200~brine (water, anchovies (fish)), {rest}, anchovies\x1b[201~\r".bytes)

@@ -1,36 +1,42 @@
 # Notes
 
 ## Open questions
-- **May describing words come before the dish's name in a heading?** A heading is "matched as names are", and they may come before any name, so "Organic pilaf:" passes. Like all describing words, they aren't checked against the recipes, though one that denies an allergen is refused.
-- **Which names of a dish deny an allergen?** Only those that deny the allergen's own name or one of its other names, in the ways given below. So with butter in the jar, "Vegan pilaf:" and "Butter-free pilaf:" pass if the dish is called that, and "Dairy-free pilaf:" does unless Other names has "milk: dairy".
-- **Does something that she hasn't named count as a repeat?** We took it to have no describing words, since the merged item would otherwise claim them for it. So flattening the brine in "pork, brine, organic salt" is refused until its list has "organic salt". So is merging a sauce that's flattened in the inner list into "our own mayo" in the outer one.
+- **What if the allergen list says that water holds an allergen, and that water boils away?** Dropping it would take the allergen off the label, which rules 1 and 10 forbid. So a trace of it stays in its list: a millionth of a milligram, the least that the file can give.
+- **Is "fresh water" in a recipe water?** We took it not to be, even if "fresh" is a describing word, since "water" isn't one of its whole names. So it counts as it went in, unless Other names has "water: fresh water".
+- **What of the water in a sauce that's strained out?** Only a line of water itself is refused. A strained sauce's water is listed with the rest of that sauce, and is shown as strained out.
 
 ## Rules that must always hold
 1. A label is never complete while an allergen on my list is missing from it, however deep in a sauce it's hidden.
-2. Flattening or regrouping a sauce never changes how much there is of any ingredient.
+2. Flattening or regrouping a sauce never changes how much there is of any ingredient, however far each sauce was reduced.
 3. Order goes by combined weight, heaviest first, and two things that weigh the same can go either way round.
-4. A label that passes names everything in the jar, once in each list, and nothing else.
+4. A label that passes names everything in the jar and all that was strained out of it, once in each list, and nothing else.
 5. What I export is the text that was checked, with its allergens emphasized.
 6. My wording is never lost, whether I flatten a sauce or leave the program.
 7. Two spellings in my recipe file that differ by a plural or an accent are never one food unless I've said so.
-8. A complete label has no heading but those allowed, and never shows something that's in the jar as 0%.
+8. A complete label has no heading but those allowed, and never shows something that's in the jar as 0% or as 0 g per 100 g.
 9. Merging repeats never adds or drops a describing word.
+10. Cooking and straining never take an allergen off a label, nor any ingredient but water that has boiled away.
+11. No ingredient but water counts for less than went in, and a recipe's water is never more than went in.
 
 ## Other rules
-- Weight lost in cooking isn't counted. Weights are taken as they go into the pot, and 60 g of a sauce holds its ingredients in the proportions of its recipe, however far it was reduced.
+- A recipe's own water counts as what the recipe makes, less its other lines that aren't strained out. Several lines of water count as one. Everything else counts as it went in, and a sauce is weighed as it's made.
+- Water that has boiled away is a name that doesn't belong in its list, unless a flattened sauce brings some. "To fix" says that it boils away if that's so of the list's own recipe, or of a sauce that's flattened into it.
+- A "makes" line has nothing after its weight. A recipe in which everything is strained out is refused at its last line.
+- A row is strained out if its line is, or a sauce that it came in. It's partly strained out if it combines such an amount with one that stays. A sauce's own row isn't marked for what was strained out of that sauce.
 - Every ingredient that holds an allergen has to give the allergen's own name, as in "whole milk" or "tahini (sesame)".
 - Any mistake stops a label from being complete, and only a complete label can be exported.
 - A name is never guessed at. One that isn't in the recipe file is marked as unknown, and so is any sentence after the list.
-- A heading is any text up to a colon before the first comma or bracket. A colon with no words before it isn't allowed. A heading declares no allergen, and isn't emphasized. It denies one as an ingredient's name does, or in one word, as "eggless", "eggfree" and "nondairy" do. A bad one doesn't stop flattening or regrouping.
+- A heading is any text up to a colon before the first comma or bracket. A colon with no words before it isn't allowed. A heading declares no allergen, and isn't emphasized. It denies one as an ingredient's name does, or in one word, as "eggless", "eggfree" and "nondairy" do. Only an allergen's own and other names are looked for, so "Vegan pilaf:" passes if the dish is called that. Describing words may come before the dish's name. A bad heading doesn't stop flattening or regrouping.
 - "and" separates two items unless it's in the name of something in that dish, of an allergen or of a describing word.
 - A line break in a statement is a space, and doesn't separate items.
-- A sauce that a list doesn't name counts as flattened if the list names all of its parts, or one that the list's own recipe lacks. Otherwise it's one omission.
+- A sauce that a list doesn't name counts as flattened if the list names all of its parts, or one that the list's own recipe lacks, as it does water that has boiled away. Otherwise it's one omission.
 - Within one list, a sauce is either grouped or flattened, wherever it comes from. When flattening brings two lists together, the outer one decides, and its wording is kept for a repeat.
 - Flattening and regrouping sort the list, update its percentages and fill in what it left out. They're refused while that list has a name that doesn't belong, or the statement has a punctuation mistake. They're also refused if they would drop a repeat that has such a name in its brackets, or a repeat in the same list that has any brackets, or an ingredient or allergen that the rest of the list doesn't name.
-- Repeats whose describing words differ aren't merged, even inside the brackets of a repeated sauce, or when they're typed twice in one list. A describing phrase such as "our own" counts as one word, and one that's part of a food's name in the file doesn't count. A flattened sauce's own describing words go with its name.
+- Repeats whose describing words differ aren't merged, even inside the brackets of a repeated sauce, or when they're typed twice in one list. A describing phrase such as "our own" counts as one word, and one that's part of a food's name in the file doesn't count. A flattened sauce's own describing words go with its name. What she hasn't named has none.
 - A list's opening capital stays at its start. The item that had it keeps it too if the recipe file spells it that way, or if its first word has other capitals.
 - A regrouped sauce is written with the name in its recipe's heading.
-- A percentage is of the recipe whose list it's in, to as many places as were typed, with halves rounded up. It needs a digit before its point, so ".5%" has to be "0.5%". Places that are added to a whole number come after a point, and not a comma.
+- A percentage is of what its list's recipe makes, to as many places as were typed, with halves rounded up. It needs a digit before its point, so ".5%" has to be "0.5%". Places that are added to a whole number come after a point, and not a comma.
+- "(148 g per 100 g)" may be in any kind of brackets and any case, and may be broken across lines. It can't come before its name, or stand without brackets. A share of 100 or more has to be written that way, unless it's exactly 100 and its list should have nothing else. When flattening or regrouping changes "%" to that form, it uses round brackets and keeps her places and decimal mark.
 - An allergen is declared only by its whole name, so not by "buttermilk", and not where a name denies it, as "milk-free", "milk and nut free", "non-milk", "no added milk" and "free from milk" do. An ingredient's brackets may hold only its own allergens, each perhaps after "contains" or "from". Giving one twice there isn't a mistake.
 - A listed name of six letters or more is also found where an ingredient spells it with more spaces, as "soybeans" is in "soy beans".
 - "and", "or" or a slash in a name on the allergen list makes each side a listed name too, unless a recipe has that whole name or an ingredient's name contains it. So "sulphur dioxide and sulphites" is found in "sulphites".

@@ -21,7 +21,8 @@ pub fn for_finding(book: Book, dish: FoodId, text: Str, finding: Finding) -> Tex
     :no_sublist(_) => "List what's in “{marked}” in brackets, or flatten it."
     :belongs_before(_, lighter) => "Move “{marked}” before {book.name(lighter)}."
     :belongs_after(_, heavier) => "Move “{marked}” to just after {book.name(heavier)}."
-    :wrong_percent(food, actual) => "Change {marked}% to {actual}% for {book.name(food)}."
+    :wrong_percent(food, form, actual) =>
+      "Change {marked}{form.unit} to {actual}{form.unit} for {book.name(food)}."
     :unnamed_allergen(_, allergen) =>
       "Name the allergen: {marked} ({book.allergens[allergen].name})."
     :false_note(food) => "“{marked}” isn't one of the allergens in {book.name(food)}."

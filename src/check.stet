@@ -9,7 +9,7 @@ import ./order
 import ./rules
 import ./statement { Item, Slip, Statement }
 import ./tokens
-import ./weights
+import ./weights { Form }
 import ./words { Span, Word }
 
 pub type Problem =
@@ -22,7 +22,7 @@ pub type Problem =
   | no_sublist(FoodId)
   | belongs_before(food: FoodId, lighter: FoodId)
   | belongs_after(food: FoodId, heavier: FoodId)
-  | wrong_percent(food: FoodId, actual: Text)
+  | wrong_percent(food: FoodId, form: Form, actual: Text)
   | unnamed_allergen(food: FoodId, allergen: AllergenId)
   // Something is in an ingredient's brackets other than one of its allergens.
   | false_note(FoodId)
@@ -289,10 +289,13 @@ fn Report.check_item(edit self, book: Book, take row: Row, found: Match) {
 // A percentage is of the recipe whose list it's in, rounded to as many places as were typed. It's
 // wrong if those are too few to tell it from none or all.
 fn Report.check_percent(edit self, book: Book, found: Match, whole: Portion) {
-  number = found.item.percent else return
-  typed = number.cut_from(@text)
-  actual = weights.percent_like(typed, book.pantry.weight(found.portion), book.pantry.weight(whole))
-  if actual != typed { @add(:wrong_percent(found.portion.food, actual), number) }
+  percent = found.item.percent else return
+  (part, all) = (book.pantry.weight(found.portion), book.pantry.weight(whole))
+  typed = percent.number.cut_from(@text)
+  actual = weights.percent_like(typed, percent.form, part, all)
+  if actual != typed {
+    @add(:wrong_percent(found.portion.food, percent.form, actual), percent.number)
+  }
 }
 
 // An ingredient has to name each of its allergens, as "whole milk" and "butter (milk)" do. A sauce

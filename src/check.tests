@@ -16,7 +16,7 @@ fn problems(recipes: Str, text: Str) -> List<Text> {
       :no_sublist(_) => "bare {marked}"
       :belongs_before(_, other) => "{marked} before {book.name(other)}"
       :belongs_after(_, other) => "{marked} after {book.name(other)}"
-      :wrong_percent(_, actual) => "{marked} should be {actual}"
+      :wrong_percent(_, _, actual) => "{marked} should be {actual}"
       :unnamed_allergen(_, allergen) => "{marked} hides {book.allergens[allergen].name}"
       :false_note(_) => "false note {marked}"
     }
@@ -226,4 +226,12 @@ test "no share of any size is shown as none or as all, or with a place that it d
     coarser = (share * 20 * one + total) / (2 * total)
     expect coarser == 0 or coarser == 10 * one
   }
+}
+
+test "grams per 100 g are rounded as a percentage is, and may read as 100 but not as none" {
+  recipes = "[A]\n996 g rice\n4 g salt"
+  expect problems(recipes, "rice (100 g per 100 g), salt (0,4 g per 100 g)") == []
+  expect problems(recipes, "rice (99.60 g per 100 g), salt 0.4%") == []
+  expect problems(recipes, "rice (99 g per 100 g), salt (0 g per 100 g)")
+    == ["99 should be 100", "0 should be 0.4"]
 }

@@ -213,9 +213,10 @@ fn Writer.with_sublist(self, sauce: Portion, parts: [Portion]) -> Text {
 fn Writer.wording(self, portion: Portion, whole: Portion) -> Text {
   item = @typed.get(portion.food) else return stock_wording(@book, portion.food)
   var written = copy item.span.cut_from(@report.text)
-  if item.percent is some(number) {
+  if item.percent is some(percent) {
+    number = percent.number
     (part, all) = (@book.pantry.weight(portion), @book.pantry.weight(whole))
-    share = weights.percent_like(number.cut_from(@report.text), part, all)
+    share = weights.percent_like(number.cut_from(@report.text), percent.form, part, all)
     written =
       @report.text[item.span.start..number.start] + share + @report.text[number.end..item.span.end]
   }

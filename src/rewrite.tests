@@ -176,3 +176,11 @@ test "flattening adds the places that a small percentage needs" {
   book = Book.read(recipes)
   expect check.check(book, book.dishes[0], flat).findings == []
 }
+
+test "grams per 100 g are updated as she wrote them" {
+  expect salad(
+    "leaves, oil, brine (water [90G per 100G], salt), herbs, salt, pepper",
+    :flatten,
+    "brine",
+  ) == "leaves, oil, water [7G per 100G], salt, herbs, pepper"
+}

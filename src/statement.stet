@@ -1,6 +1,6 @@
 // The lists and sublists in an ingredient statement. Any text can be parsed, since it's checked as
 // it's typed, and what's wrong with its punctuation is returned beside what could be understood.
-import ./tokens { Token }
+import ./tokens { Percent, Token }
 import ./words { Span, Word }
 
 pub data Item {
@@ -8,7 +8,7 @@ pub data Item {
   span: Span,
   name: List<Word> = [],
   name_span: Span,
-  percent: Span? = none,
+  percent: Percent? = none,
   // The position in `Statement.lists` of what's in its brackets.
   sublist: Size? = none,
 }
@@ -20,6 +20,7 @@ pub table Slip   | message: Str {
   missing_name   | "A name is missing here."
   second_sublist | "An item can have only one list in brackets."
   second_percent | "An item can have only one percentage."
+  early_grams    | "This has to come after a name."
 }
 
 // The main list is the first.
@@ -61,10 +62,14 @@ fn Parser.add(edit self, token: Token) {
       @lists[@list][at].name = name
       @lists[@list][at].name_span = span
     }
-    :percent(number) => {
+    :percent(percent) => {
       at = @extend_item(span)
       if @lists[@list][at].percent is not none { return @slips.push((:second_percent, span)) }
-      @lists[@list][at].percent = number
+      if percent.form is :grams and @lists[@list][at].name.is_empty() {
+        @slips.push((:early_grams, span))
+      }
+
+      @lists[@list][at].percent = percent
     }
     :symbols => _ = @extend_item(span)
     :open(closing) => @open(closing, span)

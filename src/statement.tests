@@ -11,7 +11,10 @@ fn outline_list(text: Str, statement: Statement, list: Size) -> Text {
   statement.lists[list]
     .map(item => {
       var shown = copy item.name_span.cut_from(text)
-      if item.percent is some(number) { shown.add("={number.cut_from(text)}") }
+      if item.percent is some(percent) {
+        shown.add("={percent.number.cut_from(text)}{if percent.form is :grams { "g" } else { "" }}")
+      }
+
       if item.sublist is some(inner) { shown.add("<{outline_list(text, statement, inner)}>") }
       shown
     })
@@ -30,6 +33,32 @@ expect outline("rice and Sweet & Sour Sauce and salt") == "rice|Sweet & Sour Sau
 expect outline("a 45%, b (2,5 %) (c), 1.5% d, E330,5% e") == "a=45|b=2,5<c>|d=1.5|E330|e=5"
 expect outline("butter (contains: milk)") == "butter<contains: milk>"
 
+test "grams per 100 g may be in any brackets, with or without a space before each g" {
+  (open, close) = each(("(", ")"), ("[ ", " ]"), (`{`, `}`), ("(\n", "\n)"))
+  unit = each(" g per 100 g", "g per 100g", "g per 100 g", " G PER 100G", "\ng  per\n100 g")
+  share = "{open}14,8{unit}{close}"
+  expect outline("a {share}, b{share} (c), d (e) {share}") == "a=14,8g|b=14,8g<c>|d=14,8g<e>"
+}
+
+test "nothing else is read as grams per 100 g" {
+  text = each(
+    "1 g per 10 g",
+    "1 g per 1000 g",
+    "1 kg per 100 g",
+    "1 gper 100 g",
+    "1 g per100 g",
+    "1 g per 100",
+    "1 g per 100 grams",
+    "g per 100 g",
+    "1 é",
+  )
+  expect outline("a ({text})") == "a<{text}>"
+}
+
+expect outline("a 1 g per 100 g") == "a 1 g per 100 g"
+
+expect slips("(1 g per 100 g) a") == [(:early_grams, 0)]
+expect slips("a 1% (1 g per 100 g)") == [(:second_percent, 5)]
 expect slips("a (b") == [(:unclosed, 2)]
 expect slips("a)") == [(:unopened, 1)]
 expect slips("a (b]") == [(:unopened, 4)]
@@ -41,7 +70,21 @@ expect slips("a 1% 2%") == [(:second_percent, 5)]
 
 test "brackets can nest to any depth" { expect slips("a(".repeat(50_000)).size == 50_001 }
 
-const pieces: List<Text> = ["é", " ", ",", "(", ")", "]", "5%", "&", "*", ".", ":", "\u{a0}"]
+const pieces: List<Text> = [
+  "é",
+  " ",
+  ",",
+  "(",
+  ")",
+  "]",
+  "5%",
+  "5g per 100 g",
+  "&",
+  "*",
+  ".",
+  ":",
+  "\u{a0}",
+]
 
 test "the items of any text are in order, and don't overlap" (choices: List<u8>, rest: Text) {
   text = choices.map(choice => pieces[choice % pieces.size]).join("") + rest

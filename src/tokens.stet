@@ -1,11 +1,14 @@
 // Cuts an ingredient statement into names, separators, brackets and percentages.
 import unicode
+import ./weights { Form }
 import ./words { Span, Word }
+
+// A share, such as "12%", "(12.5 %)" or "(148 g per 100 g)".
+pub data Percent { number: Span, form: Form }
 
 pub type Kind =
   | name(List<Word>)
-  // This has the span of the number alone. The token may be "12%" or "(12.5 %)".
-  | percent(Span)
+  | percent(Percent)
   | comma
   | conjunction
   // This has the bracket that would close it.
@@ -17,6 +20,7 @@ pub type Kind =
 pub data Token { kind: Kind, span: Span }
 
 const digits = ascii_set("0123456789")
+const blanks = ascii_set(" \t\r\n")
 const marks = ascii_set(`,;()[]{}`)
 
 // `joined_names` are the names in which "and" isn't a separator.
@@ -62,14 +66,37 @@ fn mark_at(text: Str, at: Size) -> Token? {
 
 fn percent_at(text: Str, at: Size) -> Token? {
   closing = closing_bracket(text[at]) else return bare_percent_at(text, at)
-  inner = try bare_percent_at(text, text.skip(at + 1, " "))
+  inner = try (bare_percent_at(text, text.skip(at + 1, " "))
+    else grams_at(text, text.skip(at + 1, blanks)))
   end = text.skip(inner.span.end, " ")
   if text.get(end) != closing { return none }
   Token { kind: inner.kind, span: Span { start: at, end: end + 1 } }
 }
 
-// A point before the digits is part of the number, so ".5%" isn't read as 5%.
 fn bare_percent_at(text: Str, start: Size) -> Token? {
+  number = try number_at(text, start)
+  sign = text.skip(number.end, " ")
+  if text.get(sign) != '%' { return none }
+  Token { kind: :percent(Percent { number, form: :percent }), span: Span { start, end: sign + 1 } }
+}
+
+// Reads "148 g per 100 g", and any spaces after it. Those before each "g" are optional.
+fn grams_at(text: Str, start: Size) -> Token? {
+  number = try number_at(text, start)
+  var end = number.end
+  for word in ["g", "per", "100", "g"] {
+    at = text.skip(end, blanks)
+    if at == end and word != "g" { return none }
+    end = at + word.size
+    if not (try text.slice(at, end)).equals_no_case_ascii(word) { return none }
+  }
+
+  span = Span { start, end: text.skip(end, blanks) }
+  Token { kind: :percent(Percent { number, form: :grams }), span }
+}
+
+// A point before the digits is part of the number, so ".5%" isn't read as 5%.
+fn number_at(text: Str, start: Size) -> Span? {
   if text.get(start - 1) is some(before) and (before.is_letter() or before is '0'..='9' | '.') {
     return none
   }
@@ -80,9 +107,7 @@ fn bare_percent_at(text: Str, start: Size) -> Token? {
     end = text.skip(end + 1, digits)
   }
 
-  sign = text.skip(end, " ")
-  if end == start or text.get(sign) != '%' { return none }
-  Token { kind: :percent(Span { start, end }), span: Span { start, end: sign + 1 } }
+  if end == start { none } else { Span { start, end } }
 }
 
 // Adds the text between two marks, which may be several names with "and" between them.

@@ -10,6 +10,12 @@ table Unit | scale: u64 {
   kg       | 1_000_000
 }
 
+// The two ways that a label writes a share.
+pub table Form | unit: Str {
+  percent      | "%"
+  grams        | " g per 100 g"
+}
+
 // Reads the weight at the start of a line such as "1.5 kg onions", and returns it in nanograms with
 // the rest of the line. Returns none unless it's above zero.
 pub fn read(line: Str) -> (Nat, Str)? {
@@ -35,16 +41,16 @@ pub fn percent(part: Nat, whole: Nat, places: Size) -> Text {
 }
 
 // Prints `part / whole` as a percentage, with as many places as `example` and the same decimal
-// mark. It has more if it would otherwise read as none, or wrongly as all.
-pub fn percent_like(example: Str, part: Nat, whole: Nat) -> Text {
-  needed = places_needed(part, whole)
+// mark. It has more if it would otherwise read as none, or wrongly as 100%.
+pub fn percent_like(example: Str, form: Form, part: Nat, whole: Nat) -> Text {
+  needed = places_needed(form, part, whole)
   point = example.find_in(ascii_set(".,")) else return percent(part, whole, needed)
   percent(part, whole, max(example.size - point - 1, needed))
     .replace(".", example[point..point + 1])
 }
 
-// Returns the fewest places at which a percentage isn't rounded to 0, or up to 100.
-fn places_needed(part: Nat, whole: Nat) -> Size {
+// Returns the fewest places at which a share isn't rounded to 0, or up to 100%.
+fn places_needed(form: Form, part: Nat, whole: Nat) -> Size {
   require not part.is_zero()
 
   rest = whole.checked_sub(part) else panic("a part weighs no more than its whole")
@@ -53,7 +59,7 @@ fn places_needed(part: Nat, whole: Nat) -> Size {
   // Divided by `whole`, these are its distances from 0 and from 100, in halves of its last place.
   // Exactly one half is rounded up, which is away from 0 but toward 100.
   var from_none = part.mul(Nat.from_u64(200)), from_all = rest.mul(Nat.from_u64(200)), places = 0
-  while from_none.compare(whole) < 0 or from_all.compare(whole) <= 0 {
+  while from_none.compare(whole) < 0 or (form is :percent and from_all.compare(whole) <= 0) {
     (from_none, from_all) = (from_none.mul(Nat.from_u64(10)), from_all.mul(Nat.from_u64(10)))
     places += 1
   }

@@ -1,6 +1,8 @@
 // The chef's recipes, and the names that she may use for what's in them.
+import big { Nat }
 import unicode
 import ./allergens { Allergen, AllergenId, Holders }
+import ./cooking
 import ./foods { FoodId, Line, Pantry }
 import ./grouping
 import ./recipe_file { Mistake, NameList, Recipe }
@@ -243,7 +245,7 @@ fn Book.add_recipe(edit self, recipe: Recipe, edit index: Index) -> FoodId {
     lines.push(Line { food: @add_entry(entry, edit index), nanograms: entry.nanograms })
   }
 
-  food = @pantry.add_recipe(recipe.name, lines)
+  food = @pantry.add_recipe(recipe.name, lines, finished_weight(recipe, lines))
   names = index.all_names(recipe.name)
   @add_names(food, names)
 
@@ -257,6 +259,18 @@ fn Book.add_recipe(edit self, recipe: Recipe, edit index: Index) -> FoodId {
   }
 
   food
+}
+
+fn finished_weight(recipe: Recipe, lines: [Line]) -> Nat {
+  uncooked = cooking.uncooked_weight(lines)
+  makes = recipe.makes else return uncooked
+  if makes.nanograms.compare(uncooked) > 0 {
+    message =
+      "{recipe.name} can't make more than its lines add up to, so list the water that's taken up"
+    fail Mistake { line_number: makes.line_number, message }
+  }
+
+  makes.nanograms
 }
 
 // A recipe has to be marked with @, so that a misspelled one can't pass for a plain ingredient and

@@ -1,5 +1,6 @@
 import sim
 import ./label { Label }
+import ./samples
 
 const soup = """
   # A recipe can use one that comes later.
@@ -183,3 +184,16 @@ expect refusal("[Other names]\na: egg\nb: eggs")
   .starts_with("3: “egg” on line 2 and “eggs” on line 3")
 
 expect refusal("[A]\n1 g salt & pepper\n1 g salt and pepper") == "accepted"
+
+test "a recipe can't make more than went in" {
+  expect refusal(samples.soup(each("makes 2 kg", "makes 1920.000001 g")))
+    == "6: soup can't make more than its lines add up to, so list the water that's taken up"
+}
+
+test "\"makes\" needs a weight above zero, and nothing else" {
+  line = each("makes 0 g", "makes lots", "makes", "makes -1 g", "makes 4", "makes 1 kg 400 g")
+  expect refusal(samples.soup(line)).starts_with("6: expected just a weight above zero")
+}
+
+expect refusal(samples.soup("makes 1 kg\nMakes 1 kg")) == "7: line 6 already says what soup makes"
+expect refusal("[A]\nmakes 1 g") == "1: A is empty"

@@ -2,9 +2,12 @@
 //
 // A dish may use 60 g from a 1,130 g batch of sauce, so its ingredients' weights are fractions, and
 // rounding them would make or break ties. So each food is counted in *lots*. An ingredient's lot
-// weighs one unit, and a recipe's lot is made of a whole number of lots of each of its parts.
+// weighs one unit, and a recipe's lot is made of a whole number of lots of each of its parts. Those
+// may weigh more than it does, once it's cooked.
 import big { Nat }
 import ./allergens { AllergenId }
+import ./cooking
+import ./words
 
 // A food's position in its Pantry.
 pub type FoodId = Size
@@ -19,10 +22,11 @@ pub data Food {
   allergens: Set<AllergenId>,
   // All the names that an ingredient's allergens were worked out from.
   names: List<Text> = [],
+  is_water: Bool = false,
   // What one lot is made of. An ingredient has no parts.
   parts: List<Portion> = [],
   lot_weight: Nat = Nat.from_u64(1),
-  // What a recipe's lines add up to.
+  // What a recipe makes.
   batch_nanograms: Nat = Nat.zero(),
 }
 
@@ -49,41 +53,41 @@ pub fn Pantry.add_ingredient(
   names: [Text],
   allergens: Set<AllergenId> = Set(),
 ) -> FoodId {
-  @foods.push(Food { name: names[0], allergens, names })
+  is_water = names.any(name => words.key(name) == "water")
+  @foods.push(Food { name: names[0], allergens, names, is_water })
   @foods.size - 1
 }
 
-pub fn Pantry.add_recipe(edit self, name: Str, lines: [Line]) -> FoodId {
-  require not lines.is_empty(), lines.all(line => line.food < @foods.size)
-  require lines.all(line => not line.nanograms.is_zero())
+pub fn Pantry.add_recipe(edit self, name: Str, lines: [Line], makes: Nat) -> FoodId {
+  require lines.all(line => line.food < @foods.size and not line.nanograms.is_zero())
+  require not makes.is_zero(), makes.compare(cooking.uncooked_weight(lines)) <= 0
 
-  // Each line has the same share of a lot as it has of the batch that the chef wrote down.
+  // Each line, as it counts, has the same share of a lot as it has of what the recipe makes.
   claim result == (old @foods).size and @foods[..result] == old @foods
-  claim @foods[result].batch_nanograms.value() == lines.sum(line => line.nanograms.value())
-  claim @foods[result].parts.size == lines.size
-  claim every at, part in @foods[result].parts {
-    part.food == lines[at].food
-      and @exact_weight(part) * @foods[result].batch_nanograms.value()
-        == lines[at].nanograms.value() * @foods[result].lot_weight.value()
+  claim @foods[result].batch_nanograms == makes
+  claim @foods[result].parts.size == (old self).cooked(lines, makes).size
+  claim every at, line in (old self).cooked(lines, makes) {
+    @foods[result].parts[at].food == line.food
+      and @exact_weight(@foods[result].parts[at]) * makes.value()
+        == line.nanograms.value() * @foods[result].lot_weight.value()
   }
 
-  var scale = Nat.from_u64(1), batch_nanograms = Nat.zero()
-  for at, line in lines {
-    invariant batch_nanograms.value() == lines[..at].sum(done => done.nanograms.value())
-    invariant scale.value() > 0 and (at == 0 or batch_nanograms.value() > 0)
+  counted = @cooked(lines, makes)
+  var scale = Nat.from_u64(1)
+  for line in counted {
+    invariant scale.value() > 0
 
     scale = least_common_multiple(scale, @foods[line.food].lot_weight)
-    batch_nanograms = batch_nanograms.add(line.nanograms)
   }
 
   var parts = List<Portion>(), allergens = Set<AllergenId>()
-  for at, line in lines {
+  for at, line in counted {
     invariant parts.size == at
     invariant every part in parts { part.lots.value() > 0 }
     invariant every part in parts { allergens.has_all(@foods[part.food].allergens) }
     invariant every done, part in parts {
-      part.food == lines[done].food
-        and @exact_weight(part) == lines[done].nanograms.value() * scale.value()
+      part.food == counted[done].food
+        and @exact_weight(part) == counted[done].nanograms.value() * scale.value()
     }
 
     lots = exact_quotient(line.nanograms.mul(scale), @foods[line.food].lot_weight)
@@ -91,9 +95,15 @@ pub fn Pantry.add_recipe(edit self, name: Str, lines: [Line]) -> FoodId {
     allergens.add_all(@foods[line.food].allergens)
   }
 
-  lot_weight = batch_nanograms.mul(scale)
-  @foods.push(Food { name, allergens, parts, lot_weight, batch_nanograms })
+  lot_weight = makes.mul(scale)
+  @foods.push(Food { name, allergens, parts, lot_weight, batch_nanograms: makes })
   @foods.size - 1
+}
+
+// Returns a recipe's lines as they count.
+fn Pantry.cooked(self, lines: [Line], makes: Nat) -> List<Line> {
+  water = lines.first_where(line => @foods[line.food].is_water)?.food else return lines
+  cooking.boil(lines, makes, water, holds_allergen: not @foods[water].allergens.is_empty())
 }
 
 // Weights can be compared only among portions that come from the same dish.

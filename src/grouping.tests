@@ -1,4 +1,5 @@
 import big { Nat }
+import ./cooking
 
 // Salt is in all three recipes, and the mayonnaise is in both of the others.
 const salt = 0
@@ -10,9 +11,9 @@ const salad = 4
 fn listed(flattened: [FoodId]) -> List<Text> {
   var pantry = Pantry.new()
   for name in ["salt", "egg"] { _ = pantry.add_ingredient([name]) }
-  _ = pantry.add_recipe("mayonnaise", lines([(egg, 9), (salt, 1)]))
-  _ = pantry.add_recipe("dressing", lines([(mayonnaise, 4), (salt, 1)]))
-  _ = pantry.add_recipe("salad", lines([(dressing, 50), (mayonnaise, 48), (salt, 1), (salt, 1)]))
+  add_uncooked(edit pantry, "mayonnaise", [(egg, 9), (salt, 1)])
+  add_uncooked(edit pantry, "dressing", [(mayonnaise, 4), (salt, 1)])
+  add_uncooked(edit pantry, "salad", [(dressing, 50), (mayonnaise, 48), (salt, 1), (salt, 1)])
 
   whole = foods.whole_dish(salad)
   list_parts(pantry, whole, Set.of(flattened))
@@ -25,8 +26,9 @@ fn listed(flattened: [FoodId]) -> List<Text> {
     .sorted()
 }
 
-fn lines(weights: [(FoodId, u64)]) -> List<foods.Line> {
-  weights.map(((food, weight)) => foods.Line { food, nanograms: Nat.from_u64(weight) })
+fn add_uncooked(edit pantry: Pantry, name: Str, weights: [(FoodId, u64)]) {
+  lines = weights.map(((food, weight)) => foods.Line { food, nanograms: Nat.from_u64(weight) })
+  _ = pantry.add_recipe(name, lines, cooking.uncooked_weight(lines))
 }
 
 expect listed([]) == ["dressing 500", "mayonnaise 480", "salt 20"]
@@ -39,7 +41,7 @@ test "sauces that are shared at every level don't multiply the work" {
   var pantry = Pantry.new()
   for name in ["salt", "egg"] { _ = pantry.add_ingredient([name]) }
   for id in 2..80 {
-    _ = pantry.add_recipe("sauce {id}", lines([(id - 1, 3), (id - 2, 4)]))
+    add_uncooked(edit pantry, "sauce {id}", [(id - 1, 3), (id - 2, 4)])
   }
 
   everything = Set.of(List.filled_by(80, id => FoodId(id)))

@@ -318,3 +318,18 @@ test "a complete label with a heading of her own reopens as a draft, with its wo
   expect state.app.label().text() == "Our best: rice, butter (milk)"
   expect opening_notice() == "No longer complete, so don't use earlier exports of: Pilaf."
 }
+
+test "saying what a recipe makes reopens its label, and its export is warned of" {
+  run_as_written()
+  text = "water, carrots, onions, butter (milk)"
+  io.save("recipes.txt", samples.soup(""))
+  var state = started(), screen = ui.Session.new((80, 24))
+  expect state.press(edit screen, "\r{text}\r\te").contains("Exported")
+
+  io.save("recipes.txt", samples.soup("makes 1.4 kg"))
+  expect state.press(edit screen, "e").contains("the recipe file has changed")
+  _ = state.press(edit screen, "\x1b")
+  _ = state.press(edit screen, "r")
+  expect state.press(edit screen, "").contains("which are out of date: soup.")
+  expect not state.app.label().is_complete and state.app.label().text() == text
+}

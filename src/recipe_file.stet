@@ -7,7 +7,11 @@ import ./words
 pub data Mistake { line_number: Int, message: Text }
 
 pub data Entry { line_number: Int, nanograms: Nat, name: Text, is_recipe: Bool }
-pub data Recipe { line_number: Int, name: Text, entries: List<Entry> = [] }
+
+// A line such as "makes 1.4 kg".
+pub data Makes { line_number: Int, nanograms: Nat }
+
+pub data Recipe { line_number: Int, name: Text, entries: List<Entry> = [], makes: Makes? = none }
 
 // A line such as "salt: sea salt, flaky salt".
 pub data NameList { line_number: Int, name: Text, others: List<Text> }
@@ -41,7 +45,7 @@ pub fn parse(text: Str) -> RecipeFile {
 
     match section {
       :start => fail Mistake { line_number, message: "expected a heading, such as [Tomato soup]" }
-      :recipe => file.recipes[file.recipes.size - 1].entries.push(parse_entry(line, line_number))
+      :recipe => file.recipes[file.recipes.size - 1].add_line(line, line_number)
       :allergens => file.allergens.push(parse_name_list(line, line_number))
       :other_names => file.other_names.push(parse_name_list(line, line_number))
       :describing_words => file.describing_words.append(parse_names(line, line_number))
@@ -56,6 +60,24 @@ table section_named(heading: Str) -> Section {
   "other names"      => :other_names
   "describing words" => :describing_words
   else               => :recipe
+}
+
+fn Recipe.add_line(edit self, line: Str, line_number: Int) {
+  if not line.lower_ascii().starts_with("makes") {
+    return @entries.push(parse_entry(line, line_number))
+  }
+
+  if @makes is some(earlier) {
+    message = "line {earlier.line_number} already says what {@name} makes"
+    fail Mistake { line_number, message }
+  }
+
+  some((nanograms, "")) = weights.read(unicode.trim(line["makes".size..])) else {
+    message = "expected just a weight above zero in mg, g or kg, as in makes 1.4 kg"
+    fail Mistake { line_number, message }
+  }
+
+  @makes = Makes { line_number, nanograms }
 }
 
 fn parse_entry(line: Str, line_number: Int) -> Entry {

@@ -28,6 +28,13 @@ pub const salad = """
   1 g salt
   """
 
+const allergens = "[Allergens]\nmilk: butter\ncelery\n"
+
+// What's given goes on line 6.
+pub fn soup(makes: Str) -> Text {
+  "[soup]\n1000 g water\n600 g carrots\n300 g onions\n20 g butter\n{makes}\n{allergens}"
+}
+
 pub fn food_named(book: Book, name: Str) -> FoodId {
   book.find(words.split(name)) else panic("there's no {name}")
 }

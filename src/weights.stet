@@ -53,7 +53,7 @@ pub fn percent_like(example: Str, form: Form, part: Nat, whole: Nat) -> Text {
 fn places_needed(form: Form, part: Nat, whole: Nat) -> Size {
   require not part.is_zero()
 
-  rest = whole.checked_sub(part) else panic("a part weighs no more than its whole")
+  rest = whole.checked_sub(part) else return 0
   if rest.is_zero() { return 0 }
 
   // Divided by `whole`, these are its distances from 0 and from 100, in halves of its last place.

@@ -1,0 +1,81 @@
+import ./book { Book }
+import ./export
+import ./label { Label }
+import ./samples { soup }
+import ./weights
+
+fn label_for(recipes: Str, text: Str) -> Label {
+  book = Frozen.of(Book.read(recipes))
+  Label.new(book, book.dishes[0], text)
+}
+
+fn completes(recipes: Str, text: Str) -> Bool {
+  var label = label_for(recipes, text)
+  label.mark_complete()
+}
+
+// Returns the weights that the recipe panel shows for a statement.
+fn weighed(recipes: Str, text: Str = "") -> Text {
+  label = label_for(recipes, text)
+  dish = label.book.pantry.foods[label.dish]
+  label.report.rows
+    .filter_map(row => {
+      "{weights.grams(dish.batch_nanograms, try row.weight, dish.lot_weight)} {label.book.name(row.food)}"
+    })
+    .join(", ")
+}
+
+test "water counts as what the soup makes, less everything else" {
+  recipes = soup("makes 1.4 kg")
+  expect weighed(recipes) == "600 g carrots, 480 g water, 300 g onions, 20 g butter"
+  expect not completes(recipes, "water, carrots, onions, butter (milk)")
+
+  var label = label_for(recipes, "carrots 43%, water, onions, butter (milk)")
+  expect label.mark_complete()
+  expect export.plain_text(label) == "carrots 43%, water, onions, butter (MILK)\n"
+}
+
+test "what's left of the water can tie, but only exactly" {
+  (first, second) =
+    ("carrots, water, onions, butter (milk)", "carrots, onions, water, butter (milk)")
+  expect completes(soup("makes 1220 g"), each(first, second))
+  expect not completes(soup("makes 1219999.999999 mg"), first)
+  expect not completes(soup("makes 1220000.000001 mg"), second)
+}
+
+test "water that has boiled away isn't listed, and the rest counts as it went in" {
+  (makes, text) = each(
+    ("makes 920 g", "carrots 65%, onions, butter (milk)"),
+    ("makes 800 g", "carrots 75%, onions, butter (milk)"),
+  )
+  expect completes(soup(makes), text) and not completes(soup(makes), "{text}, water")
+  expect weighed(soup(makes)) == "600 g carrots, 300 g onions, 20 g butter"
+}
+
+expect completes(soup(each("", "Makes 1920 g")), "water, carrots 31%, onions, butter (milk)")
+
+test "\"makes\" may be anywhere among the lines, and the water may be on several" {
+  var lines: List<Text> = ["5 g Water", "4 g rice", "3 g aqua"]
+  lines.insert(each(0..=3), "MAKES 10g")
+  expect weighed("[A]\n{lines.join("\n")}\n[Other names]\naqua: water") == "6 g aqua, 4 g rice"
+}
+
+test "only what has water as a whole name boils away" {
+  name = each("rose water", "water chestnuts", "fresh water")
+  expect weighed("[A]\n5 g {name}\n4 g rice\nmakes 6 g\n[Describing words]\nfresh")
+    == "5 g {name}, 4 g rice"
+}
+
+test "a sauce is weighed as it's made at any depth, and loses no more water in the dish" {
+  recipes = "[A]\n300 g @b\n100 g water\nmakes 200 g\n[B]\n900 g water\n500 g @c\nmakes 1 kg\n"
+    + "[C]\n400 g plums\n100 g water\nmakes 200 g"
+  expect weighed(recipes, "b (water, c (plums))") == "300 g B, 150 g water, 150 g C, 300 g plums"
+  expect weighed(recipes, "plums, water") == "300 g plums, 150 g water"
+}
+
+test "water that holds an allergen stays on the label, however far it's boiled" {
+  recipes = "[A]\n9 g water\n5 g oats\n1 mg salt\nmakes 4 g\n[Allergens]\nsulphites: water"
+  expect weighed(recipes) == "5 g oats, 0.001 g salt, <0.001 g water"
+  expect completes(recipes, "oats, salt, water (sulphites)")
+  expect not completes(recipes, each("oats, salt", "oats, salt, water"))
+}

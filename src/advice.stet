@@ -3,6 +3,7 @@ import ./book { Book }
 import ./check { Finding }
 import ./foods { FoodId }
 import ./rewrite { Refusal }
+import ./weights { Form }
 
 pub fn for_finding(book: Book, dish: FoodId, text: Str, finding: Finding) -> Text {
   marked = finding.span.cut_from(text)
@@ -23,6 +24,8 @@ pub fn for_finding(book: Book, dish: FoodId, text: Str, finding: Finding) -> Tex
     :belongs_after(_, heavier) => "Move “{marked}” to just after {book.name(heavier)}."
     :wrong_percent(food, form, actual) =>
       "Change {marked}{form.unit} to {actual}{form.unit} for {book.name(food)}."
+    :needs_grams(food, actual) =>
+      "Write ({actual}{Form.grams.unit}) after {book.name(food)}, in place of {marked}%."
     :unnamed_allergen(_, allergen) =>
       "Name the allergen: {marked} ({book.allergens[allergen].name})."
     :false_note(food) => "“{marked}” isn't one of the allergens in {book.name(food)}."

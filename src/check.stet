@@ -23,6 +23,8 @@ pub type Problem =
   | belongs_before(food: FoodId, lighter: FoodId)
   | belongs_after(food: FoodId, heavier: FoodId)
   | wrong_percent(food: FoodId, form: Form, actual: Text)
+  // It has "%", which a share of its size can't.
+  | needs_grams(food: FoodId, actual: Text)
   | unnamed_allergen(food: FoodId, allergen: AllergenId)
   // Something is in an ingredient's brackets other than one of its allergens.
   | false_note(FoodId)
@@ -34,7 +36,15 @@ pub data Finding { problem: Problem, span: Span }
 pub data Mention { allergen: AllergenId, span: Span }
 
 // One of the statement's lists, and the portion of a recipe that it describes.
-pub data Listing { whole: Portion, list: Size, span: Span, flattened: List<FoodId>, depth: Size }
+pub data Listing {
+  whole: Portion,
+  list: Size,
+  span: Span,
+  flattened: List<FoodId>,
+  depth: Size,
+  // How many items it should have.
+  size: Size,
+}
 
 pub type Mark = correct | omitted | misplaced | faulty | flattened
 
@@ -137,7 +147,7 @@ fn Report.check_list(
   listing = @listings.size
   end = items.last()?.span.end else empty_at
   span = Span { start: items.first()?.span.start else empty_at, end }
-  @listings.push(Listing { whole, list, span, flattened, depth })
+  @listings.push(Listing { whole, list, span, flattened, depth, size: portions.size })
   matches = @match_items(book, whole.food, items, portions)
   misplaced = @check_order(book, matches.values())
 
@@ -277,7 +287,7 @@ fn Report.check_item(edit self, book: Book, take row: Row, found: Match) {
   findings_before = @findings.size
   if book.is_recipe(food) and item.sublist is none { @add(:no_sublist(food), item.name_span) }
   @check_allergens(book, food, item)
-  @check_percent(book, found, @listings[row.listing].whole)
+  @check_percent(book, found, row.listing)
   if @findings.size > findings_before and row.mark is :correct { row.mark = :faulty }
   @rows.push(row)
 
@@ -286,12 +296,19 @@ fn Report.check_item(edit self, book: Book, take row: Row, found: Match) {
   }
 }
 
-// A percentage is of the recipe whose list it's in, rounded to as many places as were typed. It's
+// A percentage is of what its list's recipe makes, rounded to as many places as were typed. It's
 // wrong if those are too few to tell it from none or all.
-fn Report.check_percent(edit self, book: Book, found: Match, whole: Portion) {
+fn Report.check_percent(edit self, book: Book, found: Match, listing: Size) {
   percent = found.item.percent else return
-  (part, all) = (book.pantry.weight(found.portion), book.pantry.weight(whole))
+  (part, all) = (book.pantry.weight(found.portion), book.pantry.weight(@listings[listing].whole))
   typed = percent.number.cut_from(@text)
+  if not percent.form.allows(part, all, @listings[listing].size) {
+    return @add(
+      :needs_grams(found.portion.food, weights.percent_like(typed, :grams, part, all)),
+      percent.number,
+    )
+  }
+
   actual = weights.percent_like(typed, percent.form, part, all)
   if actual != typed {
     @add(:wrong_percent(found.portion.food, percent.form, actual), percent.number)

@@ -17,6 +17,7 @@ fn problems(recipes: Str, text: Str) -> List<Text> {
       :belongs_before(_, other) => "{marked} before {book.name(other)}"
       :belongs_after(_, other) => "{marked} after {book.name(other)}"
       :wrong_percent(_, _, actual) => "{marked} should be {actual}"
+      :needs_grams(_, actual) => "{marked} should be {actual} g"
       :unnamed_allergen(_, allergen) => "{marked} hides {book.allergens[allergen].name}"
       :false_note(_) => "false note {marked}"
     }
@@ -235,3 +236,23 @@ test "grams per 100 g are rounded as a percentage is, and may read as 100 but no
   expect problems(recipes, "rice (99 g per 100 g), salt (0 g per 100 g)")
     == ["99 should be 100", "0 should be 0.4"]
 }
+
+test "a share of 100 or more can't have a percent sign, unless it's all of its list" {
+  (tomatoes, typed, found) = each(
+    ("1480 g", "148%", "148 should be 148 g"),
+    ("1480 g", "(50,0%)", "50,0 should be 148,0 g"),
+    ("1480 g", "(150 g per 100 g)", "150 should be 148"),
+    ("1000 g", "100%", "100 should be 100 g"),
+    ("1000.001 g", "100%", "100 should be 100 g"),
+    ("999 g", "100%", "100 should be 99.9"),
+  )
+  expect problems(samples.ketchup(tomatoes), "tomatoes {typed}, sugar") == [found]
+}
+
+expect problems(samples.ketchup("1000 g"), "tomatoes (100 g per 100 g), sugar") == []
+
+expect problems(samples.ketchup("1000 g"), "tomatoes 100%")
+  == ["100 should be 100 g", "omitted sugar in ketchup"]
+
+expect problems("[A]\n2 g plums\n1 g water\nmakes 2 g", "plums 100%") == []
+expect problems("[A]\n2 g plums\nmakes 1 g", "plums 200%") == ["200 should be 200 g"]

@@ -79,3 +79,9 @@ test "water that holds an allergen stays on the label, however far it's boiled" 
   expect completes(recipes, "oats, salt, water (sulphites)")
   expect not completes(recipes, each("oats, salt", "oats, salt, water"))
 }
+
+test "a share above 100 is exported as it was typed" {
+  var label = label_for(samples.ketchup("1480 g"), "tomatoes (148g per 100g), sugar 20%")
+  expect label.mark_complete()
+  expect export.plain_text(label) == "tomatoes (148g per 100g), sugar 20%\n"
+}

@@ -1,5 +1,6 @@
 // Flattens or regroups a sauce by rewriting the list that it's in. The text is the only record of
 // how a label is grouped, so undoing the edit undoes the grouping too.
+import big { Nat }
 import unicode
 import ./allergens { AllergenId }
 import ./book { Book }
@@ -8,7 +9,7 @@ import ./foods { FoodId, Portion }
 import ./grouping
 import ./merging { Clash }
 import ./statement { Item }
-import ./weights
+import ./weights { Form }
 import ./words { Span }
 
 pub type Refusal =
@@ -100,13 +101,14 @@ fn Writer.learn_wording(edit self, listing: Size) {
 fn Writer.edit_for(self, listing: Size, regrouped: FoodId?) -> Edit {
   (whole, span) = (@report.listings[listing].whole, @report.listings[listing].span)
   var items = List<Text>(), written = List<Portion>()
-  for portion in @sorted_parts(whole) {
+  portions = @sorted_parts(whole)
+  for portion in portions {
     if portion.food == regrouped {
       parts = @sorted_parts(portion)
       items.push(@with_sublist(portion, parts))
       written.append(parts)
     } else {
-      items.push(@wording(portion, whole))
+      items.push(@wording(portion, whole, portions.size))
       written.push(portion)
     }
   }
@@ -206,26 +208,45 @@ fn Writer.sorted_parts(self, whole: Portion) -> List<Portion> {
 }
 
 fn Writer.with_sublist(self, sauce: Portion, parts: [Portion]) -> Text {
-  items = parts.map(portion => @wording(portion, sauce))
+  items = parts.map(portion => @wording(portion, sauce, parts.size))
   "{@book.name(sauce.food)} ({@separated(items)})"
 }
 
-fn Writer.wording(self, portion: Portion, whole: Portion) -> Text {
+// `list_size` is the number of items in the list that's being written for `whole`.
+fn Writer.wording(self, portion: Portion, whole: Portion, list_size: Size) -> Text {
   item = @typed.get(portion.food) else return stock_wording(@book, portion.food)
-  var written = copy item.span.cut_from(@report.text)
-  if item.percent is some(percent) {
-    number = percent.number
-    (part, all) = (@book.pantry.weight(portion), @book.pantry.weight(whole))
-    share = weights.percent_like(number.cut_from(@report.text), percent.form, part, all)
-    written =
-      @report.text[item.span.start..number.start] + share + @report.text[number.end..item.span.end]
-  }
-
+  written = @with_share(item, @book.pantry.weight(portion), @book.pantry.weight(whole), list_size)
   if item.span.start == @start and @is_sentence() and not @keeps_capital(item) {
     return with_first_letter(written, unicode.lower_char)
   }
 
   written
+}
+
+// Returns an item's text, with any share brought up to date.
+fn Writer.with_share(self, item: Item, part: Nat, whole: Nat, list_size: Size) -> Text {
+  (text, start, end) = (@report.text[..], item.span.start, item.span.end)
+  percent = item.percent else return text[start..end]
+  typed = percent.number.cut_from(text)
+  if percent.form.allows(part, whole, list_size) {
+    figure = weights.percent_like(typed, percent.form, part, whole)
+    return text[start..percent.number.start] + figure + text[percent.number.end..end]
+  }
+
+  // The percentage takes with it the space that was between it and the name.
+  grams = " ({weights.percent_like(typed, :grams, part, whole)}{Form.grams.unit})"
+  (dropped, name_end) = (percent.span, item.name_span.end)
+  if dropped.start < name_end {
+    text[start..dropped.start]
+      + text[dropped.end..name_end].trim_start()
+      + grams
+      + text[name_end..end]
+  } else {
+    text[start..name_end]
+      + grams
+      + text[name_end..dropped.start].trim_end()
+      + text[dropped.end..end]
+  }
 }
 
 // "Rice" loses its capital when it no longer comes first, but "Dijon mustard" and "WHEAT flour"

@@ -1,3 +1,4 @@
+import ./label { Label }
 import ./samples
 
 type Action = flatten | regroup
@@ -183,4 +184,45 @@ test "grams per 100 g are updated as she wrote them" {
     :flatten,
     "brine",
   ) == "leaves, oil, water [7G per 100G], salt, herbs, pepper"
+}
+
+// The same as `after`, for a statement that has to complete both before and afterward.
+fn still_complete(recipes: Str, text: Str, action: Action, name: Str) -> Text {
+  book = Frozen.of(Book.read(recipes))
+  var label = Label.new(book, book.dishes[0], text)
+  expect label.mark_complete()
+  label.set_text(after(recipes, text, action, name))
+  expect label.mark_complete()
+  label.text()
+}
+
+test "grams per 100 g are kept when a share falls below 100" {
+  text = "beans 50%, passata (tomatoes (200 g per 100 g), salt), water"
+  expect still_complete(samples.bean_pot, text, :flatten, "passata")
+    == "tomatoes (60 g per 100 g), beans 50%, water, salt"
+}
+
+test "a percentage that reaches 100 becomes grams per 100 g, straight after the name" {
+  (typed, written) = each(
+    ("tomatoes 38%", "tomatoes (188 g per 100 g)"),
+    ("38 % tomatoes*", "tomatoes* (188 g per 100 g)"),
+    ("tomatoes [37,5%]*", "tomatoes (187,5 g per 100 g)*"),
+  )
+  expect still_complete(samples.relish, "passata (tomatoes, salt), {typed}", :flatten, "passata")
+    == "{written}, salt"
+}
+
+test "regrouping does that too, and puts it ahead of an ingredient's brackets" {
+  recipes = "[A]\n9 g rice\n1 g @ghee\n[ghee]\n5 g butter\nmakes 4 g\n[Allergens]\nmilk: butter"
+  typed = each("butter (milk) 13%", "butter 13% (milk)", "(13%) butter (milk)")
+  expect still_complete(recipes, "rice, {typed}", :regroup, "ghee")
+    == "rice, ghee (butter (125 g per 100 g) (milk))"
+}
+
+test "100% is kept only while the item is all of its list" {
+  recipes = "[A]\n4 g @b\n1 g salt\nmakes 4 g\n[b]\n1 g oil"
+  expect still_complete(recipes, "b (oil 100%), salt", :flatten, "b")
+    == "oil (100 g per 100 g), salt"
+  expect still_complete("[A]\n4 g @b\n1 g salt\n[b]\n1 g oil", "oil 80%, salt", :regroup, "b")
+    == "b (oil 100%), salt"
 }

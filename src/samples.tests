@@ -35,6 +35,14 @@ pub fn soup(makes: Str) -> Text {
   "[soup]\n1000 g water\n600 g carrots\n300 g onions\n20 g butter\n{makes}\n{allergens}"
 }
 
+pub fn ketchup(tomatoes: Str) -> Text {
+  "[ketchup]\n{tomatoes} tomatoes\n200 g sugar\nmakes 1 kg\n{allergens}"
+}
+
+const passata = "[passata]\n2 kg tomatoes\n100 g water\n20 g salt\nmakes 1 kg\n{allergens}"
+pub const bean_pot = "[bean pot]\n500 g beans\n300 g @passata\n200 g water\n{passata}"
+pub const relish = "[relish]\n600 g @passata\n300 g tomatoes\nmakes 800 g\n{passata}"
+
 pub fn food_named(book: Book, name: Str) -> FoodId {
   book.find(words.split(name)) else panic("there's no {name}")
 }

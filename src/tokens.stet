@@ -4,7 +4,7 @@ import ./weights { Form }
 import ./words { Span, Word }
 
 // A share, such as "12%", "(12.5 %)" or "(148 g per 100 g)".
-pub data Percent { number: Span, form: Form }
+pub data Percent { span: Span, number: Span, form: Form }
 
 pub type Kind =
   | name(List<Word>)
@@ -27,7 +27,7 @@ const marks = ascii_set(`,;()[]{}`)
 pub fn split(text: Str, joined_names: [List<Word>]) -> List<Token> {
   var tokens = List<Token>(), start = heading_end(text), at = start
   while at < text.size {
-    token = percent_at(text, at) else mark_at(text, at) else {
+    token = mark_at(text, at) else {
       at += 1
       continue
     }
@@ -55,6 +55,10 @@ table closing_bracket(opening: u8) -> u8? {
 }
 
 fn mark_at(text: Str, at: Size) -> Token? {
+  if percent_at(text, at) is some(percent) {
+    return Token { kind: :percent(percent), span: percent.span }
+  }
+
   kind: Kind = match text[at] {
     ',' | ';' => :comma
     ')' | ']' | '}' => :close(text[at])
@@ -64,24 +68,24 @@ fn mark_at(text: Str, at: Size) -> Token? {
   Token { kind, span: Span { start: at, end: at + 1 } }
 }
 
-fn percent_at(text: Str, at: Size) -> Token? {
+fn percent_at(text: Str, at: Size) -> Percent? {
   closing = closing_bracket(text[at]) else return bare_percent_at(text, at)
   inner = try (bare_percent_at(text, text.skip(at + 1, " "))
     else grams_at(text, text.skip(at + 1, blanks)))
   end = text.skip(inner.span.end, " ")
   if text.get(end) != closing { return none }
-  Token { kind: inner.kind, span: Span { start: at, end: end + 1 } }
+  Percent { ..inner, span: Span { start: at, end: end + 1 } }
 }
 
-fn bare_percent_at(text: Str, start: Size) -> Token? {
+fn bare_percent_at(text: Str, start: Size) -> Percent? {
   number = try number_at(text, start)
   sign = text.skip(number.end, " ")
   if text.get(sign) != '%' { return none }
-  Token { kind: :percent(Percent { number, form: :percent }), span: Span { start, end: sign + 1 } }
+  Percent { span: Span { start, end: sign + 1 }, number, form: :percent }
 }
 
 // Reads "148 g per 100 g", and any spaces after it. Those before each "g" are optional.
-fn grams_at(text: Str, start: Size) -> Token? {
+fn grams_at(text: Str, start: Size) -> Percent? {
   number = try number_at(text, start)
   var end = number.end
   for word in ["g", "per", "100", "g"] {
@@ -91,8 +95,7 @@ fn grams_at(text: Str, start: Size) -> Token? {
     if not (try text.slice(at, end)).equals_no_case_ascii(word) { return none }
   }
 
-  span = Span { start, end: text.skip(end, blanks) }
-  Token { kind: :percent(Percent { number, form: :grams }), span }
+  Percent { span: Span { start, end: text.skip(end, blanks) }, number, form: :grams }
 }
 
 // A point before the digits is part of the number, so ".5%" isn't read as 5%.

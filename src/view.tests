@@ -215,3 +215,13 @@ test "flattening doesn't call all of the salt organic, or none of it" {
 
 expect with_brine_flattened("pork, brine (water, organic sea salt), organic salt").1
   == "pork, water, organic salt"
+
+test "\"To fix\" gives a share in grams per 100 g where that's needed or was used" {
+  var screen = Screen.new(samples.ketchup("1480 g"), (200, 20))
+  (typed, advice) = each(
+    ("148%", "Write (148 g per 100 g) after tomatoes, in place of 148%."),
+    ("(48g per 100g)", "Change 48 g per 100 g to 148 g per 100 g for tomatoes."),
+  )
+  shown = screen.press("\rtomatoes {typed}, sugar\r")
+  expect shown.contains(advice) and shown.contains("Not complete: 1 thing to fix.")
+}

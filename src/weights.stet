@@ -40,6 +40,11 @@ pub fn percent(part: Nat, whole: Nat, places: Size) -> Text {
   decimal(part.mul(Nat.from_u64(100)), whole, places)
 }
 
+// A share of 100 or more can't have "%", unless it's exactly 100 and is all of its list.
+pub fn Form.allows(self, part: Nat, whole: Nat, list_size: Size) -> Bool {
+  self is :grams or part.compare(whole) < 0 or (part == whole and list_size == 1)
+}
+
 // Prints `part / whole` as a percentage, with as many places as `example` and the same decimal
 // mark. It has more if it would otherwise read as none, or wrongly as 100%.
 pub fn percent_like(example: Str, form: Form, part: Nat, whole: Nat) -> Text {

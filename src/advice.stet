@@ -17,6 +17,7 @@ pub fn for_finding(book: Book, dish: FoodId, text: Str, finding: Finding) -> Tex
         + "a name of the dish that doesn't."
     :unknown_name => "“{marked}” isn't a name in your recipes."
     :stray(_, recipe) => "“{marked}” doesn't belong in the list for {book.name(recipe)}."
+    :boiled_away(recipe) => "“{marked}” boils away in {book.name(recipe)}, so leave it out."
     :repeated(_) => "“{marked}” is repeated. Name it once, at its combined weight."
     :omitted(food, recipe) => "Add {book.name(food)} to the list for {book.name(recipe)}."
     :no_sublist(_) => "List what's in “{marked}” in brackets, or flatten it."

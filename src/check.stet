@@ -17,6 +17,7 @@ pub type Problem =
   | bad_heading(heading.Fault)
   | unknown_name
   | stray(food: FoodId, recipe: FoodId)
+  | boiled_away(recipe: FoodId)
   | repeated(FoodId)
   | omitted(food: FoodId, recipe: FoodId)
   | no_sublist(FoodId)
@@ -148,7 +149,7 @@ fn Report.check_list(
   end = items.last()?.span.end else empty_at
   span = Span { start: items.first()?.span.start else empty_at, end }
   @listings.push(Listing { whole, list, span, flattened, depth, size: portions.size })
-  matches = @match_items(book, whole.food, items, portions)
+  matches = @match_items(book, whole.food, flattened, items, portions)
   misplaced = @check_order(book, matches.values())
 
   spec is_matched = @findings.size == (old @findings).size
@@ -213,6 +214,7 @@ fn Report.match_items(
   edit self,
   book: Book,
   recipe: FoodId,
+  flattened: [FoodId],
   items: [Item],
   portions: [Portion],
 ) -> Map<FoodId, Match> {
@@ -235,11 +237,20 @@ fn Report.match_items(
     } else if portions.first_where(portion => portion.food == food) is some(portion) {
       matches[food] = Match { item, portion }
     } else {
-      @add(:stray(food, recipe), item.name_span)
+      @add(stray_problem(book, food, recipe, flattened), item.name_span)
     }
   }
 
   matches
+}
+
+// Says why a food doesn't belong in a recipe's list.
+fn stray_problem(book: Book, food: FoodId, recipe: FoodId, flattened: [FoodId]) -> Problem {
+  for cooked in [recipe] + flattened {
+    if book.pantry.foods[cooked].boils_away(food) { return :boiled_away(cooked) }
+  }
+
+  :stray(food, recipe)
 }
 
 // Returns the foods that have to move.

@@ -11,6 +11,7 @@ fn problems(recipes: Str, text: Str) -> List<Text> {
       :bad_heading(:denies(allergen)) => "{marked} denies {book.allergens[allergen].name}"
       :unknown_name => "unknown {marked}"
       :stray(_, recipe) => "stray {marked} in {book.name(recipe)}"
+      :boiled_away(recipe) => "{marked} boils away in {book.name(recipe)}"
       :repeated(_) => "repeated {marked}"
       :omitted(food, recipe) => "omitted {book.name(food)} in {book.name(recipe)}"
       :no_sublist(_) => "bare {marked}"
@@ -256,3 +257,18 @@ expect problems(samples.ketchup("1000 g"), "tomatoes 100%")
 
 expect problems("[A]\n2 g plums\n1 g water\nmakes 2 g", "plums 100%") == []
 expect problems("[A]\n2 g plums\nmakes 1 g", "plums 200%") == ["200 should be 200 g"]
+
+test "water is said to boil away in the list's own recipe, or in a sauce that's flattened into it" {
+  (text, found) = each(
+    ("passata (tomatoes, salt, water), tomatoes", "water boils away in passata"),
+    ("tomatoes, salt, water", "water boils away in passata"),
+    ("passata (tomatoes, salt), tomatoes, water", "stray water in relish"),
+  )
+  expect problems(samples.relish, text) == [found]
+}
+
+test "water that has boiled away is named again if a flattened sauce brings some" {
+  recipes = "[A]\n5 g water\n4 g @b\nmakes 4 g\n[b]\n3 g water\n1 g salt"
+  expect problems(recipes, "b (water, salt), water") == ["water boils away in A"]
+  expect problems(recipes, "water 75%, salt") == []
+}

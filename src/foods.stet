@@ -23,6 +23,8 @@ pub data Food {
   // All the names that an ingredient's allergens were worked out from.
   names: List<Text> = [],
   is_water: Bool = false,
+  // What went into a recipe.
+  lines: List<Line> = [],
   // What one lot is made of. An ingredient has no parts.
   parts: List<Portion> = [],
   lot_weight: Nat = Nat.from_u64(1),
@@ -31,6 +33,10 @@ pub data Food {
 }
 
 pub fn Food.is_recipe(self) -> Bool { not @parts.is_empty() }
+
+pub fn Food.boils_away(self, food: FoodId) -> Bool {
+  @lines.any(line => line.food == food) and not @parts.any(part => part.food == food)
+}
 
 pub type Pantry { pub readonly foods: List<Food> = [] }
   // A recipe comes after its parts, so none contains itself.
@@ -96,7 +102,7 @@ pub fn Pantry.add_recipe(edit self, name: Str, lines: [Line], makes: Nat) -> Foo
   }
 
   lot_weight = makes.mul(scale)
-  @foods.push(Food { name, allergens, parts, lot_weight, batch_nanograms: makes })
+  @foods.push(Food { name, allergens, lines, parts, lot_weight, batch_nanograms: makes })
   @foods.size - 1
 }
 

@@ -164,7 +164,7 @@ fn Writer.allergens_named_in(self, span: Span) -> Set<AllergenId> {
 
 fn Writer.marks_own_words(self, finding: Finding) -> Bool {
   match finding.problem {
-    :unknown_name | :stray(_, _) | :false_note(_) => true
+    :unknown_name | :stray(_, _) | :boiled_away(_) | :false_note(_) => true
     // A repeat's brackets aren't checked, so anything may be in them.
     :repeated(_) => @report.statement.lists.any(list => {
       list.any(item => item.name_span == finding.span and item.sublist is not none)

@@ -226,3 +226,10 @@ test "100% is kept only while the item is all of its list" {
   expect still_complete("[A]\n4 g @b\n1 g salt\n[b]\n1 g oil", "oil 80%, salt", :regroup, "b")
     == "b (oil 100%), salt"
 }
+
+expect after(
+  samples.relish,
+  "passata (tomatoes, salt, water), tomatoes",
+  :flatten,
+  "passata",
+) fails :would_lose("water")

@@ -225,3 +225,10 @@ test "\"To fix\" gives a share in grams per 100 g where that's needed or was use
   shown = screen.press("\rtomatoes {typed}, sugar\r")
   expect shown.contains(advice) and shown.contains("Not complete: 1 thing to fix.")
 }
+
+test "\"To fix\" says that water boils away" {
+  var screen = Screen.new(samples.soup("makes 920 g"), (200, 20))
+  shown = screen.press("\rcarrots 65%, onions, butter (milk), water\r")
+  expect shown.contains("“water” boils away in soup, so leave it out.")
+  expect shown.contains("Not complete: 1 thing to fix.")
+}

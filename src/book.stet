@@ -242,7 +242,13 @@ fn Book.add_recipe(edit self, recipe: Recipe, edit index: Index) -> FoodId {
 
   var lines = List<Line>()
   for entry in recipe.entries {
-    lines.push(Line { food: @add_entry(entry, edit index), nanograms: entry.nanograms })
+    part = @add_entry(entry, edit index)
+    if entry.is_strained and @pantry.foods[part].is_water {
+      message = "{entry.name} can't be strained out, so say what {recipe.name} makes instead"
+      fail Mistake { line_number: entry.line_number, message }
+    }
+
+    lines.push(Line { food: part, nanograms: entry.nanograms, is_strained: entry.is_strained })
   }
 
   food = @pantry.add_recipe(recipe.name, lines, finished_weight(recipe, lines))
@@ -263,10 +269,16 @@ fn Book.add_recipe(edit self, recipe: Recipe, edit index: Index) -> FoodId {
 
 fn finished_weight(recipe: Recipe, lines: [Line]) -> Nat {
   uncooked = cooking.uncooked_weight(lines)
+  if uncooked.is_zero() {
+    message =
+      "everything in {recipe.name}, which begins on line {recipe.line_number}, is strained out"
+    fail Mistake { line_number: recipe.entries[recipe.entries.size - 1].line_number, message }
+  }
+
   makes = recipe.makes else return uncooked
   if makes.nanograms.compare(uncooked) > 0 {
     message =
-      "{recipe.name} can't make more than its lines add up to, so list the water that's taken up"
+      "{recipe.name} can't make more than what stays in the pot, so list the water that's taken up"
     fail Mistake { line_number: makes.line_number, message }
   }
 

@@ -187,7 +187,7 @@ expect refusal("[A]\n1 g salt & pepper\n1 g salt and pepper") == "accepted"
 
 test "a recipe can't make more than went in" {
   expect refusal(samples.soup(each("makes 2 kg", "makes 1920.000001 g")))
-    == "6: soup can't make more than its lines add up to, so list the water that's taken up"
+    == "6: soup can't make more than what stays in the pot, so list the water that's taken up"
 }
 
 test "\"makes\" needs a weight above zero, and nothing else" {
@@ -197,3 +197,22 @@ test "\"makes\" needs a weight above zero, and nothing else" {
 
 expect refusal(samples.soup("makes 1 kg\nMakes 1 kg")) == "7: line 6 already says what soup makes"
 expect refusal("[A]\nmakes 1 g") == "1: A is empty"
+
+expect refusal("[A]\nmakes 3 g\n2 g water\n2 g bones (strained out)")
+  .starts_with("2: A can't make more")
+
+test "water can't be strained out, under any of its names" {
+  expect refusal(samples.soup("").replace("water", "water (strained out)"))
+    == "2: water can't be strained out, so say what soup makes instead"
+  expect refusal("[A]\n1 g rice\n1 g aqua (strained out)\n[Other names]\naqua: Water")
+    .starts_with("3: aqua can't be strained out")
+  expect refusal("[A]\n1 g rice\n1 g rose water (strained out)") == "accepted"
+}
+
+test "something has to stay in the pot" {
+  expect refusal("[Tea]\n5 g bay leaves (strained out){each("", "\nmakes 5 g")}")
+    == "2: everything in Tea, which begins on line 1, is strained out"
+}
+
+expect refusal("[A]\n1 g rice\n1 g (strained out)") == "3: a name is missing"
+expect refusal("[A]\n1 g rice\n1 g (strained out) bones") == "3: a name can't contain '('"

@@ -2,10 +2,13 @@
 import big { Nat }
 import ./foods { FoodId, Line }
 
-// What a recipe would make if nothing boiled away.
+// What a recipe would make if nothing boiled away. What's strained out adds nothing.
 pub fn uncooked_weight(lines: [Line]) -> Nat {
   var total = Nat.zero()
-  for line in lines { total = total.add(line.nanograms) }
+  for line in lines {
+    if not line.is_strained { total = total.add(line.nanograms) }
+  }
+
   total
 }
 

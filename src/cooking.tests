@@ -85,3 +85,21 @@ test "a share above 100 is exported as it was typed" {
   expect label.mark_complete()
   expect export.plain_text(label) == "tomatoes (148g per 100g), sugar 20%\n"
 }
+
+test "what's strained out is listed by the weight that went in, with its allergens" {
+  text = "stock (water, bones, celery), rice"
+  expect completes(samples.risotto, text)
+  expect weighed(samples.risotto, text)
+    == "1000 g stock, 1000 g water, 750 g bones, 50 g celery, 800 g rice"
+  expect weighed(samples.risotto.replace("makes 4 kg", ""), text)
+    == "1000 g stock, 1000 g water, 375 g bones, 25 g celery, 800 g rice"
+
+  var label = label_for(samples.risotto, "stock (water, bones), rice")
+  expect not label.mark_complete() and label.missing_allergens() == [1]
+}
+
+test "a sauce can be strained out too, in any case" {
+  recipes = "[A]\n10 g water\n4 g @b(Strained OUT)\nmakes 8 g\n[B]\n3 g thyme\n1 g water"
+  expect weighed(recipes, "water, thyme") == "9 g water, 3 g thyme"
+  expect completes(recipes, "water (100 g per 100 g), b 50% (thyme 75%, water)")
+}

@@ -15,7 +15,7 @@ pub type FoodId = Size
 pub data Portion { food: FoodId, lots: Nat }
 
 // One line of a recipe, as the chef wrote it.
-pub data Line { food: FoodId, nanograms: Nat }
+pub data Line { food: FoodId, nanograms: Nat, is_strained: Bool = false }
 
 pub data Food {
   name: Text,
@@ -66,6 +66,7 @@ pub fn Pantry.add_ingredient(
 
 pub fn Pantry.add_recipe(edit self, name: Str, lines: [Line], makes: Nat) -> FoodId {
   require lines.all(line => line.food < @foods.size and not line.nanograms.is_zero())
+  require lines.all(line => not (line.is_strained and @foods[line.food].is_water))
   require not makes.is_zero(), makes.compare(cooking.uncooked_weight(lines)) <= 0
 
   // Each line, as it counts, has the same share of a lot as it has of what the recipe makes.

@@ -6,7 +6,7 @@ import ./words
 
 pub data Mistake { line_number: Int, message: Text }
 
-pub data Entry { line_number: Int, nanograms: Nat, name: Text, is_recipe: Bool }
+pub data Entry { line_number: Int, nanograms: Nat, name: Text, is_recipe: Bool, is_strained: Bool }
 
 // A line such as "makes 1.4 kg".
 pub data Makes { line_number: Int, nanograms: Nat }
@@ -27,6 +27,8 @@ type Section = start | recipe | allergens | other_names | describing_words
 
 // These mean something in a statement or in this file, so a name that had one couldn't be typed.
 const reserved = ascii_set(`,;:()[]{}%@#`)
+
+const strained_mark = "(strained out)"
 
 pub fn parse(text: Str) -> RecipeFile {
   var file = RecipeFile {}, section = Section.start
@@ -81,13 +83,20 @@ fn Recipe.add_line(edit self, line: Str, line_number: Int) {
 }
 
 fn parse_entry(line: Str, line_number: Int) -> Entry {
-  (nanograms, name) = weights.read(line) else {
+  (nanograms, rest) = weights.read(line) else {
     message = "expected a weight above zero in mg, g or kg and then a name, as in 1.5 kg onions"
     fail Mistake { line_number, message }
   }
 
-  is_recipe = name.starts_with("@")
-  Entry { line_number, nanograms, name: parse_name(name.trim_prefix("@"), line_number), is_recipe }
+  (is_recipe, is_strained) = (rest.starts_with("@"), rest.lower_ascii().ends_with(strained_mark))
+  name = if is_strained { rest[..rest.size - strained_mark.size] } else { rest }
+  Entry {
+    line_number,
+    nanograms,
+    name: parse_name(name.trim_prefix("@"), line_number),
+    is_recipe,
+    is_strained,
+  }
 }
 
 fn parse_name_list(line: Str, line_number: Int) -> NameList {

@@ -233,3 +233,12 @@ expect after(
   :flatten,
   "passata",
 ) fails :would_lose("water")
+
+expect still_complete(samples.risotto, "stock (water, bones, celery), rice", :flatten, "stock")
+  == "water, rice, bones, celery"
+
+test "a stock's water comes and goes with it, in a dish whose own has boiled away" {
+  (grouped, flat) = ("beef 60%, stock (water, bones, celery)", "beef 60%, water, bones, celery")
+  expect still_complete(samples.stew, grouped, :flatten, "stock") == flat
+  expect still_complete(samples.stew, flat, :regroup, "stock") == grouped
+}

@@ -35,6 +35,10 @@ pub fn soup(makes: Str) -> Text {
   "[soup]\n1000 g water\n600 g carrots\n300 g onions\n20 g butter\n{makes}\n{allergens}"
 }
 
+const stock = "[stock]\n8 kg water\n3 kg bones (strained out)\n200 g celery (strained out)\nmakes 4 kg\n{allergens}"
+pub const risotto = "[risotto]\n1 kg @stock\n800 g rice\n{stock}"
+pub const stew = "[stew]\n1200 g beef\n1 kg @stock\n500 g water\nmakes 2 kg\n{stock}"
+
 pub fn ketchup(tomatoes: Str) -> Text {
   "[ketchup]\n{tomatoes} tomatoes\n200 g sugar\nmakes 1 kg\n{allergens}"
 }

@@ -8,6 +8,7 @@ import ./book { Book }
 import ./check { Mark, Report, Row }
 import ./foods { FoodId }
 import ./label { Label }
+import ./straining { Strained }
 import ./weights
 
 pub const statement_input = "statement"
@@ -24,6 +25,12 @@ table mark_run(mark: Mark) -> (Str, Style) {
   :misplaced => ("↕", bad)
   :faulty    => ("!", bad)
   :flattened => ("≡", Style { dim: true })
+}
+
+table strained_note(strained: Strained) -> Str {
+  :not_at_all => ""
+  :partly     => "(partly strained out) "
+  :wholly     => "(strained out) "
 }
 
 pub fn show(edit app: App) {
@@ -107,14 +114,20 @@ fn highlights(report: Report) -> List<StyledRange> {
 
 fn recipe_list(edit app: App) {
   label = copy app.label()
-  rows = label.report.rows
+  (rows, dish) = (label.report.rows, label.book.pantry.foods[label.dish])
+  strained = straining.of_rows(label.book.pantry, label.report)
   app.selected_row =
-    ui.list("recipe", rows.size, app.selected_row, at => recipe_row(label, rows[at]))
+    ui.list("recipe", rows.size, app.selected_row, at => recipe_row(label, rows[at], strained[at]))
+  ui.row(padding: (1, 0), () => {
+    makes = weights.grams(dish.batch_nanograms, dish.lot_weight, dish.lot_weight)
+    ui.label("Makes {makes}", style: ui.theme().muted, align: :right, width: :fill)
+  })
+
   if ui.is_pressed(:char('f'), help: "flatten") { app.change_grouping(:flatten) }
   if ui.is_pressed(:char('g'), help: "regroup") { app.change_grouping(:regroup) }
 }
 
-fn recipe_row(label: Label, row: Row) {
+fn recipe_row(label: Label, row: Row, strained: Strained) {
   (sign, style) = mark_run(row.mark)
   indent = "  ".repeat(label.report.listings[row.listing].depth)
   dish = label.book.pantry.foods[label.dish]
@@ -125,9 +138,12 @@ fn recipe_row(label: Label, row: Row) {
         text: "{label.book.name(row.food)} ",
         style: Style { italic: label.book.is_recipe(row.food) },
       },
+      Run { text: strained_note(strained) },
       Run { text: unicode.upper(allergen_names(label.book, row.food)), style: emphasis },
     ]
-    ui.styled_text(runs, wraps: false, width: :fill)
+
+    // A row with a note wraps, so that neither that nor the allergens after it are cut off.
+    ui.styled_text(runs, wraps: strained is not :not_at_all, width: :fill)
     if row.weight is some(weight) {
       ui.label(weights.grams(dish.batch_nanograms, weight, dish.lot_weight))
     } else {

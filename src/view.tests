@@ -232,3 +232,54 @@ test "\"To fix\" says that water boils away" {
   expect shown.contains("“water” boils away in soup, so leave it out.")
   expect shown.contains("Not complete: 1 thing to fix.")
 }
+
+// Returns the recipe panel's lines for a statement, with single spaces between their words.
+fn recipe_panel(recipes: Str, text: Str) -> List<Text> {
+  var screen = Screen.new(recipes, (80, 24))
+  screen.press("\r{text}")
+    .lines()
+    .filter(line => line.count("│") == 4)
+    .map(line => line.split_text("│").list()[1].words().list().join(" "))
+    .filter(line => not line.is_empty())
+}
+
+test "the recipe panel shows the water that's left, and what the dish makes" {
+  expect recipe_panel(samples.soup("makes 1.4 kg"), "carrots")
+    == ["✓ carrots 600 g", "✗ water 480 g", "✗ onions 300 g", "✗ butter MILK 20 g", "Makes 1400 g"]
+}
+
+test "the recipe panel shows what's strained out of a sauce" {
+  expect recipe_panel(samples.risotto, "stock (water, bones, celery), rice") == [
+    "✓ stock CELERY 1000 g",
+    "✓ water 1000 g",
+    "✓ bones (strained out) 750 g",
+    "✓ celery (strained out) CELERY 50 g",
+    "✓ rice 800 g",
+    "Makes 1800 g",
+  ]
+}
+
+test "a row is partly strained out if it combines some that is with some that isn't" {
+  recipes = samples.stew.replace("1200 g beef", "1200 g beef\n10 g celery")
+  expect recipe_panel(recipes, "beef, water, bones, celery") == [
+    "✓ beef 1200 g",
+    "✓ water 1000 g",
+    "✓ bones (strained out) 750 g",
+    "✓ celery (partly strained out) CELERY 60 g",
+    "≡ stock CELERY flattened",
+    "Makes 2000 g",
+  ]
+}
+
+test "all that's in a strained sauce is strained out with it, and boiled water isn't counted" {
+  recipes = samples.stew.replace("@stock", "@stock (strained out)").replace("2 kg", "1 kg")
+  expect recipe_panel(recipes, each("beef, water, bones", "beef, stock (water)"))
+      .count(line => line.contains("(strained out)"))
+    == 4
+}
+
+test "a long name leaves room for its note and its allergens" {
+  name = "outer leaves and trimmings of celery"
+  expect recipe_panel("[A]\n9 g water\n1 g {name} (strained out)\n[Allergens]\ncelery", "water")
+    == ["✓ water 9 g", "✗ {name} 1 g", "(strained out) CELERY", "Makes 9 g"]
+}

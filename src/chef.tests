@@ -12,6 +12,7 @@ const spellings: List<List<Text>> = [
   ["oil", "oils", "Évora oil", "Evora\noil", "rapeseed"],
   ["‹egg›", "‹eggs›", "‹EGG› yolk", "hen’s ‹egg›"],
   ["tahini", "‹sesame› cream"],
+  ["water", "aqua"],
   ["stock", "sweet & sour stock"],
   ["Paste"],
   ["sauce", "‹egg› sauce"],
@@ -44,6 +45,8 @@ type Mistake =
   | no_brackets
   | stray_brackets
   | wrong_percent
+  | percent_sign
+  | add_water
 
 // What she takes for a mistake may not be one, as when she swaps a tie. Only the model can say.
 pub data Chef {
@@ -55,7 +58,7 @@ pub data Chef {
 }
 
 pub fn Chef.write(self) -> Draft {
-  list = @write_list(kitchen.dish, kitchen.dish_weight)
+  list = @write_list(kitchen.dish, @kitchen.dish_weight())
   is_careless = @makes_mistakes and Sim.below(3) == 1
   headings =
     kitchen.headings.map(known => known.0).filter(text => is_careless or @kitchen.allows(text))
@@ -73,7 +76,7 @@ fn Chef.write_list(self, recipe: Int, weight: Int) -> Written {
   shares = @kitchen.pour(recipe, weight, kitchen.sauces.filter(_ => Sim.below(2) == 1))
   var entries = List<Entry>()
   for (_, _, food) in shares.map((food, share) => (-share, Sim.below(4), food)).sorted() {
-    entries.push(@write_entry(food, shares[food], weight))
+    entries.push(@write_entry(food, shares[food], weight, shares.size))
   }
 
   entries[0].has_opening_capital = Sim.below(2) == 1
@@ -84,7 +87,7 @@ fn Chef.write_list(self, recipe: Int, weight: Int) -> Written {
   Written { entries, separator, last_separator, brackets: pick(["()", "[]", `{}`]) }
 }
 
-fn Chef.write_entry(self, food: Int, share: Int, whole: Int) -> Entry {
+fn Chef.write_entry(self, food: Int, share: Int, whole: Int, list_size: Int) -> Entry {
   choice = if @habit is some(habit) { Int(habit) + food } else { Sim.below(describing_words.size) }
   described = describing_words[choice % describing_words.size]
   var entry = Entry {
@@ -112,7 +115,7 @@ fn Chef.write_entry(self, food: Int, share: Int, whole: Int) -> Entry {
       point: pick([".", ","]),
     }
 
-    entry.percent = style.of(share, whole)
+    entry.percent = style.of(share, whole, list_size)
   }
 
   entry
@@ -121,7 +124,8 @@ fn Chef.write_entry(self, food: Int, share: Int, whole: Int) -> Entry {
 fn Chef.spoil(self, edit entries: List<Entry>) {
   (at, place) = (Sim.below(entries.size), Sim.below(entries.size + 1))
   careful = Chef { ..self, makes_mistakes: false }
-  extra = careful.write_entry(Sim.below(names.size), kitchen.dish_weight, kitchen.dish_weight)
+  weight = @kitchen.dish_weight()
+  extra = careful.write_entry(Sim.below(names.size), weight, weight, list_size: 1)
   match sim.one_of(Mistake.all) {
     :swap => entries.swap(0, at)
     :leave_out => _ = entries.remove(at)
@@ -131,5 +135,9 @@ fn Chef.spoil(self, edit entries: List<Entry>) {
     :no_brackets => (entries[at].notes, entries[at].parts) = ("", Written {})
     :stray_brackets => entries[at].parts = Written { entries: [Entry { food: 0, name: "salt" }] }
     :wrong_percent => if edit entries[at].percent is some(percent) { percent.units += 1 }
+    :percent_sign => for edit entry in entries {
+      if edit entry.percent is some(percent) { percent.place = :after_name }
+    }
+    :add_water => entries.push(Entry { food: kitchen.water, name: "water" })
   }
 }

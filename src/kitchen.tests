@@ -3,20 +3,26 @@
 import ./wording { Written }
 
 // The last four are recipes, each made of earlier foods, and the last of all is the dish.
-pub const names: List<Text> = ["salt", "oil", "egg", "tahini", "stock", "Paste", "sauce", "dish"]
-pub const ingredient_count = 4
+pub const names: List<Text> = [
+  "salt", "oil", "egg", "tahini", "water", "stock", "Paste", "sauce", "dish",
+]
+
+pub const ingredient_count = 5
 pub const egg = 2
 pub const tahini = 3
-pub const sauces: List<Int> = [4, 5, 6]
-pub const dish = 7
-
-// A batch weighs at most 12, so this can be divided by four batches' weights in turn.
-pub const dish_weight = 27_720 * 27_720 * 27_720 * 27_720
+pub const water = 4
+pub const sauces: List<Int> = [5, 6, 7]
+pub const dish = 8
 
 // Small weights make ties common.
 type Grams = Int where 1 <= it <= 3
-type Lines = List<(u8, Grams)> where 1 <= it.size <= 4
-pub type Kitchen { recipes: [Lines; 4] }
+type Pot = plain | cooked(loss: u8)
+type Lines = List<(u8, Grams, Bool)> where 1 <= it.size <= 4
+
+// A line's Bool asks for it to be strained out, which only happens if `strains` is true.
+pub type Kitchen { recipes: [Lines; 4], pots: [Pot; 4], strains: Bool }
+
+pub data Added { food: Int, grams: Int, is_strained: Bool = false }
 
 const name_lists = """
   [Allergens]
@@ -28,6 +34,7 @@ const name_lists = """
   oil: Évora oil, rapeseed
   egg: egg yolks, hen's egg
   tahini: sesame cream
+  water: aqua
   stock: sweet and sour stock
   sauce: egg sauce
   dish: egg and more, Évora pot, egg-free dish, eggless dish, dish with no tree nuts
@@ -38,32 +45,79 @@ const name_lists = """
 
 pub fn is_recipe(food: Int) -> Bool { food >= ingredient_count }
 
-fn Kitchen.lines(self, recipe: Int) -> List<(Int, Int)> {
-  @recipes[recipe - ingredient_count].map(
-    ((choice, grams)) => (recipe - 1 - choice % recipe, Int(grams))
-  )
+// Returns what goes into a recipe. Water can't be strained out, and something has to stay.
+pub fn Kitchen.added(self, recipe: Int) -> List<Added> {
+  var lines = @recipes[recipe - ingredient_count].map(((choice, grams, is_strained)) => {
+    // Water is chosen more often than any other ingredient.
+    food = if choice % 4 == 3 { water } else { recipe - 1 - choice / 4 % recipe }
+    Added { food, grams, is_strained: @strains and is_strained and food != water }
+  })
+
+  if lines.all(line => line.is_strained) { lines[0].is_strained = false }
+  lines
+}
+
+pub fn Kitchen.makes(self, recipe: Int) -> Int {
+  most = @added(recipe).filter(line => not line.is_strained).sum(line => line.grams)
+  if @pots[recipe - ingredient_count] is :cooked(loss) { most - loss % most } else { most }
+}
+
+// This can be divided by what each recipe makes, in turn.
+pub fn Kitchen.dish_weight(self) -> Int {
+  var product = 1
+  for recipe in ingredient_count..names.size { product *= @makes(recipe) }
+  product
+}
+
+// Returns a recipe's lines as they count.
+fn Kitchen.lines(self, recipe: Int) -> List<Added> {
+  others = @added(recipe).filter(line => line.food != water)
+  left = @makes(recipe) - others.filter(line => not line.is_strained).sum(line => line.grams)
+  if left > 0 { others + [Added { food: water, grams: left }] } else { others }
 }
 
 pub fn Kitchen.file(self) -> Text {
   var text = copy name_lists
   for recipe in reverse ingredient_count..names.size {
-    text.add("[{names[recipe]}]\n")
-    for (food, grams) in @lines(recipe) {
-      text.add("{grams} g {if is_recipe(food) { "@" } else { "" }}{names[food]}\n")
+    var lines = @added(recipe).map(line => {
+      (mark, note) = (
+        if is_recipe(line.food) { "@" } else { "" },
+        if line.is_strained { " (strained out)" } else { "" },
+      )
+      "{line.grams} g {mark}{names[line.food]}{note}"
+    })
+
+    if @pots[recipe - ingredient_count] is :cooked(loss) {
+      lines.insert(loss % (lines.size + 1), "makes {@makes(recipe)} g")
     }
+
+    text.add("[{names[recipe]}]\n{lines.join("\n")}\n")
   }
 
   text
 }
 
 // Returns the weight of each food in some of a recipe.
-pub fn Kitchen.pour(self, recipe: Int, weight: Int, flattened: [Int]) -> Map<Int, Int> {
+pub fn Kitchen.pour(
+  self,
+  recipe: Int,
+  weight: Int,
+  flattened: [Int],
+  counts_strained: Bool = true,
+) -> Map<Int, Int> {
   var shares = Map<Int, Int>()
-  batch = @lines(recipe).sum(((_, grams)) => grams)
-  for (food, grams) in @lines(recipe) {
-    share = weight / batch * grams
+  for line in @lines(recipe) {
+    food = line.food
+    share = if counts_strained or not line.is_strained {
+      weight / @makes(recipe) * line.grams
+    } else {
+      0
+    }
+
     if flattened.has(food) {
-      for part, amount in @pour(food, share, flattened) { shares.get_or_insert(part, 0) += amount }
+      for part, amount in @pour(food, share, flattened, counts_strained) {
+        shares.get_or_insert(part, 0) += amount
+      }
     } else {
       shares.get_or_insert(food, 0) += share
     }
@@ -74,7 +128,7 @@ pub fn Kitchen.pour(self, recipe: Int, weight: Int, flattened: [Int]) -> Map<Int
 
 pub fn Kitchen.holds(self, food: Int, ingredient: Int) -> Bool {
   if is_recipe(food) {
-    @pour(food, dish_weight, sauces).has(ingredient)
+    @pour(food, @dish_weight(), sauces).has(ingredient)
   } else {
     food == ingredient
   }
@@ -124,7 +178,10 @@ pub fn Kitchen.is_right(self, recipe: Int, weight: Int, list: Written) -> Bool {
 
   for at, food in named {
     entry = list.entries[at]
-    if entry.percent is some(typed) and typed != typed.of(shares[food], weight) { return false }
+    if entry.percent is some(typed) and typed != typed.of(shares[food], weight, shares.size) {
+      return false
+    }
+
     has_right_brackets = if is_recipe(food) {
       @is_right(food, shares[food], entry.parts)
     } else {
@@ -140,7 +197,7 @@ pub fn Kitchen.is_right(self, recipe: Int, weight: Int, list: Written) -> Bool {
 // Returns the describing words that a right list gives each food, by its route through the recipes.
 fn Kitchen.descriptions(self, recipe: Int, list: Written) -> Map<Text, Text> {
   var found = Map<Text, Text>()
-  for (food, _) in @lines(recipe) {
+  for food in @lines(recipe).map(line => line.food) {
     entry = list.entries.first_where(typed => typed.food == food)
     if entry is some(typed) { found[names[food]] = typed.description }
     if is_recipe(food) {

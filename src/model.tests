@@ -4,16 +4,17 @@ import sim
 import ./book { Book }
 import ./check { Row }
 import ./chef { Chef }
-import ./kitchen { Kitchen, dish, dish_weight, is_recipe, names }
+import ./kitchen { Kitchen, dish, is_recipe, names }
 import ./label { Label }
 import ./regrouping { Described }
 import ./rewrite
 import ./samples
+import ./straining { Strained }
 import ./wording { Draft, Written }
 
 // Adds up each ingredient over all of the label's lists, and compares that with the recipes.
 fn expect_same_totals(recipes: Kitchen, label: Label) {
-  expected = recipes.pour(dish, dish_weight, kitchen.sauces)
+  expected = recipes.pour(dish, recipes.dish_weight(), kitchen.sauces)
   whole = label.book.pantry.foods[label.dish].lot_weight
   for ingredient in 0..kitchen.ingredient_count {
     var total = Nat.zero()
@@ -24,7 +25,8 @@ fn expect_same_totals(recipes: Kitchen, label: Label) {
     }
 
     share = expected.get(ingredient) else 0
-    expect total.mul(Nat.from_u64(dish_weight)) == whole.mul(Nat.from_u64(u64(share)))
+    expect total.mul(Nat.from_u64(u64(recipes.dish_weight())))
+      == whole.mul(Nat.from_u64(u64(share)))
   }
 }
 
@@ -35,7 +37,8 @@ test "a label can be completed exactly when it has no mistake" (recipes: Kitchen
     draft = chef.write()
     label.set_text(draft.text())
     expect label.mark_complete()
-      == (recipes.allows(draft.heading) and recipes.is_right(dish, dish_weight, draft.list))
+      == (recipes.allows(draft.heading)
+        and recipes.is_right(dish, recipes.dish_weight(), draft.list))
   }
 }
 
@@ -123,11 +126,17 @@ test "flattening and regrouping keep her wording, and write the right percentage
   var draft = Draft { ..chef.write(), heading: sim.one_of(kitchen.headings).0 }
   var label = chef.label(draft.text())
   for _ in 0..6 {
-    model = Described { kitchen: recipes, recipe: dish, weight: dish_weight, list: draft.list }
+    model = Described {
+      kitchen: recipes,
+      recipe: dish,
+      weight: recipes.dish_weight(),
+      list: draft.list,
+    }
+
     changed = change_both(model, edit label, 0)
     if recipes.keeps_descriptions(draft.list, changed) { draft.list = changed }
     expect label.text() == draft.text()
-    expect recipes.is_right(dish, dish_weight, draft.list)
+    expect recipes.is_right(dish, recipes.dish_weight(), draft.list)
   }
 }
 
@@ -205,4 +214,65 @@ test "foods that aren't in the jar make no difference to a correct label" (recip
   book = Frozen.of(Book.read(file))
   var label = Label.new(book, book.dishes[0], draft.text())
   expect label.mark_complete()
+}
+
+// Returns how much of each row is strained out, for a right list. `kept` is how much of `weight`
+// isn't.
+fn strained_rows(model: Described, kept: Int) -> List<Text> {
+  var rows = List<Text>(), flattened = List<Int>()
+  for food in reverse 0..names.size {
+    weight = model.kitchen.pour(model.recipe, model.weight, flattened).get(food) else continue
+    stays = model.kitchen.pour(model.recipe, kept, flattened, counts_strained: false)[food]
+    strained: Strained = if stays == weight {
+      :not_at_all
+    } else if stays == 0 {
+      :wholly
+    } else {
+      :partly
+    }
+
+    rows.push("{names[model.recipe]}: {names[food]} {strained}")
+    if not is_recipe(food) { continue }
+    if model.list.entries.find_where(entry => entry.food == food) is some(at) {
+      rows.append(strained_rows(model.sublist(at), stays))
+    } else {
+      flattened.push(food)
+    }
+  }
+
+  rows
+}
+
+test "a row is shown as strained out just as far as its weight is" (recipes: Kitchen) {
+  chef = Chef { kitchen: recipes }
+  list = chef.write().list
+  label = chef.label(wording.unmarked(list.marked()))
+  var shown = List<Text>()
+  for at, strained in straining.of_rows(label.book.pantry, label.report) {
+    row = label.report.rows[at]
+    recipe = label.report.listings[row.listing].whole.food
+    shown.push("{label.book.name(recipe)}: {label.book.name(row.food)} {strained}")
+  }
+
+  weight = recipes.dish_weight()
+  expect shown.sorted()
+    == strained_rows(Described { kitchen: recipes, recipe: dish, weight, list }, kept: weight)
+      .sorted()
+}
+
+// This goes by what went in, and not by the model's rule for cooking.
+test "only water counts for less than went in, and nothing counts for more" (recipes: Kitchen) {
+  book = Frozen.of(Book.read(recipes.file()))
+  for recipe in kitchen.ingredient_count..names.size {
+    label = Label.new(book, samples.food_named(book, names[recipe]), "")
+    lot_weight = book.pantry.foods[label.dish].lot_weight
+    for food, name in names {
+      grams = recipes.added(recipe).filter(line => line.food == food).sum(line => line.grams)
+      weight =
+        label.report.rows.first_where(row => book.name(row.food) == name)?.weight else Nat.zero()
+      order = weight.mul(Nat.from_u64(u64(recipes.makes(recipe))))
+        .compare(lot_weight.mul(Nat.from_u64(u64(grams))))
+      expect order == 0 or (order < 0 and food == kitchen.water)
+    }
+  }
 }

@@ -70,9 +70,11 @@ fn arranged(typed: [Entry], shares: Map<Int, Int>, whole: Int) -> List<Entry> {
   var kept = List<(Int, Entry)>()
   for entry in typed {
     share = shares.get(entry.food else -1) else continue
-    kept.push(
-      (share, Entry { ..entry, percent: entry.percent.map(old_one => old_one.of(share, whole)) })
-    )
+    percent = entry.percent.map(old_one => old_one.of(share, whole, shares.size))
+
+    // An entry that began with a digit had no capital, though its name may now come first.
+    has_opening_capital = entry.has_opening_capital and entry.percent?.place != :before_name
+    kept.push((share, Entry { ..entry, percent, has_opening_capital }))
   }
 
   kept.sorted_by(((share, _)) => -share).map(((_, entry)) => entry)

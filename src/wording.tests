@@ -25,24 +25,31 @@ pub data Entry {
   parts: Written = Written {},
 }
 
-pub type Place = before_name | after_name | in_brackets | at_end
+// The last two are in grams per 100 g.
+pub type Place = before_name | after_name | in_brackets | at_end | grams_after_name | grams_at_end
 
 // `units` counts the last decimal place.
 pub data Percent { place: Place, decimals: Int, point: Text, units: Int = 0 }
 
-// Returns the right percentage, in the same style. It has more places if it would read as none, or
-// wrongly as all.
-pub fn Percent.of(self, share: Int, whole: Int) -> Percent {
+// Returns the right percentage, in the same style if that's allowed. It has more places if it would
+// read as none, or wrongly as 100%.
+pub fn Percent.of(self, share: Int, whole: Int, list_size: Int) -> Percent {
+  is_grams = @place is :grams_after_name | :grams_at_end
+  is_all = share == whole and list_size == 1
+  if share >= whole and not is_all and not is_grams {
+    return Percent { ..self, place: :grams_after_name }.of(share, whole, list_size)
+  }
+
   scaled = i128(share) * 10.pow(@decimals + 2)
   is_rounded_up = scaled % whole * 2 >= whole
   units = Int(scaled / whole) + if is_rounded_up { 1 } else { 0 }
-  if units > 0 and (units < 10.pow(@decimals + 2) or share == whole) {
+  if units > 0 and (units < 10.pow(@decimals + 2) or is_all or is_grams) {
     return Percent { ..self, units }
   }
 
   // A whole number doesn't show which decimal mark she likes.
   point: Text = if @decimals == 0 { "." } else { @point }
-  Percent { ..self, decimals: @decimals + 1, point }.of(share, whole)
+  Percent { ..self, decimals: @decimals + 1, point }.of(share, whole, list_size)
 }
 
 fn Percent.number(self) -> Text {
@@ -83,6 +90,8 @@ pub fn Entry.marked(self) -> Text {
       :after_name => "{@name} {percent.number()}%{brackets}"
       :in_brackets => "{@name} ({percent.number()} %){brackets}"
       :at_end => "{@name}{brackets} {percent.number()}%"
+      :grams_after_name => "{@name} ({percent.number()} g per 100 g){brackets}"
+      :grams_at_end => "{@name}{brackets} [{percent.number()}g per 100g]"
     }
   }
 

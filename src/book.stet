@@ -251,7 +251,13 @@ fn Book.add_recipe(edit self, recipe: Recipe, edit index: Index) -> FoodId {
     lines.push(Line { food: part, nanograms: entry.nanograms, is_strained: entry.is_strained })
   }
 
-  food = @pantry.add_recipe(recipe.name, lines, finished_weight(recipe, lines))
+  makes = finished_weight(recipe, lines)
+  spec before = @pantry.foods
+  food = @pantry.add_recipe(recipe.name, lines, makes)
+  prove every at, added in @pantry.foods {
+    added.is_recipe() or (at < before.size and identical(added, before[at]))
+  }
+
   names = index.all_names(recipe.name)
   @add_names(food, names)
 

@@ -34,11 +34,17 @@ pub data Food {
 
 pub fn Food.is_recipe(self) -> Bool { not @parts.is_empty() }
 
+pub spec fn Food.can_boil_away(self) -> Bool { @is_water and @allergens.is_empty() }
+
 pub fn Food.boils_away(self, food: FoodId) -> Bool {
   @lines.any(line => line.food == food) and not @parts.any(part => part.food == food)
 }
 
 pub type Pantry { pub readonly foods: List<Food> = [] }
+  // Water is never a recipe.
+  claim every food in @foods {
+    if food.is_water { food.lines.is_empty() and food.parts.is_empty() }
+  }
   // A recipe comes after its parts, so none contains itself.
   claim every id, food in @foods {
     every part in food.parts { part.food < id }
@@ -50,6 +56,13 @@ pub type Pantry { pub readonly foods: List<Food> = [] }
   // A recipe holds every allergen that its parts do.
   claim every food in @foods {
     every part in food.parts { food.allergens.has_all(@foods[part.food].allergens) }
+  }
+  // All that went into a recipe is one of its parts, but for water that holds no allergen.
+  claim every id, food in @foods {
+    every line in food.lines {
+      line.food < id
+        and (food.parts.any(part => part.food == line.food) or @foods[line.food].can_boil_away())
+    }
   }
 
 pub fn Pantry.new() -> Pantry { Pantry {} }
@@ -67,11 +80,15 @@ pub fn Pantry.add_ingredient(
 pub fn Pantry.add_recipe(edit self, name: Str, lines: [Line], makes: Nat) -> FoodId {
   require lines.all(line => line.food < @foods.size and not line.nanograms.is_zero())
   require lines.all(line => not (line.is_strained and @foods[line.food].is_water))
-  require not makes.is_zero(), makes.compare(cooking.uncooked_weight(lines)) <= 0
+  require not lines.is_empty(),
+    not makes.is_zero(),
+    makes.compare(cooking.uncooked_weight(lines)) <= 0
+
+  claim result == (old @foods).size and identical(@foods[..result], old @foods)
+  claim @foods[result].is_recipe()
+  claim @foods[result].batch_nanograms == makes and @foods[result].lines == lines
 
   // Each line, as it counts, has the same share of a lot as it has of what the recipe makes.
-  claim result == (old @foods).size and @foods[..result] == old @foods
-  claim @foods[result].batch_nanograms == makes
   claim @foods[result].parts.size == (old self).cooked(lines, makes).size
   claim every at, line in (old self).cooked(lines, makes) {
     @foods[result].parts[at].food == line.food
@@ -109,6 +126,21 @@ pub fn Pantry.add_recipe(edit self, name: Str, lines: [Line], makes: Nat) -> Foo
 
 // Returns a recipe's lines as they count.
 fn Pantry.cooked(self, lines: [Line], makes: Nat) -> List<Line> {
+  require lines.all(line => line.food < @foods.size and not line.nanograms.is_zero())
+  proved require makes.value() <= cooking.unstrained(lines)
+
+  // Nothing counts for more than went in, and only water for less.
+  claim every id, food in @foods {
+    cooking.weight_of(result, id) == cooking.weight_of(lines, id)
+      or (food.is_water and cooking.weight_of(result, id) < cooking.weight_of(lines, id))
+  }
+
+  claim if not lines.is_empty() and makes.value() > 0 { not result.is_empty() }
+  claim every line in result { line.food < @foods.size and line.nanograms.value() > 0 }
+  claim every line in lines {
+    result.any(kept => kept.food == line.food) or @foods[line.food].can_boil_away()
+  }
+
   water = lines.first_where(line => @foods[line.food].is_water)?.food else return lines
   cooking.boil(lines, makes, water, holds_allergen: not @foods[water].allergens.is_empty())
 }

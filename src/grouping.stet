@@ -52,6 +52,45 @@ proof fn none_is_hidden_in_first(pantry: Pantry, recipe: Int, count: Int, ingred
   }
 }
 
+// Returns whether an ingredient went into a food at any depth, even if it was then strained out or
+// boiled away.
+pub spec fn went_into(pantry: Pantry, food: Int, ingredient: Int) -> Bool {
+  decreases food
+
+  if not 0 <= food < pantry.foods.size { return false }
+  food == ingredient
+    or any line in pantry.foods[food].lines { went_into(pantry, line.food, ingredient) }
+}
+
+// There's some of every ingredient that went into a food, but for water that holds no allergen.
+pub proof fn only_water_is_lost(pantry: Pantry, food: Int, ingredient: Int) {
+  require 0 <= ingredient < pantry.foods.size, pantry.foods[ingredient].parts.is_empty()
+  require not pantry.foods[ingredient].can_boil_away()
+  decreases food
+  claim if went_into(pantry, food, ingredient) { content(pantry, food, ingredient) > 0 }
+
+  if not 0 <= food < pantry.foods.size { return }
+  prove every line in pantry.foods[food].lines {
+    if went_into(pantry, line.food, ingredient) { content(pantry, line.food, ingredient) > 0 }
+  } by {
+    only_water_is_lost(pantry, line.food, ingredient)
+  }
+
+  parts_are_inside(pantry, food, pantry.foods[food].parts.size, ingredient)
+}
+
+proof fn parts_are_inside(pantry: Pantry, recipe: Int, count: Int, ingredient: Int) {
+  require 0 <= recipe < pantry.foods.size, 0 <= count <= pantry.foods[recipe].parts.size
+  decreases count
+  claim every at in 0..count {
+    if content(pantry, pantry.foods[recipe].parts[at].food, ingredient) > 0 {
+      content_of_first(pantry, recipe, count, ingredient) > 0
+    }
+  }
+
+  if count > 0 { parts_are_inside(pantry, recipe, count - 1, ingredient) }
+}
+
 pub spec fn amount(pantry: Pantry, portion: Portion, ingredient: Int) -> Int {
   portion.lots.value() * content(pantry, portion.food, ingredient)
 }

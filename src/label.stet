@@ -57,6 +57,26 @@ pub proof fn names_just_the_jar(label: Label, ingredient: FoodId) {
   )
 }
 
+// However its recipes are cooked and strained, a complete label names every ingredient that went
+// into them but water, and every allergen that any of them holds, even the water.
+pub proof fn cooking_hides_nothing(label: Label, ingredient: FoodId) {
+  require label.is_complete, ingredient < label.book.pantry.foods.size
+  require not label.book.is_recipe(ingredient)
+  require grouping.went_into(label.book.pantry, label.dish, ingredient)
+  claim label.book.pantry.foods[ingredient].is_water
+    or rules.names(label.book, label.report.statement, statement.main_list, label.dish, ingredient)
+  claim every id, allergen in label.book.allergens {
+    if allergen.is_in(label.book.pantry.foods[ingredient].names) {
+      is_named(label.book, label.report, id)
+    }
+  }
+
+  if label.book.pantry.foods[ingredient].can_boil_away() { return }
+  grouping.only_water_is_lost(label.book.pantry, label.dish, ingredient)
+  grouping.no_allergen_is_hidden(label.book.pantry, label.dish, ingredient)
+  names_just_the_jar(label, ingredient)
+}
+
 pub fn Label.new(book: Frozen<Book>, dish: FoodId, text: Str) -> Label {
   require dish < book.pantry.foods.size
 

@@ -75,20 +75,6 @@ pub proof fn only_water_is_lost(pantry: Pantry, food: Int, ingredient: Int) {
   } by {
     only_water_is_lost(pantry, line.food, ingredient)
   }
-
-  parts_are_inside(pantry, food, pantry.foods[food].parts.size, ingredient)
-}
-
-proof fn parts_are_inside(pantry: Pantry, recipe: Int, count: Int, ingredient: Int) {
-  require 0 <= recipe < pantry.foods.size, 0 <= count <= pantry.foods[recipe].parts.size
-  decreases count
-  claim every at in 0..count {
-    if content(pantry, pantry.foods[recipe].parts[at].food, ingredient) > 0 {
-      content_of_first(pantry, recipe, count, ingredient) > 0
-    }
-  }
-
-  if count > 0 { parts_are_inside(pantry, recipe, count - 1, ingredient) }
 }
 
 pub spec fn amount(pantry: Pantry, portion: Portion, ingredient: Int) -> Int {

@@ -139,6 +139,8 @@ pub proof fn names_just_the_contents(
 
   prove names(book, parsed, list, whole.food, ingredient)
     == any item in items { item_names(book, parsed, item, whole.food, ingredient) }
+
+  // Each item stands for a portion, so the rest is about the portions' weights.
   prove names(book, parsed, list, whole.food, ingredient)
     == any portion in portions { grouping.content(book.pantry, portion.food, ingredient) > 0 }
   prove every portion in portions { grouping.amount(book.pantry, portion, ingredient) >= 0 }

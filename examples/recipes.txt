@@ -53,6 +53,21 @@ celery: celeriac
  60 g lime juice
  15 g chillies
 
+[Carrot soup]
+1.2 kg carrots
+  1 kg @chicken stock
+500 g  water
+300 g  onions
+ 40 g  butter
+makes 2.6 kg
+
+[Chicken stock]
+  8 kg water
+  3 kg chicken bones (strained out)
+200 g  celery (strained out)
+  4 g  bay leaves (strained out)
+makes 4 kg
+
 [Other names]
 salt: sea salt
 chicken: chicken breast

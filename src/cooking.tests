@@ -103,3 +103,10 @@ test "a sauce can be strained out too, in any case" {
   expect weighed(recipes, "water, thyme") == "9 g water, 3 g thyme"
   expect completes(recipes, "water (100 g per 100 g), b 50% (thyme 75%, water)")
 }
+
+test "the sample file has a cooked dish with a strained stock" {
+  book = Frozen.of(Book.read(samples.recipes))
+  text = "Carrots 46%, chicken stock (water, chicken bones, celery, bay leaves), onions, water, butter (milk)"
+  var label = Label.new(book, samples.food_named(book, "carrot soup"), text)
+  expect label.mark_complete()
+}

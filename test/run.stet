@@ -1,6 +1,7 @@
 // Types into the built program, PROGRAM, on a terminal of its own, and checks what it draws and
 // exports. The file is far larger than a kitchen's: 1,000 sauces, each inside the last, a dish
-// with 1,000 ingredients, and 1,000 spare entries on the allergen list.
+// with 1,000 ingredients, and 1,000 spare entries on the allergen list. That's done twice,
+// the second time with each sauce cooked and strained.
 import exec
 import io
 import net
@@ -18,19 +19,28 @@ fn wait_for(terminal: net.Conn, edit screen: tui.Pane, text: Str) {
 
 fn fillers() -> List<Text> { List.filled_by(1000, number => "filler {number}") }
 
-fn recipes() -> Text {
+fn recipes(is_cooked: Bool) -> Text {
   spares = List.filled_by(1000, number => "spare{number}").join(", ")
   var text = "[Allergens]\nfish: anchovies, {spares}\n[Jar]\n9 kg @brine\n"
   for number, name in fillers() { text.add("{2000 - number} g {name}\n") }
   text.add("1 g anchovies\n[Brine]\n9 g water\n1 g @sauce 0\n")
   for number in 0..999 {
     text.add("[Sauce {number}]\n{number % 7 + 1} g water\n{number + 9} g @sauce {number + 1}\n")
+    if is_cooked {
+      text.add("1 mg anchovies (strained out)\nmakes {number + 9}.5 g\n")
+    }
   }
 
   text + "[Sauce 999]\n1 g anchovies\n"
 }
 
 fn main() {
+  write_label(is_cooked: false)
+  io.remove_tree("labels")
+  write_label(is_cooked: true)
+}
+
+fn write_label(is_cooked: Bool) {
   program = settings.program("PROGRAM") else panic("PROGRAM isn't set")
   options = exec.Start {
     input: :terminal,
@@ -40,7 +50,7 @@ fn main() {
     input_permit: exec.any_input(),
   }
 
-  io.save("recipes.txt", recipes())
+  io.save("recipes.txt", recipes(is_cooked))
   :started(child) = exec.start("{program} recipes.txt", options) else panic("it didn't start")
   terminal = Exec.stream(child, :input) else panic("it has no terminal")
   var screen = tui.Pane.new(80, 24, 0)
@@ -54,6 +64,7 @@ fn main() {
   rest = fillers().join(", ")
   terminal.add("\r\x1b[200~brine (water, anchovies (fish)), {rest}, anchovies\x1b[201~\r".bytes)
   wait_for(terminal, edit screen, "Not complete: 1 thing to fix.")
+  if is_cooked { wait_for(terminal, edit screen, "(partly strained") }
   terminal.add(" (fish)\tfce".bytes)
   wait_for(terminal, edit screen, "Exported")
   if io.read_text("labels/jar.txt") != "water, {rest}, anchovies (FISH)\n" {

@@ -1,15 +1,15 @@
 # Notes
 
 ## Open questions
-- **What if the allergen list says that water holds an allergen, and that water boils away?** Dropping it would take the allergen off the label, which rules 1 and 10 forbid. So a trace of it stays in its list: a millionth of a milligram, the least that the file can give.
-- **Is "fresh water" in a recipe water?** We took it not to be, even if "fresh" is a describing word, since "water" isn't one of its whole names. So it counts as it went in, unless Other names has "water: fresh water".
-- **What of the water in a sauce that's strained out?** Only a line of water itself is refused. A strained sauce's water is listed with the rest of that sauce, and is shown as strained out.
+- **May a sauce under 2% go by its name alone if it holds an allergen?** The ticket lets its name stand for its parts, but rule 1 outranks that. So it needs its list, unless each of its allergens is in its own name, as in "sesame dressing", or in an ingredient that's named elsewhere on the label. Another sauce's name doesn't count, since that goes when it's flattened. Should such a sauce always need its list, or be allowed "pesto (contains milk)"? Today those brackets are checked as its list.
+- **What if a sauce under 2% contains one that's 2% or more?** That can happen if it's reduced, or the inner one comes from several places. Rule 12 wins, so it needs its list, unless the label names all of the larger sauce's parts elsewhere. In both of these cases the fault is in what the whole label lacks, so listing or flattening one small sauce can clear it for another.
+- **What if keeping a repeat's list would spread a describing word?** Merging "chilli oil (rapeseed oil, organic chillies)" with "chilli oil" would call all of the chillies organic. Rule 9 outranks the ticket, so that's refused.
 
 ## Rules that must always hold
 1. A label is never complete while an allergen on my list is missing from it, however deep in a sauce it's hidden.
 2. Flattening or regrouping a sauce never changes how much there is of any ingredient, however far each sauce was reduced.
 3. Order goes by combined weight, heaviest first, and two things that weigh the same can go either way round.
-4. A label that passes names everything in the jar and all that was strained out of it, once in each list, and nothing else.
+4. A label that passes names everything in the jar and all that was strained out of it, once in each list, and nothing else. Only a sauce that's under 2% of the jar may stand for its parts by its name alone.
 5. What I export is the text that was checked, with its allergens emphasized.
 6. My wording is never lost, whether I flatten a sauce or leave the program.
 7. Two spellings in my recipe file that differ by a plural or an accent are never one food unless I've said so.
@@ -17,9 +17,15 @@
 9. Merging repeats never adds or drops a describing word.
 10. Cooking and straining never take an allergen off a label, nor any ingredient but water that has boiled away.
 11. No ingredient but water counts for less than went in, and a recipe's water is never more than went in.
+12. A sauce that's 2% of the jar or more never passes without its parts.
+13. Flattening or regrouping never changes which sauces may be named alone.
 
 ## Other rules
 - A recipe's own water counts as what the recipe makes, less its other lines that aren't strained out. Several lines of water count as one. Everything else counts as it went in, and a sauce is weighed as it's made.
+- If the allergen list says that water holds an allergen, a trace of it stays in its list however far it's boiled: a millionth of a milligram, the least that the file can give.
+- "fresh water" in a recipe isn't water, even if "fresh" is a describing word, unless Other names has "water: fresh water".
+- A sauce that's strained out may hold water, which is listed with the rest of that sauce and shown as strained out.
+- A sauce's share of the jar counts what's strained out, by the weight that went in. The panel says "under 2%" only beside a sauce that's named alone and may be, even if its order or percentage is wrong.
 - Water that has boiled away is a name that doesn't belong in its list, unless a flattened sauce brings some. "To fix" says that it boils away if that's so of the list's own recipe, or of a sauce that's flattened into it.
 - A "makes" line has nothing after its weight. A recipe in which everything is strained out is refused at its last line.
 - A row is strained out if its line is, or a sauce that it came in. It's partly strained out if it combines such an amount with one that stays. A sauce's own row isn't marked for what was strained out of that sauce.
@@ -30,7 +36,8 @@
 - "and" separates two items unless it's in the name of something in that dish, of an allergen or of a describing word.
 - A line break in a statement is a space, and doesn't separate items.
 - A sauce that a list doesn't name counts as flattened if the list names all of its parts, or one that the list's own recipe lacks, as it does water that has boiled away. Otherwise it's one omission.
-- Within one list, a sauce is either grouped or flattened, wherever it comes from. When flattening brings two lists together, the outer one decides, and its wording is kept for a repeat.
+- Within one list, a sauce is either grouped or flattened, wherever it comes from. When flattening brings two lists together, the outer one decides, and its wording is kept for a repeat. But a sauce under 2% that's named alone takes the list of a repeat that's merged into it, at any depth, and a flattened repeat's parts become that list.
+- Regrouping a sauce under 2% that's named alone writes its list. When that or flattening writes out its parts, a sauce among them is named alone if it may be, and otherwise has its list.
 - Flattening and regrouping sort the list, update its percentages and fill in what it left out. They're refused while that list has a name that doesn't belong, or the statement has a punctuation mistake. They're also refused if they would drop a repeat that has such a name in its brackets, or a repeat in the same list that has any brackets, or an ingredient or allergen that the rest of the list doesn't name.
 - Repeats whose describing words differ aren't merged, even inside the brackets of a repeated sauce, or when they're typed twice in one list. A describing phrase such as "our own" counts as one word, and one that's part of a food's name in the file doesn't count. A flattened sauce's own describing words go with its name. What she hasn't named has none.
 - A list's opening capital stays at its start. The item that had it keeps it too if the recipe file spells it that way, or if its first word has other capitals.

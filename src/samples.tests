@@ -47,6 +47,28 @@ const passata = "[passata]\n2 kg tomatoes\n100 g water\n20 g salt\nmakes 1 kg\n{
 pub const bean_pot = "[bean pot]\n500 g beans\n300 g @passata\n200 g water\n{passata}"
 pub const relish = "[relish]\n600 g @passata\n300 g tomatoes\nmakes 800 g\n{passata}"
 
+pub const dressings = """
+  [chilli oil]
+  90 g rapeseed oil
+  10 g chillies
+  [dressing]
+  80 g vinegar
+  20 g @chilli oil
+  [Allergens]
+  milk: butter
+
+  """
+
+pub fn chilli_beans(beans: Str = "600 g", oil: Str = "15 g", makes: Str = "") -> Text {
+  "[bean pot]\n{beans} beans\n350 g tomatoes\n35 g butter\n{oil} @chilli oil\n{makes}\n{dressings}"
+}
+
+// The dressing brings another 10 g of chilli oil.
+pub fn lentils(weight: Str = "950 g", oil: Str = "") -> Text {
+  own_oil = if oil.is_empty() { "" } else { "{oil} @chilli oil\n" }
+  "[salad]\n{weight} lentils\n50 g @dressing\n{own_oil}{dressings}"
+}
+
 pub fn food_named(book: Book, name: Str) -> FoodId {
   book.find(words.split(name)) else panic("there's no {name}")
 }

@@ -1,6 +1,7 @@
 // Checks a typed statement against a dish's recipes.
 import big { Nat }
 import ./allergens { AllergenId }
+import ./alone { Survey }
 import ./book { Book }
 import ./foods { FoodId, Portion }
 import ./grouping
@@ -20,7 +21,7 @@ pub type Problem =
   | boiled_away(recipe: FoodId)
   | repeated(FoodId)
   | omitted(food: FoodId, recipe: FoodId)
-  | no_sublist(FoodId)
+  | no_sublist(food: FoodId, fault: alone.Fault)
   | belongs_before(food: FoodId, lighter: FoodId)
   | belongs_after(food: FoodId, heavier: FoodId)
   | wrong_percent(food: FoodId, form: Form, actual: Text)
@@ -55,6 +56,7 @@ pub data Row { listing: Size, food: FoodId, weight: Nat?, item: Item?, mark: Mar
 pub data Report {
   text: Text,
   statement: Statement,
+  survey: Survey,
   listings: List<Listing> = [],
   // Heaviest first, with each sauce followed by its sublist.
   rows: List<Row> = [],
@@ -81,7 +83,8 @@ pub fn check(book: Book, dish: FoodId, text: Str) -> Report {
       and rules.is_right(book, result.statement, statement.main_list, foods.whole_dish(dish))
   }
 
-  var report = Report { text, statement: statement.parse(text, book.joined_names(dish)) }
+  parsed = statement.parse(text, book.joined_names(dish))
+  var report = Report { text, survey: alone.survey(book, dish, parsed), statement: parsed }
   report.findings =
     report.statement.slips.map(((slip, span)) => Finding { problem: :punctuation(slip), span })
   if heading.fault_in(book, dish, text) is some(fault) {
@@ -296,7 +299,10 @@ fn Report.check_item(edit self, book: Book, take row: Row, found: Match) {
 
   (item, food, depth) = (found.item, found.portion.food, @listings[row.listing].depth)
   findings_before = @findings.size
-  if book.is_recipe(food) and item.sublist is none { @add(:no_sublist(food), item.name_span) }
+  if book.is_recipe(food) and item.sublist is none {
+    if @survey.fault_in(food) is some(fault) { @add(:no_sublist(food, fault), item.name_span) }
+  }
+
   @check_allergens(book, food, item)
   @check_percent(book, found, row.listing)
   if @findings.size > findings_before and row.mark is :correct { row.mark = :faulty }

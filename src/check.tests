@@ -14,7 +14,7 @@ fn problems(recipes: Str, text: Str) -> List<Text> {
       :boiled_away(recipe) => "{marked} boils away in {book.name(recipe)}"
       :repeated(_) => "repeated {marked}"
       :omitted(food, recipe) => "omitted {book.name(food)} in {book.name(recipe)}"
-      :no_sublist(_) => "bare {marked}"
+      :no_sublist(_, _) => "bare {marked}"
       :belongs_before(_, other) => "{marked} before {book.name(other)}"
       :belongs_after(_, other) => "{marked} after {book.name(other)}"
       :wrong_percent(_, _, actual) => "{marked} should be {actual}"

@@ -1,6 +1,6 @@
 // Generated recipes, and a plain model of what makes a statement right for them. The model works
 // from the top down in whole numbers, and calls none of the program's code.
-import ./wording { Written }
+import ./wording { Entry, Written }
 
 // The last four are recipes, each made of earlier foods, and the last of all is the dish.
 pub const names: List<Text> = [
@@ -8,6 +8,7 @@ pub const names: List<Text> = [
 ]
 
 pub const ingredient_count = 5
+const salt = 0
 pub const egg = 2
 pub const tahini = 3
 pub const water = 4
@@ -19,8 +20,11 @@ type Grams = Int where 1 <= it <= 3
 type Pot = plain | cooked(loss: u8)
 type Lines = List<(u8, Grams, Bool)> where 1 <= it.size <= 4
 
+// This much more salt in the dish brings its sauces to around 2%.
+pub type Bulk = Int where 40 <= it <= 200
+
 // A line's Bool asks for it to be strained out, which only happens if `strains` is true.
-pub type Kitchen { recipes: [Lines; 4], pots: [Pot; 4], strains: Bool }
+pub type Kitchen { recipes: [Lines; 4], pots: [Pot; 4], strains: Bool, bulk: Bulk? }
 
 pub data Added { food: Int, grams: Int, is_strained: Bool = false }
 
@@ -45,6 +49,10 @@ const name_lists = """
 
 pub fn is_recipe(food: Int) -> Bool { food >= ingredient_count }
 
+pub fn is_alone(entry: Entry) -> Bool {
+  entry.food is some(food) and is_recipe(food) and entry.parts.entries.is_empty()
+}
+
 // Returns what goes into a recipe. Water can't be strained out, and something has to stay.
 pub fn Kitchen.added(self, recipe: Int) -> List<Added> {
   var lines = @recipes[recipe - ingredient_count].map(((choice, grams, is_strained)) => {
@@ -54,6 +62,7 @@ pub fn Kitchen.added(self, recipe: Int) -> List<Added> {
   })
 
   if lines.all(line => line.is_strained) { lines[0].is_strained = false }
+  if recipe == dish and @bulk is some(grams) { lines.push(Added { food: salt, grams }) }
   lines
 }
 
@@ -134,6 +143,13 @@ pub fn Kitchen.holds(self, food: Int, ingredient: Int) -> Bool {
   }
 }
 
+// Flattening every sauce that could contain this one brings all of it into the main list.
+pub fn Kitchen.is_small(self, sauce: Int) -> Bool {
+  share =
+    @pour(dish, @dish_weight(), sauces.filter(other => other > sauce)).get(sauce) else return false
+  share * 100 < @dish_weight() * 2
+}
+
 // What a heading says of the jar.
 pub type Saying = its_name | lacks(Int) | something_else
 
@@ -182,7 +198,9 @@ pub fn Kitchen.is_right(self, recipe: Int, weight: Int, list: Written) -> Bool {
       return false
     }
 
-    has_right_brackets = if is_recipe(food) {
+    has_right_brackets = if is_alone(entry) {
+      @is_small(food)
+    } else if is_recipe(food) {
       @is_right(food, shares[food], entry.parts)
     } else {
       entry.parts.entries.is_empty() and (food != tahini or entry.notes != "")

@@ -21,6 +21,9 @@ pub fn for_finding(book: Book, dish: FoodId, text: Str, finding: Finding) -> Tex
     :repeated(_) => "“{marked}” is repeated. Name it once, at its combined weight."
     :omitted(food, recipe) => "Add {book.name(food)} to the list for {book.name(recipe)}."
     :no_sublist(_, :too_large) => "List what's in “{marked}” in brackets, or flatten it."
+    :no_sublist(_, :hides_allergen(allergen)) =>
+      "List what's in “{marked}” in brackets, or flatten it, since it holds "
+        + "{book.allergens[allergen].name}."
     :belongs_before(_, lighter) => "Move “{marked}” before {book.name(lighter)}."
     :belongs_after(_, heavier) => "Move “{marked}” to just after {book.name(heavier)}."
     :wrong_percent(food, form, actual) =>

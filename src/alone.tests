@@ -54,3 +54,51 @@ test "a sauce that comes to 2% needs its list wherever it's named" {
     == List<Text>.filled([inner, outer].count(list => list.is_empty()), list_the_oil)
   expect to_fix(lentils("945 g", "5 g"), text) == []
 }
+
+const pesto = """
+  [pesto]
+  9 g basil
+  1 g @paste
+  [paste]
+  1 g butter
+  [glaze]
+  1 g butter
+  [Allergens]
+  milk: butter
+  [Other names]
+  pesto: milk pesto, milk-free pesto
+  glaze: milk glaze
+  """
+
+const list_the_pesto = "List what's in “pesto” in brackets, or flatten it, since it holds milk."
+
+test "a small sauce needs its list if an allergen would be missing, however deep that is" {
+  recipes = "[A]\n99 g rice\n1 g @pesto\n{pesto}"
+  expect to_fix(recipes, "rice, pesto") == [list_the_pesto]
+  expect to_fix(recipes, "rice, pesto (basil, paste)") == [list_the_pesto.replace("pesto", "paste")]
+  expect to_fix(recipes, "rice, pesto (basil, paste (butter (milk)))") == []
+}
+
+test "it doesn't if an ingredient elsewhere names that allergen" {
+  expect to_fix("[A]\n99 g butter\n1 g @pesto\n{pesto}", "butter (milk), pesto") == []
+
+  recipes = "[A]\n98 g rice\n1 g @pesto\n1 g @glaze\n{pesto}"
+  expect to_fix(recipes, "rice, pesto, glaze (butter (milk))") == []
+  expect to_fix(recipes, "rice, pesto, glaze").size == 2
+  expect to_fix(recipes, "rice, pesto, milk glaze") == [list_the_pesto]
+}
+
+test "nor if its own name does, and that's emphasized" {
+  recipes = "[A]\n99 g rice\n1 g @pesto\n{pesto}"
+  expect to_fix(recipes, "rice, milk pesto") == []
+  expect export.plain_text(label_for(recipes, "rice, milk pesto")) == "rice, MILK pesto\n"
+  expect to_fix(recipes, "rice, milk-free pesto")
+    == [list_the_pesto.replace("pesto", "milk-free pesto")]
+}
+
+test "an allergen in an ingredient's brackets isn't taken for the food of that name" {
+  recipes =
+    "[A]\n99 g ghee\n1 g @b\n[b]\n1 g milk\n[Allergens]\nmilk: ghee\nlactose: milk, not ghee"
+  expect to_fix(recipes, "ghee (milk), b")
+    == ["List what's in “b” in brackets, or flatten it, since it holds lactose."]
+}

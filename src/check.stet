@@ -300,7 +300,9 @@ fn Report.check_item(edit self, book: Book, take row: Row, found: Match) {
   (item, food, depth) = (found.item, found.portion.food, @listings[row.listing].depth)
   findings_before = @findings.size
   if book.is_recipe(food) and item.sublist is none {
-    if @survey.fault_in(food) is some(fault) { @add(:no_sublist(food, fault), item.name_span) }
+    if @survey.fault_in(book, food, item.name) is some(fault) {
+      @add(:no_sublist(food, fault), item.name_span)
+    }
   }
 
   @check_allergens(book, food, item)
@@ -333,7 +335,7 @@ fn Report.check_percent(edit self, book: Book, found: Match, listing: Size) {
 }
 
 // An ingredient has to name each of its allergens, as "whole milk" and "butter (milk)" do. A sauce
-// leaves that to its sublist.
+// leaves that to its sublist, or to the survey if it has none.
 fn Report.check_allergens(edit self, book: Book, food: FoodId, item: Item) {
   held = book.allergens_in(food)
   var mentions = held.flat_map(allergen => mentions_in(book, item.name, allergen))

@@ -191,6 +191,7 @@ pub fn Kitchen.is_right(self, recipe: Int, weight: Int, list: Written) -> Bool {
   shares = @pour(recipe, weight, sauces.filter(sauce => not named.has(sauce)))
   if named.sorted() != shares.keys().sorted() { return false }
   if not named.map(food => -shares[food]).is_sorted() { return false }
+  if recipe == dish and not @hides_nothing(list) { return false }
 
   for at, food in named {
     entry = list.entries[at]
@@ -207,6 +208,19 @@ pub fn Kitchen.is_right(self, recipe: Int, weight: Int, list: Written) -> Bool {
     }
 
     if not has_right_brackets { return false }
+  }
+
+  true
+}
+
+// No sauce that's named alone keeps an allergen off the label.
+fn Kitchen.hides_nothing(self, list: Written) -> Bool {
+  entries = list.all_entries()
+  named = entries.filter_map(entry => entry.food)
+  for entry in entries.filter(is_alone) {
+    sauce = entry.food else continue
+    if @holds(sauce, tahini) and not named.has(tahini) { return false }
+    if @holds(sauce, egg) and not named.has(egg) and not entry.name.contains("‹") { return false }
   }
 
   true

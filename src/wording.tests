@@ -64,6 +64,11 @@ pub fn Draft.marked(self) -> Text { @heading + @list.marked() + @ending }
 
 pub fn unmarked(text: Str) -> Text { text.replace("‹", "").replace("›", "") }
 
+// Returns the entries at every depth.
+pub fn Written.all_entries(self) -> List<Entry> {
+  @entries + @entries.flat_map(entry => entry.parts.all_entries())
+}
+
 pub fn Written.marked(self) -> Text {
   var text = ""
   for at, entry in @entries {

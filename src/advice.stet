@@ -21,6 +21,9 @@ pub fn for_finding(book: Book, dish: FoodId, text: Str, finding: Finding) -> Tex
     :repeated(_) => "“{marked}” is repeated. Name it once, at its combined weight."
     :omitted(food, recipe) => "Add {book.name(food)} to the list for {book.name(recipe)}."
     :no_sublist(_, :too_large) => "List what's in “{marked}” in brackets, or flatten it."
+    :no_sublist(_, :hides_sauce(large)) =>
+      "List what's in “{marked}” in brackets, or flatten it, since it holds {book.name(large)}, "
+        + "which is 2% of the jar or more."
     :no_sublist(_, :hides_allergen(allergen)) =>
       "List what's in “{marked}” in brackets, or flatten it, since it holds "
         + "{book.allergens[allergen].name}."

@@ -2,17 +2,19 @@
 import ./allergens { AllergenId }
 import ./book { Book }
 import ./check
-import ./foods { FoodId }
+import ./foods { FoodId, Pantry }
 import ./shares
 import ./statement { Statement }
 import ./words { Word }
 
 // Why a sauce needs its list.
-pub type Fault = too_large | hides_allergen(AllergenId)
+pub type Fault = too_large | hides_sauce(FoodId) | hides_allergen(AllergenId)
 
 // What has to be known of the whole dish and statement, to judge a sauce that's named alone.
 pub data Survey {
   small: Set<FoodId> = Set(),
+  // For each sauce that has one in it, a sauce of 2% or more whose parts aren't on the label.
+  hidden: Map<FoodId, FoodId> = Map(),
   // Those of the ingredients that are named. Another sauce's name doesn't count, since it leaves
   // the label when that sauce is flattened.
   allergens: Set<AllergenId> = Set(),
@@ -28,12 +30,14 @@ pub fn survey(book: Book, dish: FoodId, parsed: Statement) -> Survey {
     if not book.is_recipe(food) { allergens.add_all(book.pantry.foods[food].allergens) }
   }
 
-  Survey { small: shares.small_sauces(book.pantry, dish), allergens }
+  small = shares.small_sauces(book.pantry, dish)
+  Survey { hidden: hidden_sauces(book.pantry, dish, small, named), small, allergens }
 }
 
 // Returns none if the sauce may go by this name alone.
 pub fn Survey.fault_in(self, book: Book, sauce: FoodId, name: [Word]) -> Fault? {
   if not @small.has(sauce) { return :too_large }
+  if @hidden.get(sauce) is some(large) { return :hides_sauce(large) }
 
   :hides_allergen(try book.allergens_in(sauce).first_where(allergen => {
     not @allergens.has(allergen) and check.mentions_in(book, name, allergen).is_empty()
@@ -57,4 +61,29 @@ fn add_named(book: Book, parsed: Statement, list: Size, recipe: FoodId, edit nam
       add_named(book, parsed, inner, food, edit named)
     }
   }
+}
+
+// A small sauce may contain a large one, if it's reduced or the other comes from several places.
+fn hidden_sauces(
+  pantry: Pantry,
+  dish: FoodId,
+  small: Set<FoodId>,
+  named: Set<FoodId>,
+) -> Map<FoodId, FoodId> {
+  // These are the sauces whose parts are each named, or are such a sauce in turn.
+  var given = Set<FoodId>(), hidden = Map<FoodId, FoodId>()
+  for sauce in 0..dish {
+    parts = pantry.foods[sauce].parts
+    if parts.is_empty() { continue }
+    is_given = parts.all(part => named.has(part.food) or given.has(part.food))
+    if is_given { _ = given.add(sauce) }
+
+    if not is_given and not small.has(sauce) {
+      hidden[sauce] = sauce
+    } else if parts.first_where(part => hidden.has(part.food)) is some(part) {
+      hidden[sauce] = hidden[part.food]
+    }
+  }
+
+  hidden
 }

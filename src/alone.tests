@@ -102,3 +102,24 @@ test "an allergen in an ingredient's brackets isn't taken for the food of that n
   expect to_fix(recipes, "ghee (milk), b")
     == ["List what's in “b” in brackets, or flatten it, since it holds lactose."]
 }
+
+fn hides_stock(sauce: Str) -> Text {
+  "List what's in “{sauce}” in brackets, or flatten it, since it holds stock, which is 2% of the "
+    + "jar or more."
+}
+
+const stock = "[stock]\n9 g water\n1 g bones"
+
+test "a reduced sauce doesn't hide one that comes to 2%" {
+  recipes = "[A]\n99 g rice\n1 g @jus\n[jus]\n1 g @glace\n[glace]\n2 g @stock\nmakes 1 g\n{stock}"
+  expect to_fix(recipes, "rice, jus") == [hides_stock("jus")]
+  expect to_fix(recipes, "rice, glace") == [hides_stock("glace")]
+  expect to_fix(recipes, each("rice, stock (water, bones)", "rice, jus (water, bones)")) == []
+  expect to_fix(recipes.replace("2 g @stock", "1.999 g @stock"), "rice, jus") == []
+}
+
+test "nor do two small sauces between them, unless the label has its parts elsewhere" {
+  recipes = "[A]\n98 g rice\n1 g @b\n1 g @c\n[b]\n1 g @stock\n[c]\n1 g @stock\n{stock}"
+  expect to_fix(recipes, "rice, b, c") == [hides_stock("b"), hides_stock("c")]
+  expect to_fix(recipes, "rice, b, c ({each("stock (water, bones)", "water, bones")})") == []
+}

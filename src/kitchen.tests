@@ -144,11 +144,11 @@ pub fn Kitchen.holds(self, food: Int, ingredient: Int) -> Bool {
 }
 
 // Flattening every sauce that could contain this one brings all of it into the main list.
-pub fn Kitchen.is_small(self, sauce: Int) -> Bool {
-  share =
-    @pour(dish, @dish_weight(), sauces.filter(other => other > sauce)).get(sauce) else return false
-  share * 100 < @dish_weight() * 2
+fn Kitchen.share(self, sauce: Int) -> Int {
+  @pour(dish, @dish_weight(), sauces.filter(other => other > sauce)).get(sauce) else 0
 }
+
+pub fn Kitchen.is_small(self, sauce: Int) -> Bool { 0 < @share(sauce) * 100 < @dish_weight() * 2 }
 
 // What a heading says of the jar.
 pub type Saying = its_name | lacks(Int) | something_else
@@ -213,7 +213,7 @@ pub fn Kitchen.is_right(self, recipe: Int, weight: Int, list: Written) -> Bool {
   true
 }
 
-// No sauce that's named alone keeps an allergen off the label.
+// No sauce that's named alone keeps an allergen off the label, or a part of a larger sauce.
 fn Kitchen.hides_nothing(self, list: Written) -> Bool {
   entries = list.all_entries()
   named = entries.filter_map(entry => entry.food)
@@ -223,7 +223,13 @@ fn Kitchen.hides_nothing(self, list: Written) -> Bool {
     if @holds(sauce, egg) and not named.has(egg) and not entry.name.contains("‹") { return false }
   }
 
-  true
+  sauces.all(sauce => @share(sauce) == 0 or @is_small(sauce) or @has_parts_in(sauce, named))
+}
+
+fn Kitchen.has_parts_in(self, sauce: Int, named: [Int]) -> Bool {
+  @lines(sauce).all(line => {
+    named.has(line.food) or (is_recipe(line.food) and @has_parts_in(line.food, named))
+  })
 }
 
 // Returns the describing words that a right list gives each food, by its route through the recipes.

@@ -51,7 +51,15 @@ pub data Listing {
 pub type Mark = correct | omitted | misplaced | faulty | flattened
 
 // Something that a list should name, or a sauce that's flattened into it and so has no weight.
-pub data Row { listing: Size, food: FoodId, weight: Nat?, item: Item?, mark: Mark }
+pub data Row {
+  listing: Size,
+  food: FoodId,
+  weight: Nat?,
+  item: Item?,
+  mark: Mark,
+  // It's a sauce that has no list, and needs none.
+  is_rightly_alone: Bool = false,
+}
 
 pub data Report {
   text: Text,
@@ -300,8 +308,9 @@ fn Report.check_item(edit self, book: Book, take row: Row, found: Match) {
   (item, food, depth) = (found.item, found.portion.food, @listings[row.listing].depth)
   findings_before = @findings.size
   if book.is_recipe(food) and item.sublist is none {
-    if @survey.fault_in(book, food, item.name) is some(fault) {
-      @add(:no_sublist(food, fault), item.name_span)
+    match @survey.fault_in(book, food, item.name) {
+      some(fault) => @add(:no_sublist(food, fault), item.name_span)
+      none => row.is_rightly_alone = true
     }
   }
 

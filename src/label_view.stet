@@ -131,6 +131,7 @@ fn recipe_row(label: Label, row: Row, strained: Strained) {
   (sign, style) = mark_run(row.mark)
   indent = "  ".repeat(label.report.listings[row.listing].depth)
   dish = label.book.pantry.foods[label.dish]
+  notes = "{if row.is_rightly_alone { "under 2% " } else { "" }}{strained_note(strained)}"
   ui.row(gap: 1, padding: (1, 0), () => {
     runs: List<Run> = [
       Run { text: "{indent}{sign} ", style },
@@ -138,12 +139,12 @@ fn recipe_row(label: Label, row: Row, strained: Strained) {
         text: "{label.book.name(row.food)} ",
         style: Style { italic: label.book.is_recipe(row.food) },
       },
-      Run { text: strained_note(strained) },
+      Run { text: notes },
       Run { text: unicode.upper(allergen_names(label.book, row.food)), style: emphasis },
     ]
 
     // A row with a note wraps, so that neither that nor the allergens after it are cut off.
-    ui.styled_text(runs, wraps: strained is not :not_at_all, width: :fill)
+    ui.styled_text(runs, wraps: not notes.is_empty(), width: :fill)
     if row.weight is some(weight) {
       ui.label(weights.grams(dish.batch_nanograms, weight, dish.lot_weight))
     } else {

@@ -333,3 +333,19 @@ test "saying what a recipe makes reopens its label, and its export is warned of"
   expect state.press(edit screen, "").contains("which are out of date: soup.")
   expect not state.app.label().is_complete and state.app.label().text() == text
 }
+
+test "a label is reopened when a sauce that's named alone grows, or gains an allergen" {
+  run_as_written()
+  text = "beans, tomatoes, butter (milk), chilli oil"
+  io.save("recipes.txt", samples.chilli_beans())
+  var state = started(), screen = ui.Session.new((80, 24))
+  expect state.press(edit screen, "\r{text}\r\te").contains("Exported")
+  expect io.read_text("labels/bean-pot.txt") == "beans, tomatoes, butter (MILK), chilli oil\n"
+
+  changed = each(samples.chilli_beans(oil: "25 g"), samples.chilli_beans() + "mustard: rapeseed")
+  io.save("recipes.txt", changed)
+  _ = state.press(edit screen, "\x1b")
+  _ = state.press(edit screen, "r")
+  expect state.press(edit screen, "").contains("which are out of date: bean pot.")
+  expect not state.app.label().is_complete and state.app.label().text() == text
+}

@@ -283,3 +283,23 @@ test "a long name leaves room for its note and its allergens" {
   expect recipe_panel("[A]\n9 g water\n1 g {name} (strained out)\n[Allergens]\ncelery", "water")
     == ["✓ water 9 g", "✗ {name} 1 g", "(strained out) CELERY", "Makes 9 g"]
 }
+
+test "the recipe panel ticks a sauce that's rightly named alone, and says why" {
+  (oil, typed, row) = each(
+    ("15 g", "chilli oil", "✓ chilli oil under 2% 15 g"),
+    ("15 g", "chilli oil 1%", "! chilli oil under 2% 15 g"),
+    ("15 g", "chilli oil (rapeseed oil, chillies)", "✓ chilli oil 15 g"),
+    ("15 g", "", "✗ chilli oil 15 g"),
+    ("25 g", "chilli oil", "! chilli oil 25 g"),
+  )
+  expect recipe_panel(samples.chilli_beans(oil: oil), "beans, tomatoes, butter (milk), {typed}")[3]
+    == row
+}
+
+test "a small sauce isn't ticked while it hides an allergen" {
+  text = "Chicken, Caesar dressing (Worcestershire sauce)"
+  expect recipe_panel(samples.recipes, text).has("! Worcestershire sauce FISH 6 g")
+}
+
+expect recipe_panel("[A]\n99 g rice\n1 g @b (strained out)\n[b]\n1 g thyme", "rice, b")[1]
+  == "✓ b under 2% (strained out) 1 g"

@@ -40,19 +40,49 @@ pub fn flatten(book: Book, report: Report, row: Row) -> Edit {
       report.listings[inner].flattened.filter(sauce => not writer.typed.has(sauce))
     )
     writer.learn_wording(inner)
+  } else if row.item is some(item) and is_small_and_alone(report, row.food, item) {
+    writer.learn_lists_needed(row.food)
   }
 
   writer.edit_for(row.listing, regrouped: none)
 }
 
-// Gathers a flattened sauce's share of each ingredient back into brackets.
+// Gathers a flattened sauce's share of each ingredient back into brackets, or writes the list of a
+// small one that's named alone.
 pub fn regroup(book: Book, report: Report, row: Row) -> Edit {
   if not book.is_recipe(row.food) { fail Refusal.not_a_sauce }
+  if row.item is some(item) and is_small_and_alone(report, row.food, item) {
+    return write_list(book, report, row, item)
+  }
+
   if row.mark is not :flattened { fail Refusal.not_flattened }
 
   var writer = Writer.new(book, report, row.listing)
   _ = writer.flattened.swap_remove(row.food)
   writer.edit_for(row.listing, regrouped: row.food)
+}
+
+fn is_small_and_alone(report: Report, sauce: FoodId, item: Item) -> Bool {
+  item.sublist is none and report.survey.small.has(sauce)
+}
+
+fn write_list(book: Book, report: Report, row: Row, item: Item) -> Edit {
+  var writer = Writer.new(book, report, row.listing)
+  writer.learn_lists_needed(row.food)
+  list = writer.stock_list(row.food, flattened: Set())
+  with_lists(report, row.listing, Map.of_pairs([(item.span.end, "({list})")]))
+}
+
+// Adds lists to the items in a listing, at any depth. Each is keyed by where its item ends.
+fn with_lists(report: Report, listing: Size, lists: Map<Size, Text>) -> Edit {
+  span = report.listings[listing].span
+  var replacement = "", done = span.start
+  for end in lists.keys().sorted() {
+    replacement.add("{report.text[done..end]} {lists[end]}")
+    done = end
+  }
+
+  Edit { span, replacement: replacement + report.text[done..span.end] }
 }
 
 // Writes lists in the chef's own words, as far as she has typed them.
@@ -63,6 +93,8 @@ type Writer {
   start: Size,
   flattened: Set<FoodId>,
   typed: Map<FoodId, Item> = Map(),
+  // The sauces that are written with a list, if she hasn't typed them.
+  lists_needed: Set<FoodId> = Set(),
   // What she puts between two items, and before the last one.
   separator: Text,
   last_separator: Text,
@@ -96,6 +128,14 @@ fn Writer.learn_wording(edit self, listing: Size) {
     food = @book.find(item.name) else continue
     if belonging.has(food) and not @typed.has(food) { @typed[food] = item }
   }
+}
+
+// A sauce that's named alone has left nothing out, so what's written for its parts mustn't either.
+fn Writer.learn_lists_needed(edit self, sauce: FoodId) {
+  @lists_needed = grouping.foods_within(@book.pantry, sauce).filter(food => {
+    @book.is_recipe(food)
+      and @report.survey.fault_in(@book, food, words.split(@book.name(food))) is not none
+  })
 }
 
 fn Writer.edit_for(self, listing: Size, regrouped: FoodId?) -> Edit {
@@ -214,13 +254,25 @@ fn Writer.with_sublist(self, sauce: Portion, parts: [Portion]) -> Text {
 
 // `list_size` is the number of items in the list that's being written for `whole`.
 fn Writer.wording(self, portion: Portion, whole: Portion, list_size: Size) -> Text {
-  item = @typed.get(portion.food) else return stock_wording(@book, portion.food)
+  item = @typed.get(portion.food) else return @untyped_wording(portion.food)
   written = @with_share(item, @book.pantry.weight(portion), @book.pantry.weight(whole), list_size)
   if item.span.start == @start and @is_sentence() and not @keeps_capital(item) {
     return with_first_letter(written, unicode.lower_char)
   }
 
   written
+}
+
+// The list has no others inside it, since sauces that are shared at every level would multiply.
+fn Writer.untyped_wording(self, food: FoodId) -> Text {
+  if not @lists_needed.has(food) { return stock_wording(@book, food) }
+  "{@book.name(food)} ({@stock_list(food, flattened: @lists_needed)})"
+}
+
+// Lists a sauce's parts in the words of the recipe file.
+fn Writer.stock_list(self, sauce: FoodId, flattened: Set<FoodId>) -> Text {
+  parts = grouping.list_parts(@book.pantry, foods.whole_dish(sauce), flattened)
+  @separated(@book.pantry.heaviest_first(parts).map(part => @untyped_wording(part.food)))
 }
 
 // Returns an item's text, with any share brought up to date.

@@ -242,3 +242,53 @@ test "a stock's water comes and goes with it, in a dish whose own has boiled awa
   expect still_complete(samples.stew, grouped, :flatten, "stock") == flat
   expect still_complete(samples.stew, flat, :regroup, "stock") == grouped
 }
+
+test "flattening and regrouping another sauce leave one that's named alone as it was typed" {
+  oil = each("chilli oil", "Chilli-oil*")
+  (grouped, flat) = ("lentils, dressing (vinegar, {oil})", "lentils, vinegar, {oil}")
+  expect still_complete(samples.lentils(), grouped, :flatten, "dressing") == flat
+  expect still_complete(samples.lentils(), flat, :regroup, "dressing") == grouped
+}
+
+test "flattening a sauce that's named alone writes its parts, and regrouping writes its list" {
+  alone = "lentils, dressing (vinegar, chilli oil)"
+  flat = still_complete(samples.lentils(), alone, :flatten, "chilli oil")
+  expect flat == "lentils, dressing (vinegar, rapeseed oil, chillies)"
+  expect still_complete(samples.lentils(), each(flat, alone), :regroup, "chilli oil")
+    == "lentils, dressing (vinegar, chilli oil (rapeseed oil, chillies))"
+}
+
+expect still_complete(samples.lentils(), "lentils; vinegar; Chilli oil 1%.", :regroup, "chilli oil")
+  == "lentils; vinegar; Chilli oil 1% (rapeseed oil; chillies)."
+
+expect after(samples.lentils(), "lentils, dressing", :regroup, "dressing") fails :not_flattened
+
+test "a sauce among those parts is named alone if it may be, and otherwise has its list" {
+  recipes = """
+    [A]
+    900 g rice
+    90 g @base
+    10 g @milk sauce
+    [base]
+    1 g @stock
+    [milk sauce]
+    3 g @stock
+    2 g @roux
+    1 g @brine
+    [roux]
+    3 g @ghee
+    2 g @brine
+    [ghee]
+    1 g butter
+    [stock]
+    1 g bones
+    [brine]
+    1 g salt
+    [Allergens]
+    milk: butter
+    """
+  (text, parts) =
+    ("rice, base (bones), milk sauce", "stock (bones), roux (butter (milk), brine), brine")
+  expect still_complete(recipes, text, :flatten, "milk sauce") == "rice, base (bones), {parts}"
+  expect still_complete(recipes, text, :regroup, "milk sauce") == "{text} ({parts})"
+}

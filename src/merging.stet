@@ -1,4 +1,5 @@
-// Finds the repeats that a rewritten list would merge though their describing words differ.
+// Finds the repeats that a rewritten list would merge though they differ, in their describing words
+// or in whether they have a list.
 //
 // Repeats needn't be side by side, since a sauce may be grouped in one list and flattened in the
 // other. So this goes down through the recipes, and compares the item that stands for each part now
@@ -11,17 +12,31 @@ import ./statement { Item }
 // The wording that would be kept for a food, and the one that would be merged into it.
 pub data Clash { kept: Text, merged: Text }
 
+// `listing` is the repeat's own list, or the one that it's flattened into.
+pub data DroppedList { sauce: FoodId, kept: Item, listing: Size }
+
 // How one list words what's in it. A food may be typed several times, or not at all.
 type Wording { flattened: Set<FoodId> = Set(), items: Map<FoodId, List<Item>> = Map() }
 
+// A food, and the positions of the wordings that have it before and after.
+type Change { food: FoodId, before: Size, after: Size }
+
+// The first wordings are those of the report's listings.
+pub type Merge {
+  book: read Book,
+  report: read Report,
+  wordings: List<Wording>,
+  changes: List<Change>,
+}
+
 // `flattened` and `kept` are the sauces and items of the list that would replace `listing`.
-pub fn find_clash(
+pub fn Merge.new(
   book: Book,
   report: Report,
   listing: Size,
   flattened: Set<FoodId>,
   kept: Map<FoodId, Item>,
-) -> Clash? {
+) -> Merge {
   var wordings = report.listings.map(typed => wording_of(book, report, typed))
   (unwritten, rewritten) = (wordings.size, wordings.size + 1)
   wordings.push(Wording {})
@@ -34,17 +49,12 @@ pub fn find_clash(
   var waiting: List<(FoodId, Size, Size)> = [
     (report.listings[listing].whole.food, listing, rewritten),
   ]
-  var seen = Set.of(waiting)
+  var seen = Set.of(waiting), changes = List<Change>()
   while waiting.pop() is some((recipe, before, after)) {
     for part in book.pantry.foods[recipe].parts {
       // A flattened sauce's describing words go with its name.
       if not wordings[after].flattened.has(part.food) {
-        kept_name = wordings[after].names(book, report, part.food)[0]
-        for merged in wordings[before].names(book, report, part.food) {
-          if book.description(merged) != book.description(kept_name) {
-            return Clash { kept: kept_name, merged }
-          }
-        }
+        changes.push(Change { food: part.food, before, after })
       }
 
       if not book.is_recipe(part.food) { continue }
@@ -57,7 +67,28 @@ pub fn find_clash(
     }
   }
 
+  Merge { book, report, wordings, changes }
+}
+
+pub fn Merge.clash(self) -> Clash? {
+  for change in @changes {
+    kept = @wordings[change.after].names(@book, @report, change.food)[0]
+    for merged in @wordings[change.before].names(@book, @report, change.food) {
+      if @book.description(merged) != @book.description(kept) { return Clash { kept, merged } }
+    }
+  }
+
   none
+}
+
+// Returns each item that would be kept with no list, though a repeat of it has its parts.
+pub fn Merge.dropped_lists(self) -> List<DroppedList> {
+  @changes.filter_map(change => {
+    kept = (try @wordings[change.after].items.get(change.food))[0]
+    if kept.sublist is not none { return none }
+    listing = try @wordings[change.before].inside(@report, change.food, change.before)
+    DroppedList { sauce: change.food, kept, listing }
+  })
 }
 
 fn wording_of(book: Book, report: Report, listing: Listing) -> Wording {

@@ -7,7 +7,7 @@ import ./book { Book }
 import ./check { Finding, Report, Row }
 import ./foods { FoodId, Portion }
 import ./grouping
-import ./merging { Clash }
+import ./merging { Clash, DroppedList, Merge }
 import ./statement { Item }
 import ./weights { Form }
 import ./words { Span }
@@ -44,7 +44,40 @@ pub fn flatten(book: Book, report: Report, row: Row) -> Edit {
     writer.learn_lists_needed(row.food)
   }
 
-  writer.edit_for(row.listing, regrouped: none)
+  merge = Merge.new(book, report, row.listing, writer.flattened, writer.typed)
+  dropped = merge.dropped_lists().filter(list => report.survey.small.has(list.sauce))
+  if dropped.is_empty() { return writer.edit_for(row.listing, regrouped: none) }
+  if merge.clash() is some(clash) { fail Refusal.would_merge(clash) }
+  flatten_keeping(book, report, row, dropped)
+}
+
+// Copies each list to the repeat that will be kept, and then flattens the statement that results.
+fn flatten_keeping(book: Book, report: Report, row: Row, dropped: [DroppedList]) -> Edit {
+  var lists = Map<Size, Text>()
+  for list in dropped {
+    _ = lists.get_or_insert_by(list.kept.span.end, () => bracketed_parts(book, report, list))
+  }
+
+  copying = with_lists(report, row.listing, lists)
+  copied = check.check(book, report.listings[0].whole.food, copying.applied_to(report.text))
+  same_row = copied.rows.first_where(
+    other => other.listing == row.listing and other.food == row.food
+  ) else panic("only lists inside the row's own have changed")
+  Edit { span: copying.span, replacement: flatten(book, copied, same_row).replacement }
+}
+
+// Returns a repeat's brackets as she typed them, or as they'd be regrouped.
+fn bracketed_parts(book: Book, report: Report, dropped: DroppedList) -> Text {
+  listing = report.listings[dropped.listing]
+  if listing.whole.food == dropped.sauce {
+    start = report.text.bytes[..listing.span.start].find_last_where(byte => byte is '(' | '[' | '{')
+    end = report.text[listing.span.end..].find_in(ascii_set(`)]}`))
+    (some(opening), some(closing)) = (start, end) else panic("the punctuation has been checked")
+    return report.text[opening..listing.span.end + closing + 1]
+  }
+
+  (writer, sauce) = (Writer.new(book, report, dropped.listing), foods.whole_dish(dropped.sauce))
+  writer.bracketed(sauce, writer.sorted_parts(sauce))
 }
 
 // Gathers a flattened sauce's share of each ingredient back into brackets, or writes the list of a
@@ -145,7 +178,7 @@ fn Writer.edit_for(self, listing: Size, regrouped: FoodId?) -> Edit {
   for portion in portions {
     if portion.food == regrouped {
       parts = @sorted_parts(portion)
-      items.push(@with_sublist(portion, parts))
+      items.push("{@book.name(portion.food)} {@bracketed(portion, parts)}")
       written.append(parts)
     } else {
       items.push(@wording(portion, whole, portions.size))
@@ -191,7 +224,7 @@ fn Writer.refuse_clash(self, listing: Size, regrouped: FoodId?) {
   // A regrouped sauce's parts keep the wording that they have in the list.
   var flattened = copy @flattened
   if regrouped is some(sauce) { _ = flattened.add(sauce) }
-  if merging.find_clash(@book, @report, listing, flattened, @typed) is some(clash) {
+  if Merge.new(@book, @report, listing, flattened, @typed).clash() is some(clash) {
     fail Refusal.would_merge(clash)
   }
 }
@@ -247,9 +280,9 @@ fn Writer.sorted_parts(self, whole: Portion) -> List<Portion> {
   @book.pantry.heaviest_first(portions)
 }
 
-fn Writer.with_sublist(self, sauce: Portion, parts: [Portion]) -> Text {
+fn Writer.bracketed(self, sauce: Portion, parts: [Portion]) -> Text {
   items = parts.map(portion => @wording(portion, sauce, parts.size))
-  "{@book.name(sauce.food)} ({@separated(items)})"
+  "({@separated(items)})"
 }
 
 // `list_size` is the number of items in the list that's being written for `whole`.

@@ -292,3 +292,45 @@ test "a sauce among those parts is named alone if it may be, and otherwise has i
   expect still_complete(recipes, text, :flatten, "milk sauce") == "rice, base (bones), {parts}"
   expect still_complete(recipes, text, :regroup, "milk sauce") == "{text} ({parts})"
 }
+
+test "a repeat's list is kept, whichever has it and even if it's flattened" {
+  (inner, outer, merged) = each(
+    ("chilli oil", "chilli oil", "chilli oil"),
+    ("chilli oil (rapeseed oil, chillies)", "chilli oil", "chilli oil (rapeseed oil, chillies)"),
+    ("chilli oil", "chilli oil (rapeseed oil, chillies)", "chilli oil (rapeseed oil, chillies)"),
+    (
+      "chilli oil [rapeseed oils 90% & chilli]",
+      "Chilli-oil 0.5%",
+      "Chilli-oil 1.5% [rapeseed oils 90% & chilli]",
+    ),
+    ("rapeseed oils 18%, chilli", "chilli oil", "chilli oil (rapeseed oils 90%, chilli)"),
+    ("chilli oil", "rapeseed oil, chillies", "rapeseed oil, chillies"),
+  )
+  text = "lentils, dressing (vinegar, {inner}), {outer}"
+  expect still_complete(samples.lentils("945 g", "5 g"), text, :flatten, "dressing")
+    == "lentils, vinegar, {merged}"
+}
+
+test "so is one that's inside the brackets of a repeat, with its allergen" {
+  recipes = "[A]\n900 g rice\n60 g @b\n40 g @c\n[b]\n1 g @c\n[c]\n9 g oil\n1 g @d\n[d]\n1 g @e\n"
+    + "[e]\n1 g butter\n[Allergens]\nmilk: butter"
+  (inner, outer, merged) = each(
+    ("c (oil, d (e (butter (milk))))", "c (oil, d)", "c (oil, d (e (butter (milk))))"),
+    ("c (oil, d (e (butter (milk))))", "c (oil, e)", "c (oil, e (butter (milk)))"),
+    ("oil, butter (milk)", "c (oil, d (e))", "c (oil, d (e (butter (milk))))"),
+    ("c (oil, butter (milk))", "oil, d", "oil, d (butter (milk))"),
+  )
+  expect still_complete(recipes, "rice, b ({inner}), {outer}", :flatten, "b") == "rice, {merged}"
+}
+
+test "a list isn't kept if that would spread a describing word, and unknown words aren't lost" {
+  recipes = samples.lentils("945 g", "5 g") + "[Describing words]\norganic"
+  text = "lentils, dressing (vinegar, chilli oil (rapeseed oil, _)), chilli oil"
+  expect after(
+    recipes,
+    text.replace("_", "organic chillies"),
+    :flatten,
+    "dressing",
+  ) fails :would_merge(_)
+  expect after(recipes, text.replace("_", "love"), :flatten, "dressing") fails :would_lose("love")
+}

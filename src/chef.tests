@@ -55,10 +55,20 @@ pub data Chef {
   uses_capitals: Bool = false,
   // If she has one, it decides each food's describing words, so that its repeats agree.
   habit: u8? = none,
+  uses_descriptions: Bool = true,
+  // She names some of the small sauces alone.
+  saves_room: Bool = false,
 }
 
 pub fn Chef.write(self) -> Draft {
-  list = @write_list(kitchen.dish, @kitchen.dish_weight())
+  weight = @kitchen.dish_weight()
+  var list = @write_list(kitchen.dish, weight)
+
+  // Whether a sauce hides anything depends on the rest of the statement.
+  while @saves_room and not @makes_mistakes and not @kitchen.is_right(kitchen.dish, weight, list) {
+    list = @write_list(kitchen.dish, weight)
+  }
+
   is_careless = @makes_mistakes and Sim.below(3) == 1
   headings =
     kitchen.headings.map(known => known.0).filter(text => is_careless or @kitchen.allows(text))
@@ -89,7 +99,7 @@ fn Chef.write_list(self, recipe: Int, weight: Int) -> Written {
 
 fn Chef.write_entry(self, food: Int, share: Int, whole: Int, list_size: Int) -> Entry {
   choice = if @habit is some(habit) { Int(habit) + food } else { Sim.below(describing_words.size) }
-  described = describing_words[choice % describing_words.size]
+  described = describing_words[if @uses_descriptions { choice % describing_words.size } else { 0 }]
   var entry = Entry {
     food,
     name: pick(described) + pick(spellings[food]),
@@ -98,7 +108,8 @@ fn Chef.write_entry(self, food: Int, share: Int, whole: Int, list_size: Int) -> 
 
   if food == kitchen.tahini { entry.notes = pick(tahini_notes) }
   if is_recipe(food) {
-    entry.parts = @write_list(food, share)
+    is_alone = @saves_room and @kitchen.is_small(food) and Sim.below(2) == 1
+    if not is_alone { entry.parts = @write_list(food, share) }
 
     // Whatever it's called, a sauce holds only the allergens of its ingredients.
     if not @kitchen.holds(food, kitchen.egg) { entry.name = wording.unmarked(entry.name) }

@@ -62,8 +62,9 @@ fn with_allergens(marked: Str, change: fn(Str) -> Text) -> Text {
 test "both exports are the statement, with just its allergens emphasized" (
   recipes: Kitchen,
   uses_capitals: Bool,
+  saves_room: Bool,
 ) {
-  cook = Chef { kitchen: recipes, uses_capitals }
+  cook = Chef { kitchen: recipes, uses_capitals, saves_room }
   draft = cook.write()
   var label = cook.label(draft.text())
   expect label.mark_complete()

@@ -66,6 +66,20 @@ pub fn Kitchen.added(self, recipe: Int) -> List<Added> {
   lines
 }
 
+// Returns these recipes with sauces that are around 2% of the dish, and that come by several
+// routes.
+pub fn Kitchen.with_small_sauces(self, bulk: Bulk) -> Kitchen {
+  var changed = Kitchen { ..self, bulk }
+
+  // The choices 0 and 4 are the two foods that come just before a recipe.
+  for edit lines in changed.recipes[1..] { lines[0].0 = 0 }
+  for edit lines in changed.recipes[2..] {
+    if lines.size > 1 { lines[1].0 = 4 }
+  }
+
+  changed
+}
+
 pub fn Kitchen.makes(self, recipe: Int) -> Int {
   most = @added(recipe).filter(line => not line.is_strained).sum(line => line.grams)
   if @pots[recipe - ingredient_count] is :cooked(loss) { most - loss % most } else { most }

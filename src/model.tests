@@ -4,7 +4,7 @@ import sim
 import ./book { Book }
 import ./check { Row }
 import ./chef { Chef }
-import ./kitchen { Kitchen, dish, is_recipe, names }
+import ./kitchen { Bulk, Kitchen, dish, is_recipe, names }
 import ./label { Label }
 import ./regrouping { Described }
 import ./rewrite
@@ -12,21 +12,27 @@ import ./samples
 import ./straining { Strained }
 import ./wording { Draft, Written }
 
-// Adds up each ingredient over all of the label's lists, and compares that with the recipes.
+// Adds up each ingredient over all of the label's lists, and compares that with the recipes. A
+// sauce that's named alone counts as what's in it.
 fn expect_same_totals(recipes: Kitchen, label: Label) {
   expected = recipes.pour(dish, recipes.dish_weight(), kitchen.sauces)
   whole = label.book.pantry.foods[label.dish].lot_weight
   for ingredient in 0..kitchen.ingredient_count {
     var total = Nat.zero()
     for row in label.report.rows {
-      if label.book.name(row.food) == names[ingredient] and row.weight is some(weight) {
-        total = total.add(weight)
+      food = names.find(label.book.name(row.food)) else panic("the model has every food")
+      weight = row.weight else continue
+      part = if row.is_rightly_alone {
+        recipes.pour(food, recipes.dish_weight(), kitchen.sauces).get(ingredient) else 0
+      } else {
+        if food == ingredient { recipes.dish_weight() } else { 0 }
       }
+
+      total = total.add(weight.mul(Nat.from_u64(u64(part))))
     }
 
     share = expected.get(ingredient) else 0
-    expect total.mul(Nat.from_u64(u64(recipes.dish_weight())))
-      == whole.mul(Nat.from_u64(u64(share)))
+    expect total == whole.mul(Nat.from_u64(u64(share)))
   }
 }
 
@@ -54,7 +60,7 @@ test "a correct list can be completed under just the headings that are allowed" 
 
 // Flattens or regroups a sauce in a correct list, and returns false if that's refused.
 fn try_to_change(edit label: Label, row: Row) -> Bool {
-  change = (if row.mark is :flattened {
+  change = (if row.mark is :flattened or (row.is_rightly_alone and Sim.below(3) == 1) {
     rewrite.regroup(label.book, label.report, row)
   } else {
     rewrite.flatten(label.book, label.report, row)
@@ -175,7 +181,7 @@ test "rewriting a label that has mistakes never drops an unknown word, an ingred
   recipes: Kitchen,
   habit: u8?,
 ) {
-  chef = Chef { kitchen: recipes, makes_mistakes: true, habit }
+  chef = Chef { kitchen: recipes, makes_mistakes: true, habit, saves_room: Sim.below(2) == 1 }
   var label = chef.label("")
   for _ in 0..4 {
     label.set_text(chef.write().text())
@@ -273,6 +279,55 @@ test "only water counts for less than went in, and nothing counts for more" (rec
       order = weight.mul(Nat.from_u64(u64(recipes.makes(recipe))))
         .compare(lot_weight.mul(Nat.from_u64(u64(grams))))
       expect order == 0 or (order < 0 and food == kitchen.water)
+    }
+  }
+}
+
+test "a label with sauces named alone can be completed, and has nothing to fix, just when it's right" (
+  plain: Kitchen,
+  bulk: Bulk,
+) {
+  recipes = plain.with_small_sauces(bulk)
+  chef = Chef { kitchen: recipes, makes_mistakes: true, saves_room: true }
+  var label = chef.label("")
+  for _ in 0..6 {
+    list = chef.write().list
+    label.set_text(wording.unmarked(list.marked()))
+    is_right = recipes.is_right(dish, recipes.dish_weight(), list)
+    expect label.mark_complete() == is_right and label.report.findings.is_empty() == is_right
+  }
+}
+
+// Returns the sauces that have their parts written somewhere, in brackets or flattened.
+fn written_out(label: Label) -> Set<Size> {
+  Set.of(label.report.listings.flat_map(listing => [listing.whole.food] + listing.flattened))
+}
+
+test "flattening and regrouping keep such a label complete, and hide nothing that it had" (
+  plain: Kitchen,
+  bulk: Bulk,
+  uses_descriptions: Bool,
+) {
+  recipes = plain.with_small_sauces(bulk)
+  chef = Chef { kitchen: recipes, saves_room: true, uses_descriptions, habit: u8(Sim.below(7)) }
+  for _ in 0..4 {
+    var label = chef.label(chef.write().text())
+    for _ in 0..3 {
+      before = copy label
+      row = sim.one_of(before.report.rows.filter(row => before.book.is_recipe(row.food)))
+      if not try_to_change(edit label, row) {
+        expect uses_descriptions
+        continue
+      }
+
+      expect label.mark_complete()
+      expect_same_totals(recipes, label)
+      expect declarations(label).has_all(declarations(before))
+      expect described_weights(label) == described_weights(before)
+
+      // Only the chosen sauce is newly written out, or one that it stood for.
+      expect written_out(label).has_all(written_out(before)) and written_out(label).has(row.food)
+      expect row.is_rightly_alone or written_out(label) == written_out(before)
     }
   }
 }

@@ -85,10 +85,17 @@ pub spec fn is_in_text_order(mentions: [Mention]) -> Bool {
 pub fn check(book: Book, dish: FoodId, text: Str) -> Report {
   claim result.text == text and result.statement == statement.parse(text, book.joined_names(dish))
   claim is_in_text_order(result.mentions)
+  claim result.survey.is_sound(book, dish, result.statement)
   claim if result.findings.is_empty() {
     result.statement.slips.is_empty()
       and heading.fault_in(book, dish, text) is none
-      and rules.is_right(book, result.statement, statement.main_list, foods.whole_dish(dish))
+      and rules.is_right(
+        book,
+        result.statement,
+        result.survey,
+        statement.main_list,
+        foods.whole_dish(dish),
+      )
   }
 
   parsed = statement.parse(text, book.joined_names(dish))
@@ -124,6 +131,7 @@ pub fn expect_list(book: Book, typed: [Item], whole: Portion) -> Expected? {
   claim if result is some(expected) {
     expected.items == typed.filter(item => not item.name.is_empty())
       and grouping.has_no_repeats(expected.portions)
+      and grouping.keep_all_of(book.pantry, expected.portions, whole.food)
       and (if whole.lots.value() > 0 { grouping.are_inside(expected.portions, whole.food) })
       and every ingredient: FoodId {
         grouping.total(book.pantry, expected.portions, ingredient)
@@ -147,10 +155,12 @@ fn Report.check_list(
   depth: Size,
   empty_at: Size,
 ) {
-  claim @text == old @text and identical(@statement, old @statement)
+  claim @text == old @text
+    and identical(@statement, old @statement)
+    and identical(@survey, old @survey)
   claim @findings.size >= (old @findings).size
   claim if @findings.size == (old @findings).size and whole.lots.value() > 0 {
-    rules.is_right(book, @statement, list, whole)
+    rules.is_right(book, @statement, @survey, list, whole)
   }
 
   Expected { items, flattened, portions } =
@@ -167,12 +177,14 @@ fn Report.check_list(
   prove if is_matched { rules.is_heaviest_first(book, items, portions) }
   spec matched_count = @findings.size
   for at, portion in portions {
-    invariant @text == old @text and identical(@statement, old @statement)
+    invariant @text == old @text
+      and identical(@statement, old @statement)
+      and identical(@survey, old @survey)
     invariant @findings.size >= matched_count
     invariant if @findings.size == (old @findings).size and whole.lots.value() > 0 {
       every done in portions[..at] {
         matches.get(done.food) is some(found)
-          and rules.has_right_brackets(book, @statement, found.item, done)
+          and rules.has_right_brackets(book, @statement, @survey, found.item, done)
       }
     }
 
@@ -192,13 +204,20 @@ fn Report.check_list(
     every portion in portions {
       every item in items {
         if book.find(item.name) == portion.food {
-          rules.has_right_brackets(book, @statement, item, portion)
+          rules.has_right_brackets(book, @statement, @survey, item, portion)
         }
       }
     }
   }
 
-  prove if is_clean { rules.is_right(book, @statement, list, whole) }
+  prove if is_clean { rules.is_heaviest_first(book, items, portions) }
+  prove if is_clean { grouping.are_inside(portions, whole.food) }
+  prove expect_list(book, @statement.lists[list], whole) is some(again)
+    and identical(again.items, items)
+    and identical(again.portions, portions)
+  prove if is_clean { rules.is_right(book, @statement, @survey, list, whole) } by {
+    rules.makes_it_right(book, @statement, @survey, list, whole, items, portions)
+  }
 
   for food in flattened {
     @rows.push(Row { listing, food, weight: none, item: none, mark: :flattened })
@@ -299,10 +318,12 @@ fn Report.check_order(edit self, book: Book, matches: [Match]) -> Set<FoodId> {
 
 // Adds the item's row, and then those of its sublist.
 fn Report.check_item(edit self, book: Book, take row: Row, found: Match) {
-  claim @text == old @text and identical(@statement, old @statement)
+  claim @text == old @text
+    and identical(@statement, old @statement)
+    and identical(@survey, old @survey)
   claim @findings.size >= (old @findings).size
   claim if @findings.size == (old @findings).size and found.portion.lots.value() > 0 {
-    rules.has_right_brackets(book, @statement, found.item, found.portion)
+    rules.has_right_brackets(book, @statement, @survey, found.item, found.portion)
   }
 
   (item, food, depth) = (found.item, found.portion.food, @listings[row.listing].depth)

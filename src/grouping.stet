@@ -77,6 +77,43 @@ pub proof fn only_water_is_lost(pantry: Pantry, food: Int, ingredient: Int) {
   }
 }
 
+// Returns whether a food is a recipe, or has it at any depth, and an ingredient is one of that
+// recipe's own parts.
+pub spec fn brings(pantry: Pantry, food: Int, recipe: Int, ingredient: Int) -> Bool {
+  decreases food
+  claim if result {
+    0 <= ingredient < food
+      and pantry.foods.get(ingredient) is some(found)
+      and found.parts.is_empty()
+  }
+
+  if not 0 <= food < pantry.foods.size { return false }
+  any part in pantry.foods[food].parts {
+    (food == recipe and part.food == ingredient and pantry.foods[part.food].parts.is_empty())
+      or brings(pantry, part.food, recipe, ingredient)
+  }
+}
+
+// Each ingredient that a food brings from any recipe is one of the portions, or is brought from
+// that recipe by one of them.
+pub spec fn keep_all_of(pantry: Pantry, portions: [Portion], food: Int) -> Bool {
+  every recipe: FoodId {
+    every ingredient: FoodId {
+      if brings(pantry, food, recipe, ingredient) {
+        any portion in portions {
+          portion.food == ingredient or brings(pantry, portion.food, recipe, ingredient)
+        }
+      }
+    }
+  }
+}
+
+spec fn has_foods_of(portions: [Portion], others: [Portion]) -> Bool {
+  every other in others {
+    any portion in portions { portion.food == other.food }
+  }
+}
+
 pub spec fn amount(pantry: Pantry, portion: Portion, ingredient: Int) -> Int {
   portion.lots.value() * content(pantry, portion.food, ingredient)
 }
@@ -106,6 +143,7 @@ pub fn list_parts(pantry: Pantry, whole: Portion, flattened: Set<FoodId>) -> Lis
     total(pantry, result, ingredient) == amount(pantry, whole, ingredient)
   }
 
+  claim keep_all_of(pantry, result, whole.food)
   claim has_no_repeats(result)
   claim if whole.lots.value() > 0 { are_inside(result, whole.food) }
   claim every portion in result { not is_flattened(pantry, portion, flattened) }
@@ -117,6 +155,8 @@ pub fn list_parts(pantry: Pantry, whole: Portion, flattened: Set<FoodId>) -> Lis
     invariant every ingredient: FoodId {
       total(pantry, portions, ingredient) == amount(pantry, whole, ingredient)
     }
+
+    invariant keep_all_of(pantry, portions, whole.food)
 
     at = outermost_sauce(pantry, portions, flattened) else return portions
     sauce = portions.remove(at)
@@ -143,6 +183,8 @@ fn outermost_sauce(pantry: Pantry, portions: [Portion], flattened: Set<FoodId>) 
 
 fn add_parts(pantry: Pantry, edit portions: List<Portion>, whole: Portion) {
   require pantry.foods[whole.food].is_recipe()
+  claim has_foods_of(portions, old portions)
+    and has_foods_of(portions, pantry.foods[whole.food].parts)
   claim if has_no_repeats(old portions) { has_no_repeats(portions) }
   claim every recipe: FoodId {
     if whole.lots.value() > 0 and whole.food <= recipe and are_inside(old portions, recipe) {
@@ -157,6 +199,7 @@ fn add_parts(pantry: Pantry, edit portions: List<Portion>, whole: Portion) {
 
   parts = pantry.foods[whole.food].parts
   for at, part in parts {
+    invariant has_foods_of(portions, old portions) and has_foods_of(portions, parts[..at])
     invariant if has_no_repeats(old portions) { has_no_repeats(portions) }
     invariant every recipe: FoodId {
       if whole.lots.value() > 0 and whole.food <= recipe and are_inside(old portions, recipe) {

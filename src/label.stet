@@ -6,6 +6,7 @@ import ./foods { FoodId }
 import ./grouping
 import ./heading
 import ./rules
+import ./shares
 import ./statement
 import ./words
 
@@ -19,10 +20,17 @@ pub type Label {
   // The report is on the text that it has, and not on an earlier one.
   claim @report.statement == statement.parse(@report.text, @book.joined_names(@dish))
   claim check.is_in_text_order(@report.mentions)
+  claim @report.survey.is_sound(@book, @dish, @report.statement)
   claim if @report.findings.is_empty() {
     @report.statement.slips.is_empty()
       and heading.fault_in(@book, @dish, @report.text) is none
-      and rules.is_right(@book, @report.statement, statement.main_list, foods.whole_dish(@dish))
+      and rules.is_right(
+        @book,
+        @report.statement,
+        @report.survey,
+        statement.main_list,
+        foods.whole_dish(@dish),
+      )
   }
   claim if @is_complete { @report.findings.is_empty() }
   claim if @is_complete {
@@ -41,30 +49,65 @@ pub proof fn hides_no_allergen(label: Label, ingredient: FoodId, allergen: Aller
   grouping.no_allergen_is_hidden(label.book.pantry, label.dish, ingredient)
 }
 
-// A complete label names every ingredient that there's any of in the jar, and no other.
+// The label has the ingredient's own name.
+pub spec fn Label.names(self, ingredient: FoodId) -> Bool {
+  rules.names(@book, @report.statement, statement.main_list, @dish, ingredient, Set())
+}
+
+// The label has that, or names a sauce alone that has the ingredient and is under 2% of the jar.
+pub spec fn Label.covers(self, ingredient: FoodId) -> Bool {
+  (every sauce in @report.survey.small { shares.is_small(@book.pantry, @dish, sauce) })
+    and rules.names(
+      @book, @report.statement, statement.main_list, @dish, ingredient, @report.survey.small,
+    )
+}
+
+// A complete label covers every ingredient that there's any of in the jar, and names no other.
 pub proof fn names_just_the_jar(label: Label, ingredient: FoodId) {
   require label.is_complete, ingredient < label.book.pantry.foods.size
   require not label.book.is_recipe(ingredient)
-  claim rules.names(label.book, label.report.statement, statement.main_list, label.dish, ingredient)
+  claim label.covers(ingredient)
     == (grouping.content(label.book.pantry, label.dish, ingredient) > 0)
+  claim label.covers(ingredient) or not label.names(ingredient)
 
+  (book, parsed, survey) = (label.book, label.report.statement, label.report.survey)
   rules.names_just_the_contents(
-    label.book,
-    label.report.statement,
+    book,
+    parsed,
+    survey,
     statement.main_list,
     foods.whole_dish(label.dish),
     ingredient,
   )
+  rules.naming_is_enough(book, parsed, statement.main_list, label.dish, ingredient, survey.small)
 }
 
-// However its recipes are cooked and strained, a complete label names every ingredient that went
-// into them but water, and every allergen that any of them holds, even the water.
+// A complete label names each of the dish's own ingredients, and each of those of any sauce that's
+// 2% of the jar or more, even if that sauce is inside one that's named alone.
+pub proof fn hides_no_large_sauce(label: Label, recipe: FoodId, ingredient: FoodId) {
+  require label.is_complete, grouping.brings(label.book.pantry, label.dish, recipe, ingredient)
+  claim label.names(ingredient) or shares.is_small(label.book.pantry, label.dish, recipe)
+
+  if shares.is_small(label.book.pantry, label.dish, recipe) { return }
+  rules.names_large_recipes(
+    label.book,
+    label.report.statement,
+    label.report.survey,
+    label.dish,
+    statement.main_list,
+    foods.whole_dish(label.dish),
+    recipe,
+    ingredient,
+  )
+}
+
+// However its recipes are cooked and strained, a complete label covers every ingredient that went
+// into them but water, and names every allergen that any of them holds, even the water.
 pub proof fn cooking_hides_nothing(label: Label, ingredient: FoodId) {
   require label.is_complete, ingredient < label.book.pantry.foods.size
   require not label.book.is_recipe(ingredient)
   require grouping.went_into(label.book.pantry, label.dish, ingredient)
-  claim label.book.pantry.foods[ingredient].is_water
-    or rules.names(label.book, label.report.statement, statement.main_list, label.dish, ingredient)
+  claim label.book.pantry.foods[ingredient].is_water or label.covers(ingredient)
   claim every id, allergen in label.book.allergens {
     if allergen.is_in(label.book.pantry.foods[ingredient].names) {
       is_named(label.book, label.report, id)

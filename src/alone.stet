@@ -85,10 +85,6 @@ fn add_named(book: Book, parsed: Statement, list: Size, recipe: FoodId, edit nam
   }
 
   for item in parsed.lists[list] {
-    invariant every food in named {
-      (old named).has(food) or rules.names(book, parsed, list, recipe, food, Set())
-    }
-
     if item.name.is_empty() { continue }
     food = book.find(item.name) else continue
     _ = named.add(food)

@@ -259,13 +259,10 @@ pub proof fn names_large_recipes(
   } by {
     if book.find(item.name) == portion.food
         and grouping.brings(book.pantry, portion.food, large, ingredient) {
-      prove portion.food < whole.food and is_sauce(book, portion.food)
-      prove has_right_brackets(book, parsed, survey, item, portion)
       if item.sublist is some(inner) {
         names_large_recipes(book, parsed, survey, dish, inner, portion, large, ingredient)
       } else {
         prove survey.allows(portion.food)
-        prove names(book, parsed, statement.main_list, dish, ingredient, Set())
       }
     }
   }

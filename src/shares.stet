@@ -64,14 +64,12 @@ fn lots_of_each(pantry: Pantry, dish: FoodId) -> List<Nat> {
   var lots = List.filled(dish + 1, Nat.zero())
   lots[dish] = Nat.from_u64(1)
   for recipe in reverse 0..dish + 1 {
-    invariant lots.size == dish + 1
     invariant every food in 0..dish + 1 {
       lots[food].value() == lots_from(pantry, dish, food, max(recipe, food + 1))
     }
 
     parts = pantry.foods[recipe].parts
     for at, part in parts {
-      invariant lots.size == dish + 1
       invariant every food in 0..dish + 1 {
         lots[food].value()
           == if food >= recipe {

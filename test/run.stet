@@ -1,7 +1,7 @@
 // Types into the built program, PROGRAM, on a terminal of its own, and checks what it draws and
 // exports. The file is far larger than a kitchen's: 1,000 sauces, each inside the last, a dish
-// with 1,000 ingredients, and 1,000 spare entries on the allergen list. That's done twice,
-// the second time with each sauce cooked and strained.
+// with 1,000 ingredients, and 1,000 spare entries on the allergen list. That's done again with
+// each sauce cooked and strained, and then with the outermost one named alone.
 import exec
 import io
 import net
@@ -38,9 +38,11 @@ fn main() {
   write_label(is_cooked: false)
   io.remove_tree("labels")
   write_label(is_cooked: true)
+  io.remove_tree("labels")
+  write_label(is_cooked: true, is_alone: true)
 }
 
-fn write_label(is_cooked: Bool) {
+fn write_label(is_cooked: Bool, is_alone: Bool = false) {
   program = settings.program("PROGRAM") else panic("PROGRAM isn't set")
   options = exec.Start {
     input: :terminal,
@@ -62,12 +64,20 @@ fn write_label(is_cooked: Bool) {
   wait_for(terminal, edit screen, "“spare999”")
 
   rest = fillers().join(", ")
-  terminal.add("\r\x1b[200~brine (water, anchovies (fish)), {rest}, anchovies\x1b[201~\r".bytes)
-  wait_for(terminal, edit screen, "Not complete: 1 thing to fix.")
-  if is_cooked { wait_for(terminal, edit screen, "(partly strained") }
+  brine = if is_alone { "brine" } else { "brine (water, anchovies (fish))" }
+  terminal.add("\r\x1b[200~{brine}, {rest}, anchovies\x1b[201~\r".bytes)
+  if is_alone {
+    wait_for(terminal, edit screen, "These allergens are missing: fish.")
+    wait_for(terminal, edit screen, "✓ Brine under 2%")
+  } else {
+    wait_for(terminal, edit screen, "Not complete: 1 thing to fix.")
+    if is_cooked { wait_for(terminal, edit screen, "(partly strained") }
+  }
+
   terminal.add(" (fish)\tfce".bytes)
   wait_for(terminal, edit screen, "Exported")
-  if io.read_text("labels/jar.txt") != "water, {rest}, anchovies (FISH)\n" {
+  sauce = if is_alone { "Sauce 0, " } else { "" }
+  if io.read_text("labels/jar.txt") != "water, {rest}, {sauce}anchovies (FISH)\n" {
     panic("the export isn't the flattened statement")
   }
 

@@ -29,7 +29,7 @@
 - Water that has boiled away is a name that doesn't belong in its list, unless a flattened sauce brings some. "To fix" says that it boils away if that's so of the list's own recipe, or of a sauce that's flattened into it.
 - A "makes" line has nothing after its weight. A recipe in which everything is strained out is refused at its last line.
 - A row is strained out if its line is, or a sauce that it came in. It's partly strained out if it combines such an amount with one that stays. A sauce's own row isn't marked for what was strained out of that sauce.
-- Every ingredient that holds an allergen has to give the allergen's own name, as in "whole milk" or "tahini (sesame)".
+- Every ingredient that's named and holds an allergen has to give the allergen's own name, as in "whole milk" or "tahini (sesame)".
 - Any mistake stops a label from being complete, and only a complete label can be exported.
 - A name is never guessed at. One that isn't in the recipe file is marked as unknown, and so is any sentence after the list.
 - A heading is any text up to a colon before the first comma or bracket. A colon with no words before it isn't allowed. A heading declares no allergen, and isn't emphasized. It denies one as an ingredient's name does, or in one word, as "eggless", "eggfree" and "nondairy" do. Only an allergen's own and other names are looked for, so "Vegan pilaf:" passes if the dish is called that. Describing words may come before the dish's name. A bad heading doesn't stop flattening or regrouping.
@@ -37,7 +37,7 @@
 - A line break in a statement is a space, and doesn't separate items.
 - A sauce that a list doesn't name counts as flattened if the list names all of its parts, or one that the list's own recipe lacks, as it does water that has boiled away. Otherwise it's one omission.
 - Within one list, a sauce is either grouped or flattened, wherever it comes from. When flattening brings two lists together, the outer one decides, and its wording is kept for a repeat. But a sauce under 2% that's named alone takes the list of a repeat that's merged into it, at any depth, and a flattened repeat's parts become that list.
-- Regrouping a sauce under 2% that's named alone writes its list. When that or flattening writes out its parts, a sauce among them is named alone if it may be, and otherwise has its list.
+- Regrouping a sauce under 2% that's named alone writes its list. When that or flattening writes out its parts, a sauce among them is named alone if it may be. Otherwise it has its list, in which any other that needs one is flattened.
 - Flattening and regrouping sort the list, update its percentages and fill in what it left out. They're refused while that list has a name that doesn't belong, or the statement has a punctuation mistake. They're also refused if they would drop a repeat that has such a name in its brackets, or a repeat in the same list that has any brackets, or an ingredient or allergen that the rest of the list doesn't name.
 - Repeats whose describing words differ aren't merged, even inside the brackets of a repeated sauce, or when they're typed twice in one list. A describing phrase such as "our own" counts as one word, and one that's part of a food's name in the file doesn't count. A flattened sauce's own describing words go with its name. What she hasn't named has none.
 - A list's opening capital stays at its start. The item that had it keeps it too if the recipe file spells it that way, or if its first word has other capitals.

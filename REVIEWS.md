@@ -55,3 +55,51 @@ README.md or NOTES.md allows each of these, but each could hurt a customer.
 - A recipe file with a byte-order mark, with CRLF, through a pipe, cut short, and changed before an export.
 - Two editors on one draft, control characters in a paste, and terminals down to 1 by 1.
 - 3,000 dishes that share 500 nested sauces, which load in under a second.
+
+## 2027-01-09, a second review, at 1cd093e
+This looked where the first didn't: at how the allergen list, describing words and plurals are read, and at files and keys. The code is unchanged, so the first review's bugs still stand. Every case below was seen in the built program, on a terminal.
+
+### Bugs, worst first
+1. **An ingredient of one dish silently takes an allergen off another dish.**
+   - Input: the allergen list is `crustaceans: crab, and prawns`. Curry has 800 g rice and 200 g king prawns. Bisque has 50 g crab and 100 g Greenland prawns. Type `rice, king prawns` for the curry.
+   - Right: it can't be completed without "crustaceans" (SPEC.md, and rule 1 in NOTES.md), as it can't if the bisque has Atlantic prawns. NOTES.md lets a longer name keep an "and" from separating two entries, but no ingredient here has the word "and".
+   - Seen: the curry has no allergens, no entry is named as unmatched, and it completes and exports `rice, king prawns`.
+   - Also: the list is `milk: cream/cheese`, and a gratin has 800 g potatoes, 150 g double cream and 50 g cheddar cheese. It rightly needs "milk" until some other dish has cream cheese. Then `potatoes, double cream, cheddar cheese` completes and exports, with no warning.
+
+2. **When one describing phrase begins another, a sauce without its `@` loads as a plain ingredient.**
+   - Input: mustard is an allergen, and the describing words are `hot, hot smoked`. Smoked chilli sauce has 9 g chillies and 1 g mustard. A stew has 800 g beans and `50 g hot smoked chilli sauce`.
+   - Right: the file is refused, since a recipe is used without `@` after a describing word (NOTES.md). It is refused if the only describing word is "hot".
+   - Seen: it loads, and `beans, hot smoked chilli sauce` completes and exports with no mustard.
+   - Also: with 20 g smoked paprika in place of the sauce, the correct `beans, hot smoked paprika` "isn't a name in your recipes". It completes if the only describing word is "hot".
+
+3. **"Mixes" isn't taken as the plural of "mix", so it can hide a recipe's allergens.**
+   - Input: mustard is an allergen, and Spice mix has 50 g cumin and 5 g mustard. A curry has 800 g rice and `50 g spice mixes`.
+   - Right: the file is refused, since two names differ only by a plural (README.md), as it is with "spice blends" and Spice blend. NOTES.md excuses plurals such as "geese", but this is a regular one.
+   - Seen: it loads, and `rice, spice mixes` completes and exports with no mustard. And if the recipe has plain "spice mix", a statement can't call it "spice mixes".
+
+4. **One long dish name stops the whole file from opening, but only after the first save.**
+   - Input: Soup has 1 g water. Another dish, with 1 g rice, has this name of 48 characters and 120 bytes: `매콤한 고추장 소스를 곁들인 숯불 돼지고기 덮밥과 계절 나물 그리고 된장국 정식 도시락`. With no labels folder, type `water` for the soup, quit, and start again.
+   - Right: it opens as it did the first time. No limit on a name is given, and one of 250 English letters works.
+   - Seen: it exits with 1 and "….json: the path or the operation is invalid", so no label can be reached until the dish is renamed. In a first session, that dish's own draft is "Not saved". A Thai name of 92 characters can't be saved either.
+
+5. **Reloading recipes that came through a named pipe freezes the editor.**
+   - Input: `mkfifo f; cat recipes.txt > f & tmp/main f`, and press `r`.
+   - Right: "Recipes that came through a pipe aren't read again" (NOTES.md), so it should say so and go on.
+   - Seen: it takes no more keys, not even `q` or Ctrl-C. It was still frozen after 30 seconds, and went on only when something was written to the pipe. With `<(cat recipes.txt)`, it says that the file "has no recipes".
+
+### Gaps for the owner to decide
+README.md, NOTES.md or an earlier ticket allows each of these, or says nothing against it. In the first four, the label completes and exports with the allergen missing, and no entry is named as unmatched.
+- **An "and" on the allergen list stops separating once any ingredient has the whole phrase.** With `gluten: wheat and barley`, and wheat and barley flakes in a muesli, a loaf passes as `wheat flour, water`.
+- **A missing comma after an exception swallows the next name.** With `milk: butter, not peanut butter cream`, and butter in another dish, `potatoes, cream` passes. An earlier ticket left exceptions out of the unmatched entries, but README.md says that "every entry" is named.
+- **"And" doesn't separate other names, though it does on the allergen list.** With `crustaceans: prawns`, the other names `prawns: shrimp and gambas`, and prawns in another dish, `rice, shrimp paste` passes.
+- **A short listed name is missed if it's spaced differently.** With `sulphites: E220`, and E220 in another dish, `apricots, E 220` passes.
+- **A describing word can make any claim.** If "vegan" is one, `Vegan pilaf: rice, vegan butter (milk)` completes for a dish called Pilaf that has ordinary butter.
+- **Water that has boiled out of a stock can lead the label.** A stew of 500 g beef and 2 kg of a stock of 1 kg water and 10 g salt makes 700 g. It completes as `water (283 g per 100 g), beef, salt`.
+- **Two recipe files share one draft and one export for dishes of the same name,** unless `--labels` is given. The second file's Soup opens with the first's wording and a warning that its export is out of date. Finishing it replaces the first's wording and exports.
+
+### Tried, with nothing wrong
+- Closing the terminal straight after typing, Ctrl-C and other control keys, undoing after a label is reopened, and undoing the last mistake from "To fix".
+- A recipe file that's replaced by renaming, reached through a link, or in Latin-1, UTF-16 or with bare carriage returns. The last three are refused.
+- A labels folder that's a link, is `.` or is above the current one, one that's moved or removed while in use, and an empty draft file.
+- 70 random pastes of emoji, combining marks, direction marks and tabs, each followed by random keys. Nothing panicked.
+- A dish with 14 allergens at 80 by 24, and 2,000 complete labels, which load, reload after a change, and save in under a second each.

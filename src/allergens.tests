@@ -2,6 +2,7 @@
 import sim
 import unicode
 import ./book { Book }
+import ./export
 import ./label { Label }
 
 // Each has its singular and plural spellings. None is part of another, or of the words below.
@@ -211,3 +212,40 @@ test "describing words in a recipe never hide an allergen, or get a sauce past t
 
 // A recipe may be named after its own ingredient, which other recipes can use too.
 expect allergens_of_line("organic rice") == Set()
+
+fn can_complete(recipes: Str, text: Str) -> Bool {
+  book = Frozen.of(Book.read(recipes))
+  var label = Label.new(book, book.dishes[0], text)
+  label.mark_complete()
+}
+
+test "the bisque's Greenland prawns don't take the crustaceans off the curry" {
+  recipes = "[Curry]\n800 g rice\n200 g king prawns\n[Bisque]\n50 g crab\n100 g Greenland prawns\n"
+    + "[Allergens]\ncrustaceans: crab, and prawns"
+  expect not can_complete(recipes, "rice, king prawns")
+
+  book = Frozen.of(Book.read(recipes))
+  var label = Label.new(book, book.dishes[0], "rice, king prawns (crustaceans)")
+  expect label.mark_complete() and export.plain_text(label) == "rice, king prawns (CRUSTACEANS)\n"
+}
+
+test "the dip's cream cheese doesn't take the milk off the gratin" {
+  recipes = "[Gratin]\n800 g potatoes\n150 g double cream\n50 g cheddar cheese\n"
+    + "{each("", "[Dip]\n1 g cream cheese\n")}[Allergens]\nmilk: cream/cheese"
+  (cream, cheese) = (each("", " (milk)"), each("", " (milk)"))
+  expect can_complete(recipes, "potatoes, double cream{cream}, cheddar cheese{cheese}")
+    == (cream != "" and cheese != "")
+}
+
+test "each side of an \"and\" is listed, even if an ingredient has the whole name" {
+  recipes = "[A]\n800 g sweet potatoes\n200 g sweet and sour sauce\n[Allergens]\ngluten: "
+  (listed, note) = each(("sweet and sour sauce", " (gluten)"), ("sour sauce", ""))
+  expect can_complete(recipes + listed, "sweet potatoes{note}, sweet and sour sauce (gluten)")
+}
+
+test "an ingredient holds the same allergens whichever of its names another dish uses first" {
+  recipes = "[Dip]\n1 g {each("salt", "house paste")}\n[Jar]\n1 g organic tahini\n"
+    + "[Other names]\nhouse paste: organic tahini\n{kitchen}"
+  book = Book.read(recipes)
+  expect book.allergens_in(book.dishes[1]).map(id => book.allergens[id].name) == ["sesame"]
+}

@@ -249,3 +249,24 @@ test "an ingredient holds the same allergens whichever of its names another dish
   book = Book.read(recipes)
   expect book.allergens_in(book.dishes[1]).map(id => book.allergens[id].name) == ["sesame"]
 }
+
+fn held_in_last_dish(recipes: Str) -> List<Text> {
+  book = Book.read(recipes)
+  book.allergens_in(book.dishes[book.dishes.size - 1]).map(id => book.allergens[id].name)
+}
+
+test "which allergens an ingredient holds doesn't depend on what's in other recipes" {
+  (one, other) = (pick(sources[Sim.below(4)]), pick(sources[4 + Sim.below(4)]))
+  listed = "{one}{pick(separators)}{other}"
+  (allergens, other_names) = each(
+    ("lupin: {listed}", ""),
+    (listed, ""),
+    ("lupin: {listed}", "house mix: organic filler\nfiller: {other} paste"),
+  )
+  lists = "[Allergens]\n{allergens}\n[Other names]\n{other_names}\n[Describing words]\norganic"
+  names: List<Text> = ["wild {one}", "wild {other}", "house mix", "organic filler", "salt"]
+  jar = "[Jar]\n1 g {each(names)}\n"
+  elsewhere = each(names + [listed.replace(",", ""), "Greenl{listed.replace(",", "")}"])
+  recipe = each("[Side]\n1 g {elsewhere}\n", "[Side of {elsewhere}]\n1 g salt\n")
+  expect held_in_last_dish(recipe + jar + lists) == held_in_last_dish(jar + lists)
+}

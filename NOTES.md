@@ -19,6 +19,7 @@
 11. No ingredient but water counts for less than went in, and a recipe's water is never more than went in.
 12. A sauce that's 2% of the jar or more never passes without its parts.
 13. Flattening or regrouping never changes which sauces may be named alone.
+14. Which allergens an ingredient holds never depends on what's in other recipes.
 
 ## Other rules
 - A recipe's own water counts as what the recipe makes, less its other lines that aren't strained out. Several lines of water count as one. Everything else counts as it went in, and a sauce is weighed as it's made.
@@ -46,10 +47,10 @@
 - "(148 g per 100 g)" may be in any kind of brackets and any case, and may be broken across lines. It can't come before its name, or stand without brackets. A share of 100 or more has to be written that way, unless it's exactly 100 and its list should have nothing else. When flattening or regrouping changes "%" to that form, it uses round brackets and keeps her places and decimal mark.
 - An allergen is declared only by its whole name, so not by "buttermilk", and not where a name denies it, as "milk-free", "milk and nut free", "non-milk", "no added milk" and "free from milk" do. An ingredient's brackets may hold only its own allergens, each perhaps after "contains" or "from". Giving one twice there isn't a mistake.
 - A listed name of six letters or more is also found where an ingredient spells it with more spaces, as "soybeans" is in "soy beans".
-- "and", "or" or a slash in a name on the allergen list makes each side a listed name too, unless a recipe has that whole name or an ingredient's name contains it. So "sulphur dioxide and sulphites" is found in "sulphites".
+- "and", "or" or a slash in a name on the allergen list makes each side a listed name too, so "sulphur dioxide and sulphites" is found in "sulphites". A side of one or two letters, as in "M&Ms", is taken for an initial and isn't listed. An exception is read whole.
 - If one allergen is listed under another, as in "gluten: wheat", so is everything on its own line. Each allergen needs its own exceptions.
 - An exception covers the one ingredient that has exactly that name, under all of its names, unless one of those is listed exactly.
-- In a recipe, "organic tahini" is a different ingredient from "tahini", with its own weight and exceptions, but its allergens are also looked for under tahini's other names.
+- In a recipe, "organic tahini" is a different ingredient from "tahini", with its own weight and exceptions, but its allergens are also looked for under tahini's other names. So are those of anything that has "organic tahini" as an other name.
 - A name after an allergen's colon is matched only by an ingredient that holds that allergen, so not by an exception, a recipe's name or an other name that no recipe uses. One that's an allergen itself is also matched by what holds that. If just one side of an "and", "or" or slash matches, the other is named as unmatched.
 - A recipe's name gives it no allergens. If the allergen list names a recipe, one of its ingredients has to hold that allergen, or the file is refused.
 - Names in the file that differ only in case, spacing or punctuation, or by "&" for "and", are one food. A plural that isn't recognized, such as "geese", is a different food, so its file isn't refused.

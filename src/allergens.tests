@@ -130,11 +130,13 @@ test "however a list is punctuated, just its names hold the allergen, or the fil
   expect held == if used < count { ["lupin"] } else { [] }
 }
 
-test "a food's own name isn't split at its \"and\", and nor are initials" {
-  lists = each("fish: Lea & Perrins\n[Dip]\n1 g Lea & Perrins sauce", "milk: M&Ms")
-  book = Book.read("[Salad]\n1 g mixed leaves\n[Allergens]\n{lists}")
+test "initials aren't listed as names, and an exception isn't split" {
+  line = each("milk: M&Ms", "milk: M&M's", "milk: cream, not mixed leaves and cream")
+  book = Book.read("[Salad]\n1 g mixed leaves\n1 g plums\n[Allergens]\n{line}")
   expect book.allergens_in(book.dishes[0]) == []
 }
+
+expect not can_go_unnamed("[Allergens]\nmilk: M&Ms", "mini M&Ms", "mini M&Ms")
 
 test "an allergen that's listed as holding another passes that on" {
   book = Book.read("[Allergens]\ngluten: wheat, barley\nwheat: soy sauce\n[Jar]\n1 g soy sauce")
@@ -186,6 +188,7 @@ const kitchen = """
   egg: eggs
   mayonnaise: mayo
   tahini: sesame paste, tahina
+  dip: our own tahini
   [Describing words]
   organic, our own, washed and dried
   [Mayonnaise]
@@ -201,7 +204,8 @@ fn allergens_of_line(name: Str) -> Set<AllergenId>? {
 }
 
 test "describing words in a recipe never hide an allergen, or get a sauce past the need for @" {
-  name = each("mayonnaise", "Mayo", "tahini", "tahina", "eggs", "butter", "peanut butter", "salt")
+  name =
+    each("mayonnaise", "Mayo", "tahini", "tahina", "eggs", "butter", "peanut butter", "salt", "dip")
   described = "{each("", "Organic ", "our own ")}{each("organic", "washed & dried")} {name}"
   if allergens_of_line(name) is some(held) {
     expect allergens_of_line(described) is some(found) and found.has_all(held)

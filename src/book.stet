@@ -32,13 +32,12 @@ pub type Book {
 // A name that has "and" in it. `food` is none for an allergen or a describing word.
 type JoinedName { phrase: List<Word>, food: FoodId? }
 
+// Her lines of other names, by the key of each name. Allergens are worked out from these and not
+// from an Index, so that what an ingredient holds can't depend on the recipes.
+type Synonyms { lines: Map<Text, List<Text>> }
+
 // What's known while a Book is read. The keys are those of names.
-type Index {
-  synonyms: Map<Text, List<Text>>,
-  recipes: Map<Text, Recipe> = Map(),
-  ingredients: Set<Text> = Set(),
-  unfinished: Set<Text> = Set(),
-}
+type Index { synonyms: Synonyms, recipes: Map<Text, Recipe> = Map(), unfinished: Set<Text> = Set() }
 
 pub fn Book.read(text: Str) -> Book {
   file = recipe_file.parse(text)
@@ -49,7 +48,7 @@ pub fn Book.read(text: Str) -> Book {
 
   var book = Book {
     pantry: Pantry.new(),
-    allergens: read_allergens(file.allergens, index),
+    allergens: read_allergens(file.allergens, index.synonyms),
     describing_words: file.describing_words.map(phrase => words.split(phrase)),
   }
 
@@ -64,7 +63,7 @@ pub fn Book.read(text: Str) -> Book {
     book.dishes.push(dish)
   }
 
-  book.unmatched = book.unmatched_entries(file.allergens, index)
+  book.unmatched = book.unmatched_entries(file.allergens, index.synonyms)
   book
 }
 
@@ -126,18 +125,18 @@ pub fn Book.has_capital(self, name: [Word]) -> Bool {
   false
 }
 
-fn read_allergens(lists: [NameList], index: Index) -> List<Allergen> {
+fn read_allergens(lists: [NameList], synonyms: Synonyms) -> List<Allergen> {
   var allergens = List<Allergen>(), seen = Set<Text>()
   for list in lists {
     if not seen.add(words.key(list.name)) { fail repeated(list.name, list.line_number) }
 
-    other_names = index.sources_for(list.name)
+    other_names = synonyms.sources_for(list.name)
     var sources = copy other_names, exceptions = List<Text>()
     for other in list.others {
       if is_exception(other) {
         exceptions.push(other[4..])
       } else {
-        sources.append(index.sources_for(other))
+        sources.append(synonyms.sources_for(other))
       }
     }
 
@@ -149,7 +148,7 @@ fn read_allergens(lists: [NameList], index: Index) -> List<Allergen> {
 
 fn is_exception(listed: Str) -> Bool { listed.lower_ascii().starts_with("not ") }
 
-fn Book.unmatched_entries(self, lists: [NameList], index: Index) -> List<Text> {
+fn Book.unmatched_entries(self, lists: [NameList], synonyms: Synonyms) -> List<Text> {
   var unmatched = Set<Text>()
   for id, list in lists {
     var holders = Holders.new()
@@ -161,7 +160,7 @@ fn Book.unmatched_entries(self, lists: [NameList], index: Index) -> List<Text> {
 
     if holders.is_empty() { _ = unmatched.add(list.name) }
     for other in list.others {
-      if not is_exception(other) { unmatched.extend(index.unmatched_in(other, holders)) }
+      if not is_exception(other) { unmatched.extend(synonyms.unmatched_in(other, holders)) }
     }
   }
 
@@ -172,7 +171,7 @@ fn repeated(name: Str, line_number: Int) -> Mistake {
   Mistake { line_number, message: "{name} is on an earlier line too" }
 }
 
-fn index_synonyms(lists: [NameList]) -> Map<Text, List<Text>> {
+fn index_synonyms(lists: [NameList]) -> Synonyms {
   var synonyms = Map<Text, List<Text>>()
   for list in lists {
     names = [list.name] + list.others
@@ -183,33 +182,30 @@ fn index_synonyms(lists: [NameList]) -> Map<Text, List<Text>> {
     for name in names { synonyms[words.key(name)] = names }
   }
 
-  synonyms
+  Synonyms { lines: synonyms }
 }
 
-fn Index.all_names(self, name: Str) -> List<Text> {
-  if @synonyms.get(words.key(name)) is some(names) { names } else { [name] }
+fn Synonyms.all_names(self, name: Str) -> List<Text> {
+  if @lines.get(words.key(name)) is some(names) { names } else { [name] }
 }
 
 // Returns what to look for, given one name on her allergen list. If prawns are also called shrimp,
 // "shrimp paste" holds what "prawn paste" does.
-fn Index.sources_for(self, listed: Str) -> List<Text> {
-  @all_names(listed) + @parts_of(listed).flat_map(part => @all_names(part))
+fn Synonyms.sources_for(self, listed: Str) -> List<Text> {
+  @all_names(listed) + parts_of(listed).flat_map(part => @all_names(part))
 }
 
-// "cream and parmesan" is two names, unless some food is called that, as "sweet and sour sauce" may
-// be. Returns nothing for a single name.
-fn Index.parts_of(self, listed: Str) -> List<Text> {
-  (parts, key) = (words.joined_parts(listed), words.key(listed))
-  if parts == [words.plain(listed)] { return [] }
-  if @recipes.has(key) or @ingredients.any(ingredient => ingredient.contains(key)) { return [] }
-  parts
+// "cream and parmesan" is two names. Returns nothing for a single name.
+fn parts_of(listed: Str) -> List<Text> {
+  parts = words.joined_parts(listed)
+  if parts == [words.plain(listed)] { [] } else { parts }
 }
 
 // Returns a listed name if it matches nothing, or else those of its parts that don't. So cream
 // doesn't hide the slip in "cream and parmesn".
-fn Index.unmatched_in(self, listed: Str, holders: Holders) -> List<Text> {
+fn Synonyms.unmatched_in(self, listed: Str, holders: Holders) -> List<Text> {
   if holders.have(@all_names(listed)) { return [] }
-  parts = @parts_of(listed)
+  parts = parts_of(listed)
   unmatched = parts.filter(part => not holders.have(@all_names(part)))
   if unmatched == parts { [listed] } else { unmatched }
 }
@@ -224,12 +220,7 @@ fn Index.add_recipe(edit self, recipe: Recipe) {
     fail Mistake { line_number, message: "there's already a recipe for {recipe.name}" }
   }
 
-  for name in @all_names(recipe.name) { @recipes[words.key(name)] = recipe }
-  for entry in recipe.entries {
-    if not entry.is_recipe {
-      @ingredients.extend(@all_names(entry.name).map(name => words.key(name)))
-    }
-  }
+  for name in @synonyms.all_names(recipe.name) { @recipes[words.key(name)] = recipe }
 }
 
 // Adds a recipe after everything that's in it, unless it's there already.
@@ -258,7 +249,7 @@ fn Book.add_recipe(edit self, recipe: Recipe, edit index: Index) -> FoodId {
     added.is_recipe() or (at < before.size and identical(added, before[at]))
   }
 
-  names = index.all_names(recipe.name)
+  names = index.synonyms.all_names(recipe.name)
   @add_names(food, names)
 
   // A sauce's name leaves the label when it's flattened, so an ingredient has to carry the
@@ -304,36 +295,56 @@ fn Book.add_entry(edit self, entry: recipe_file.Entry, edit index: Index) -> Foo
     fail Mistake { line_number, message: "there's no recipe for {entry.name}" }
   }
 
+  @refuse_described_recipe(entry, index)
   if @ids.get(key) is some(known) { return known }
 
-  names = index.all_names(entry.name)
-  searched = names + @described_names(entry, index)
+  names = index.synonyms.all_names(entry.name)
+  searched = names + @described_names(names, index.synonyms)
   food = @pantry.add_ingredient(searched, held_by(@allergens, searched))
   @add_names(food, names)
   food
 }
 
-// A describing word mustn't hide what's known of the name after it. So if tahini is also sesame
-// paste, this returns "organic sesame paste" for "organic tahini". It fails for "our own
-// mayonnaise" if that's a recipe, unless it's the recipe's own ingredient, as "organic rice" may be
-// in [Rice].
-fn Book.described_names(self, entry: recipe_file.Entry, index: Index) -> List<Text> {
-  name = words.split(entry.name)
-  var names = List<Text>(), start = 0
-  while @description_size(name[start..]) is some(size) and start + size < name.size {
-    start += size
-    at = name[start].span.start
-    (description, rest) = (entry.name[..at], entry.name[at..])
+// Fails for "our own mayonnaise" if that's a recipe, unless it's the recipe's own ingredient, as
+// "organic rice" may be in [Rice].
+fn Book.refuse_described_recipe(self, entry: recipe_file.Entry, index: Index) {
+  keys = index.synonyms.all_names(entry.name).map(name => words.key(name))
+  for (_, rest) in @described_parts(entry.name) {
     if index.recipes.get(words.key(rest)) is some(recipe)
-        and not recipe.entries.any(own => words.key(own.name) == words.key(entry.name)) {
+        and not recipe.entries.any(own => keys.has(words.key(own.name))) {
       message = "{entry.name} looks like a recipe, so write @{recipe.name} or rename one of them"
       fail Mistake { line_number: entry.line_number, message }
     }
+  }
+}
 
-    names.append(index.all_names(rest).map(other => "{description}{other}"))
+// A describing word mustn't hide what's known of the name after it. So if tahini is also sesame
+// paste, this returns "organic sesame paste" for an ingredient that's called "organic tahini".
+fn Book.described_names(self, names: [Text], synonyms: Synonyms) -> List<Text> {
+  var found = Set<Text>(), seen = Set<Text>(), waiting = copy names
+  while waiting.pop() is some(name) {
+    for (description, rest) in @described_parts(name) {
+      others = synonyms.all_names(rest).map(other => "{description}{other}")
+      found.extend(others)
+
+      // An other name may have describing words too.
+      if seen.add(words.key(rest)) { waiting.extend(others) }
+    }
   }
 
-  names
+  found.keys()
+}
+
+// Returns each way to cut a name into some describing words and the rest.
+fn Book.described_parts(self, name: Str) -> List<(Text, Text)> {
+  typed = words.split(name)
+  var parts = List<(Text, Text)>(), start = 0
+  while @description_size(typed[start..]) is some(size) and start + size < typed.size {
+    start += size
+    parts.push((name[..typed[start].span.start], name[typed[start].span.start..]))
+  }
+
+  parts
 }
 
 fn held_by(allergens: [Allergen], names: [Text]) -> Set<AllergenId> {

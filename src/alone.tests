@@ -123,3 +123,25 @@ test "nor do two small sauces between them, unless the label has its parts elsew
   expect to_fix(recipes, "rice, b, c") == [hides_stock("b"), hides_stock("c")]
   expect to_fix(recipes, "rice, b, c ({each("stock (water, bones)", "water, bones")})") == []
 }
+
+test "a small sauce's name doesn't declare its cream" {
+  // Part of a word is enough to find an allergen, so coconut holds nuts unless she says otherwise.
+  (exception, note) = each((", not coconut milk", ""), ("", " (nuts)"))
+  recipes = "[Bowl]\n985 g rice\n15 g @coconut milk dressing\n[coconut milk dressing]\n"
+    + "60 g coconut milk\n40 g cream\n"
+    + samples.four_allergens.replace("almonds", "almonds{exception}")
+  expect to_fix(recipes, "rice, coconut milk dressing")
+    == [list_the_pesto.replace("pesto", "coconut milk dressing")]
+  expect to_fix(recipes, "rice, coconut milk dressing (coconut milk{note}, cream (milk))") == []
+}
+
+expect to_fix(samples.korma, "beans, almonds (nuts), korma paste")
+  == ["List what's in “korma paste” in brackets, or flatten it, since it holds nuts."]
+
+test "a trace of a large sauce's parts elsewhere doesn't stand for them" {
+  recipes = "[Stew]\n900 g beef\n80 g onions\n19 g @glaze\n0.5 g red wine\n0.5 g sugar\n"
+    + "[glaze]\n1 kg @syrup\nmakes 100 g\n[syrup]\n900 g red wine\n100 g sugar"
+  expect to_fix(recipes, "beef, onions, glaze, red wine, sugar")
+    == [hides_stock("glaze").replace("stock", "syrup")]
+  expect to_fix(recipes, "beef, onions, glaze (red wine, sugar), red wine, sugar") == []
+}

@@ -349,3 +349,21 @@ test "a label is reopened when a sauce that's named alone grows, or gains an all
   expect state.press(edit screen, "").contains("which are out of date: bean pot.")
   expect not state.app.label().is_complete and state.app.label().text() == text
 }
+
+test "a label that was complete with a small sauce's allergen hidden reopens, until it's regrouped" {
+  run_as_written()
+  text = "beans, almonds (nuts), korma paste"
+  io.save("recipes.txt", samples.korma)
+  io.make_folders("labels")
+  io.save("labels/korma.json", `{"statement":"` + text + `","is_complete":true}`)
+  io.save("labels/korma.txt", "beans, almonds (NUTS), korma paste\n")
+  var state = started(), screen = ui.Session.new((80, 24))
+  expect not state.app.label().is_complete and state.app.label().text() == text
+  expect opening_notice()
+    == "No longer complete, so don't use earlier exports of: Korma.\n"
+      + "Don't use these exports, which are out of date: Korma."
+
+  expect state.press(edit screen, "\r\t\x1b[B\x1b[Bgce").contains("Exported")
+  expect io.read_text("labels/korma.txt")
+    == "beans, almonds (NUTS), korma paste (oil, cashews (NUTS))\n"
+}

@@ -69,6 +69,18 @@ pub fn lentils(weight: Str = "950 g", oil: Str = "") -> Text {
   "[salad]\n{weight} lentils\n50 g @dressing\n{own_oil}{dressings}"
 }
 
+pub const four_allergens = """
+  [Allergens]
+  milk: butter, cream, not coconut milk
+  nuts: cashews, almonds
+  mustard
+  soya
+
+  """
+
+pub const korma = "[Korma]\n950 g beans\n35 g almonds\n15 g @korma paste\n[korma paste]\n90 g oil\n"
+  + "10 g cashews\n{four_allergens}"
+
 pub fn food_named(book: Book, name: Str) -> FoodId {
   book.find(words.split(name)) else panic("there's no {name}")
 }

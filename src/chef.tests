@@ -61,14 +61,7 @@ pub data Chef {
 }
 
 pub fn Chef.write(self) -> Draft {
-  weight = @kitchen.dish_weight()
-  var list = @write_list(kitchen.dish, weight)
-
-  // Whether a sauce hides anything depends on the rest of the statement.
-  while @saves_room and not @makes_mistakes and not @kitchen.is_right(kitchen.dish, weight, list) {
-    list = @write_list(kitchen.dish, weight)
-  }
-
+  list = @write_list(kitchen.dish, @kitchen.dish_weight())
   is_careless = @makes_mistakes and Sim.below(3) == 1
   headings =
     kitchen.headings.map(known => known.0).filter(text => is_careless or @kitchen.allows(text))
@@ -108,7 +101,8 @@ fn Chef.write_entry(self, food: Int, share: Int, whole: Int, list_size: Int) -> 
 
   if food == kitchen.tahini { entry.notes = pick(tahini_notes) }
   if is_recipe(food) {
-    is_alone = @saves_room and @kitchen.is_small(food) and Sim.below(2) == 1
+    seems_allowed = if @makes_mistakes { @kitchen.is_small(food) } else { @kitchen.may_go_alone(food) }
+    is_alone = @saves_room and seems_allowed and Sim.below(2) == 1
     if not is_alone { entry.parts = @write_list(food, share) }
 
     // Whatever it's called, a sauce holds only the allergens of its ingredients.

@@ -164,6 +164,17 @@ fn Kitchen.share(self, sauce: Int) -> Int {
 
 pub fn Kitchen.is_small(self, sauce: Int) -> Bool { 0 < @share(sauce) * 100 < @dish_weight() * 2 }
 
+// It's small, holds no allergen, and has no sauce in it that isn't small.
+pub fn Kitchen.may_go_alone(self, sauce: Int) -> Bool {
+  within = sauces.filter(inner => {
+    @pour(sauce, @dish_weight(), sauces.filter(other => other > inner)).has(inner)
+  })
+  @is_small(sauce)
+    and not @holds(sauce, egg)
+    and not @holds(sauce, tahini)
+    and within.all(inner => @is_small(inner))
+}
+
 // What a heading says of the jar.
 pub type Saying = its_name | lacks(Int) | something_else
 
@@ -205,7 +216,6 @@ pub fn Kitchen.is_right(self, recipe: Int, weight: Int, list: Written) -> Bool {
   shares = @pour(recipe, weight, sauces.filter(sauce => not named.has(sauce)))
   if named.sorted() != shares.keys().sorted() { return false }
   if not named.map(food => -shares[food]).is_sorted() { return false }
-  if recipe == dish and not @hides_nothing(list) { return false }
 
   for at, food in named {
     entry = list.entries[at]
@@ -214,7 +224,7 @@ pub fn Kitchen.is_right(self, recipe: Int, weight: Int, list: Written) -> Bool {
     }
 
     has_right_brackets = if is_alone(entry) {
-      @is_small(food)
+      @may_go_alone(food)
     } else if is_recipe(food) {
       @is_right(food, shares[food], entry.parts)
     } else {
@@ -225,25 +235,6 @@ pub fn Kitchen.is_right(self, recipe: Int, weight: Int, list: Written) -> Bool {
   }
 
   true
-}
-
-// No sauce that's named alone keeps an allergen off the label, or a part of a larger sauce.
-fn Kitchen.hides_nothing(self, list: Written) -> Bool {
-  entries = list.all_entries()
-  named = entries.filter_map(entry => entry.food)
-  for entry in entries.filter(is_alone) {
-    sauce = entry.food else continue
-    if @holds(sauce, tahini) and not named.has(tahini) { return false }
-    if @holds(sauce, egg) and not named.has(egg) and not entry.name.contains("‹") { return false }
-  }
-
-  sauces.all(sauce => @share(sauce) == 0 or @is_small(sauce) or @has_parts_in(sauce, named))
-}
-
-fn Kitchen.has_parts_in(self, sauce: Int, named: [Int]) -> Bool {
-  @lines(sauce).all(line => {
-    named.has(line.food) or (is_recipe(line.food) and @has_parts_in(line.food, named))
-  })
 }
 
 // Returns the describing words that a right list gives each food, by its route through the recipes.

@@ -82,6 +82,16 @@ pub proof fn names_just_the_jar(label: Label, ingredient: FoodId) {
   rules.naming_is_enough(book, parsed, statement.main_list, label.dish, ingredient, survey.small)
 }
 
+// A complete label names every ingredient that holds an allergen, however small its sauce.
+pub proof fn names_what_holds_an_allergen(label: Label, ingredient: FoodId, allergen: AllergenId) {
+  require label.is_complete, ingredient < label.book.pantry.foods.size
+  require not label.book.is_recipe(ingredient), allergen < label.book.allergens.size
+  require grouping.went_into(label.book.pantry, label.dish, ingredient)
+  claim if label.book.allergens[allergen].is_in(label.book.pantry.foods[ingredient].names) {
+    label.names(ingredient)
+  }
+}
+
 // A complete label names each of the dish's own ingredients, and each of those of any sauce that's
 // 2% of the jar or more, even if that sauce is inside one that's named alone.
 pub proof fn hides_no_large_sauce(label: Label, recipe: FoodId, ingredient: FoodId) {

@@ -1,9 +1,8 @@
 # Notes
 
 ## Open questions
-- **May a sauce under 2% go by its name alone if it holds an allergen?** The ticket lets its name stand for its parts, but rule 1 outranks that. So it needs its list, unless each of its allergens is in its own name, as in "sesame dressing", or in an ingredient that's named elsewhere on the label. Another sauce's name doesn't count, since that goes when it's flattened. Should such a sauce always need its list, or be allowed "pesto (contains milk)"? Today those brackets are checked as its list.
-- **What if a sauce under 2% contains one that's 2% or more?** That can happen if it's reduced, or the inner one comes from several places. Rule 12 wins, so it needs its list, unless the label names all of the larger sauce's parts elsewhere. In both of these cases the fault is in what the whole label lacks, so listing or flattening one small sauce can clear it for another.
-- **What if keeping a repeat's list would spread a describing word?** Merging "chilli oil (rapeseed oil, organic chillies)" with "chilli oil" would call all of the chillies organic. Rule 9 outranks the ticket, so that's refused.
+- **Should "nuts" be found in "coconut milk"?** It is, since part of a word is enough, and missing the nuts in "walnut oil" would break rule 1. So if "nuts" is on the list, coconut milk needs "(nuts)" unless that line has "not coconut milk". The ticket's case 3 completes "coconut milk dressing (coconut milk, cream (milk))" with neither, so it passes only with that exception added.
+- **Should "milk" be emphasized in "coconut milk dressing"?** It is if the dressing holds milk, as any allergen's name is in the name of a sauce that holds it. The sauce's list then shows where the milk really is.
 
 ## Rules that must always hold
 1. A label is never complete while an allergen on my list is missing from it, however deep in a sauce it's hidden.
@@ -20,6 +19,7 @@
 12. A sauce that's 2% of the jar or more never passes without its parts.
 13. Flattening or regrouping never changes which sauces may be named alone.
 14. Which allergens an ingredient holds never depends on what's in other recipes.
+15. A complete label names every ingredient that holds an allergen, however small its sauce.
 
 ## Other rules
 - A recipe's own water counts as what the recipe makes, less its other lines that aren't strained out. Several lines of water count as one. Everything else counts as it went in, and a sauce is weighed as it's made.
@@ -37,7 +37,7 @@
 - "and" separates two items unless it's in the name of something in that dish, of an allergen or of a describing word.
 - A line break in a statement is a space, and doesn't separate items.
 - A sauce that a list doesn't name counts as flattened if the list names all of its parts, or one that the list's own recipe lacks, as it does water that has boiled away. Otherwise it's one omission.
-- Within one list, a sauce is either grouped or flattened, wherever it comes from. When flattening brings two lists together, the outer one decides, and its wording is kept for a repeat. But a sauce under 2% that's named alone takes the list of a repeat that's merged into it, at any depth, and a flattened repeat's parts become that list.
+- Within one list, a sauce is either grouped or flattened, wherever it comes from. When flattening brings two lists together, the outer one decides, and its wording is kept for a repeat. But a sauce under 2% that's named alone takes the list of a repeat that's merged into it, at any depth, and a flattened repeat's parts become that list. That's refused if it would spread a describing word.
 - Regrouping a sauce under 2% that's named alone writes its list. When that or flattening writes out its parts, a sauce among them is named alone if it may be. Otherwise it has its list, in which any other that needs one is flattened.
 - Flattening and regrouping sort the list, update its percentages and fill in what it left out. They're refused while that list has a name that doesn't belong, or the statement has a punctuation mistake. They're also refused if they would drop a repeat that has such a name in its brackets, or a repeat in the same list that has any brackets, or an ingredient or allergen that the rest of the list doesn't name.
 - Repeats whose describing words differ aren't merged, even inside the brackets of a repeated sauce, or when they're typed twice in one list. A describing phrase such as "our own" counts as one word, and one that's part of a food's name in the file doesn't count. A flattened sauce's own describing words go with its name. What she hasn't named has none.

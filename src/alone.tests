@@ -72,35 +72,32 @@ const pesto = """
 
 const list_the_pesto = "List what's in “pesto” in brackets, or flatten it, since it holds milk."
 
-test "a small sauce needs its list if an allergen would be missing, however deep that is" {
+test "a small sauce needs its list if it holds an allergen, however deep that is" {
   recipes = "[A]\n99 g rice\n1 g @pesto\n{pesto}"
   expect to_fix(recipes, "rice, pesto") == [list_the_pesto]
   expect to_fix(recipes, "rice, pesto (basil, paste)") == [list_the_pesto.replace("pesto", "paste")]
   expect to_fix(recipes, "rice, pesto (basil, paste (butter (milk)))") == []
 }
 
-test "it doesn't if an ingredient elsewhere names that allergen" {
-  expect to_fix("[A]\n99 g butter\n1 g @pesto\n{pesto}", "butter (milk), pesto") == []
+test "it does even if an ingredient elsewhere names that allergen" {
+  expect to_fix("[A]\n99 g butter\n1 g @pesto\n{pesto}", "butter (milk), pesto") == [list_the_pesto]
 
   recipes = "[A]\n98 g rice\n1 g @pesto\n1 g @glaze\n{pesto}"
-  expect to_fix(recipes, "rice, pesto, glaze (butter (milk))") == []
-  expect to_fix(recipes, "rice, pesto, glaze").size == 2
-  expect to_fix(recipes, "rice, pesto, milk glaze") == [list_the_pesto]
+  expect to_fix(recipes, "rice, pesto, glaze (butter (milk))") == [list_the_pesto]
+  expect to_fix(recipes, "rice, pesto, {each("glaze", "milk glaze")}").size == 2
 }
 
-test "nor if its own name does, and that's emphasized" {
-  recipes = "[A]\n99 g rice\n1 g @pesto\n{pesto}"
-  expect to_fix(recipes, "rice, milk pesto") == []
-  expect export.plain_text(label_for(recipes, "rice, milk pesto")) == "rice, MILK pesto\n"
-  expect to_fix(recipes, "rice, milk-free pesto")
-    == [list_the_pesto.replace("pesto", "milk-free pesto")]
+test "and whatever it's called" {
+  name = each("milk pesto", "milk-free pesto")
+  expect to_fix("[A]\n99 g rice\n1 g @pesto\n{pesto}", "rice, {name}")
+    == [list_the_pesto.replace("pesto", name)]
 }
 
-test "an allergen in an ingredient's brackets isn't taken for the food of that name" {
+test "an allergen in an ingredient's brackets doesn't stand for the food of that name" {
   recipes =
     "[A]\n99 g ghee\n1 g @b\n[b]\n1 g milk\n[Allergens]\nmilk: ghee\nlactose: milk, not ghee"
   expect to_fix(recipes, "ghee (milk), b")
-    == ["List what's in “b” in brackets, or flatten it, since it holds lactose."]
+    == ["List what's in “b” in brackets, or flatten it, since it holds milk."]
 }
 
 fn hides_stock(sauce: Str) -> Text {
@@ -118,10 +115,12 @@ test "a reduced sauce doesn't hide one that comes to 2%" {
   expect to_fix(recipes.replace("2 g @stock", "1.999 g @stock"), "rice, jus") == []
 }
 
-test "nor do two small sauces between them, unless the label has its parts elsewhere" {
+test "nor do two small sauces between them, even if the label has its parts elsewhere" {
   recipes = "[A]\n98 g rice\n1 g @b\n1 g @c\n[b]\n1 g @stock\n[c]\n1 g @stock\n{stock}"
   expect to_fix(recipes, "rice, b, c") == [hides_stock("b"), hides_stock("c")]
-  expect to_fix(recipes, "rice, b, c ({each("stock (water, bones)", "water, bones")})") == []
+  parts = each("stock (water, bones)", "water, bones")
+  expect to_fix(recipes, "rice, b, c ({parts})") == [hides_stock("b")]
+  expect to_fix(recipes, "rice, b ({parts}), c ({parts})") == []
 }
 
 test "a small sauce's name doesn't declare its cream" {

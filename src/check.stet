@@ -85,7 +85,7 @@ pub spec fn is_in_text_order(mentions: [Mention]) -> Bool {
 pub fn check(book: Book, dish: FoodId, text: Str) -> Report {
   claim result.text == text and result.statement == statement.parse(text, book.joined_names(dish))
   claim is_in_text_order(result.mentions)
-  claim result.survey.is_sound(book, dish, result.statement)
+  claim result.survey.is_sound(book, dish)
   claim if result.findings.is_empty() {
     result.statement.slips.is_empty()
       and heading.fault_in(book, dish, text) is none
@@ -329,7 +329,7 @@ fn Report.check_item(edit self, book: Book, take row: Row, found: Match) {
   (item, food, depth) = (found.item, found.portion.food, @listings[row.listing].depth)
   findings_before = @findings.size
   if book.is_recipe(food) and item.sublist is none {
-    match @survey.fault_in(book, food, item.name) {
+    match @survey.fault_in(book, food) {
       some(fault) => @add(:no_sublist(food, fault), item.name_span)
       none => row.is_rightly_alone = true
     }
@@ -365,7 +365,7 @@ fn Report.check_percent(edit self, book: Book, found: Match, listing: Size) {
 }
 
 // An ingredient has to name each of its allergens, as "whole milk" and "butter (milk)" do. A sauce
-// leaves that to its sublist, or to the survey if it has none.
+// leaves that to its sublist.
 fn Report.check_allergens(edit self, book: Book, food: FoodId, item: Item) {
   held = book.allergens_in(food)
   var mentions = held.flat_map(allergen => mentions_in(book, item.name, allergen))

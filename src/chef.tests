@@ -101,7 +101,12 @@ fn Chef.write_entry(self, food: Int, share: Int, whole: Int, list_size: Int) -> 
 
   if food == kitchen.tahini { entry.notes = pick(tahini_notes) }
   if is_recipe(food) {
-    seems_allowed = if @makes_mistakes { @kitchen.is_small(food) } else { @kitchen.may_go_alone(food) }
+    seems_allowed = if @makes_mistakes {
+      @kitchen.is_small(food)
+    } else {
+      @kitchen.may_go_alone(food)
+    }
+
     is_alone = @saves_room and seems_allowed and Sim.below(2) == 1
     if not is_alone { entry.parts = @write_list(food, share) }
 

@@ -77,6 +77,14 @@ pub proof fn only_water_is_lost(pantry: Pantry, food: Int, ingredient: Int) {
   }
 }
 
+// Returns whether a food is a sauce, or has it at any depth.
+pub spec fn has_sauce(pantry: Pantry, food: Int, sauce: Int) -> Bool {
+  decreases food
+
+  if not 0 <= food < pantry.foods.size { return false }
+  any part in pantry.foods[food].parts { food == sauce or has_sauce(pantry, part.food, sauce) }
+}
+
 // Returns whether a food is a recipe, or has it at any depth, and an ingredient is one of that
 // recipe's own parts.
 pub spec fn brings(pantry: Pantry, food: Int, recipe: Int, ingredient: Int) -> Bool {
@@ -85,6 +93,7 @@ pub spec fn brings(pantry: Pantry, food: Int, recipe: Int, ingredient: Int) -> B
     0 <= ingredient < food
       and pantry.foods.get(ingredient) is some(found)
       and found.parts.is_empty()
+      and has_sauce(pantry, food, recipe)
   }
 
   if not 0 <= food < pantry.foods.size { return false }

@@ -169,6 +169,7 @@ pub fn Kitchen.may_go_alone(self, sauce: Int) -> Bool {
   within = sauces.filter(inner => {
     @pour(sauce, @dish_weight(), sauces.filter(other => other > inner)).has(inner)
   })
+
   @is_small(sauce)
     and not @holds(sauce, egg)
     and not @holds(sauce, tahini)

@@ -20,7 +20,7 @@ pub type Label {
   // The report is on the text that it has, and not on an earlier one.
   claim @report.statement == statement.parse(@report.text, @book.joined_names(@dish))
   claim check.is_in_text_order(@report.mentions)
-  claim @report.survey.is_sound(@book, @dish, @report.statement)
+  claim @report.survey.is_sound(@book, @dish)
   claim if @report.findings.is_empty() {
     @report.statement.slips.is_empty()
       and heading.fault_in(@book, @dish, @report.text) is none
@@ -78,6 +78,7 @@ pub proof fn names_just_the_jar(label: Label, ingredient: FoodId) {
     statement.main_list,
     foods.whole_dish(label.dish),
     ingredient,
+    survey.small,
   )
   rules.naming_is_enough(book, parsed, statement.main_list, label.dish, ingredient, survey.small)
 }
@@ -90,10 +91,31 @@ pub proof fn names_what_holds_an_allergen(label: Label, ingredient: FoodId, alle
   claim if label.book.allergens[allergen].is_in(label.book.pantry.foods[ingredient].names) {
     label.names(ingredient)
   }
+
+  (book, survey) = (label.book, label.report.survey)
+  if not book.allergens[allergen].is_in(book.pantry.foods[ingredient].names) { return }
+  grouping.only_water_is_lost(book.pantry, label.dish, ingredient)
+
+  // A sauce that has the ingredient holds its allergen, and so isn't named alone.
+  prove every sauce: FoodId {
+    if survey.allows(book, sauce) { grouping.content(book.pantry, sauce, ingredient) == 0 }
+  } by {
+    grouping.no_allergen_is_hidden(book.pantry, sauce, ingredient)
+  }
+
+  rules.names_just_the_contents(
+    book,
+    label.report.statement,
+    survey,
+    statement.main_list,
+    foods.whole_dish(label.dish),
+    ingredient,
+    Set(),
+  )
 }
 
 // A complete label names each of the dish's own ingredients, and each of those of any sauce that's
-// 2% of the jar or more, even if that sauce is inside one that's named alone.
+// 2% of the jar or more, even if that sauce is inside a smaller one.
 pub proof fn hides_no_large_sauce(label: Label, recipe: FoodId, ingredient: FoodId) {
   require label.is_complete, grouping.brings(label.book.pantry, label.dish, recipe, ingredient)
   claim label.names(ingredient) or shares.is_small(label.book.pantry, label.dish, recipe)

@@ -166,8 +166,7 @@ fn Writer.learn_wording(edit self, listing: Size) {
 // A sauce that's named alone has left nothing out, so what's written for its parts mustn't either.
 fn Writer.learn_lists_needed(edit self, sauce: FoodId) {
   @lists_needed = grouping.foods_within(@book.pantry, sauce).filter(food => {
-    @book.is_recipe(food)
-      and @report.survey.fault_in(@book, food, words.split(@book.name(food))) is not none
+    @book.is_recipe(food) and @report.survey.fault_in(@book, food) is not none
   })
 }
 

@@ -196,6 +196,16 @@ fn still_complete(recipes: Str, text: Str, action: Action, name: Str) -> Text {
   label.text()
 }
 
+// The same, for one that only completes afterward.
+fn made_complete(recipes: Str, text: Str, action: Action, name: Str) -> Text {
+  book = Frozen.of(Book.read(recipes))
+  var label = Label.new(book, book.dishes[0], text)
+  expect not label.mark_complete()
+  label.set_text(after(recipes, text, action, name))
+  expect label.mark_complete()
+  label.text()
+}
+
 test "grams per 100 g are kept when a share falls below 100" {
   text = "beans 50%, passata (tomatoes (200 g per 100 g), salt), water"
   expect still_complete(samples.bean_pot, text, :flatten, "passata")
@@ -289,8 +299,8 @@ test "a sauce among those parts is named alone if it may be, and otherwise has i
     """
   (text, parts) =
     ("rice, base (bones), milk sauce", "stock (bones), roux (butter (milk), brine), brine")
-  expect still_complete(recipes, text, :flatten, "milk sauce") == "rice, base (bones), {parts}"
-  expect still_complete(recipes, text, :regroup, "milk sauce") == "{text} ({parts})"
+  expect made_complete(recipes, text, :flatten, "milk sauce") == "rice, base (bones), {parts}"
+  expect made_complete(recipes, text, :regroup, "milk sauce") == "{text} ({parts})"
 }
 
 test "a repeat's list is kept, whichever has it and even if it's flattened" {
@@ -320,7 +330,16 @@ test "so is one that's inside the brackets of a repeat, with its allergen" {
     ("oil, butter (milk)", "c (oil, d (e))", "c (oil, d (e (butter (milk))))"),
     ("c (oil, butter (milk))", "oil, d", "oil, d (butter (milk))"),
   )
-  expect still_complete(recipes, "rice, b ({inner}), {outer}", :flatten, "b") == "rice, {merged}"
+  text = "rice, b ({inner}), {outer}"
+  expect made_complete(recipes, text, :flatten, "b") == "rice, {merged}"
+
+  // With no allergen, the sauces that are named alone were right to begin with.
+  expect still_complete(
+    recipes.replace("milk: butter", "milk"),
+    text.replace(" (milk)", ""),
+    :flatten,
+    "b",
+  ) == "rice, {merged.replace(" (milk)", "")}"
 }
 
 test "a list isn't kept if that would spread a describing word, and unknown words aren't lost" {

@@ -97,7 +97,7 @@ pub spec fn has_right_brackets(
   decreases (portion.food, 2)
 
   food = book.pantry.foods.get(portion.food) else return false
-  inner = item.sublist else return food.parts.is_empty() or survey.allows(portion.food)
+  inner = item.sublist else return food.parts.is_empty() or survey.allows(book, portion.food)
   if not food.parts.is_empty() { return is_right(book, parsed, survey, inner, portion) }
   parsed.lists.get(inner) is some(notes) and are_allergens_of(book, portion.food, notes)
 }
@@ -147,8 +147,8 @@ pub spec fn is_sauce(book: Book, food: Int) -> Bool {
   book.pantry.foods.get(food) is some(found) and not found.parts.is_empty()
 }
 
-// A list that's right names an ingredient if there's any of it in the recipe, and not otherwise. A
-// small sauce that's named alone stands for what's in it.
+// A list that's right names an ingredient if there's any of it in the recipe, and not otherwise.
+// One of `small` that's named alone stands for what's in it.
 pub proof fn names_just_the_contents(
   book: Book,
   parsed: Statement,
@@ -156,11 +156,18 @@ pub proof fn names_just_the_contents(
   list: Size,
   whole: Portion,
   ingredient: FoodId,
+  small: Set<FoodId>,
 ) {
   require is_right(book, parsed, survey, list, whole), whole.lots.value() > 0
+  require every sauce: FoodId {
+    if survey.allows(book, sauce) and grouping.content(book.pantry, sauce, ingredient) > 0 {
+      small.has(sauce)
+    }
+  }
+
   require ingredient < book.pantry.foods.size, not is_sauce(book, ingredient)
   decreases whole.food
-  claim names(book, parsed, list, whole.food, ingredient, survey.small)
+  claim names(book, parsed, list, whole.food, ingredient, small)
     == (grouping.content(book.pantry, whole.food, ingredient) > 0)
 
   expected = check.expect_list(book, parsed.lists[list], whole) else return
@@ -170,7 +177,7 @@ pub proof fn names_just_the_contents(
   prove every portion in portions {
     every item in items {
       if book.find(item.name) == portion.food {
-        item_names(book, parsed, item, whole.food, ingredient, survey.small)
+        item_names(book, parsed, item, whole.food, ingredient, small)
           == (grouping.content(book.pantry, portion.food, ingredient) > 0)
       }
     }
@@ -178,16 +185,16 @@ pub proof fn names_just_the_contents(
     if book.find(item.name) == portion.food
         and is_sauce(book, portion.food)
         and item.sublist is some(inner) {
-      names_just_the_contents(book, parsed, survey, inner, portion, ingredient)
+      names_just_the_contents(book, parsed, survey, inner, portion, ingredient, small)
     }
   }
 
-  prove names(book, parsed, list, whole.food, ingredient, survey.small) == any item in items {
-    item_names(book, parsed, item, whole.food, ingredient, survey.small)
+  prove names(book, parsed, list, whole.food, ingredient, small) == any item in items {
+    item_names(book, parsed, item, whole.food, ingredient, small)
   }
 
   // Each item stands for a portion, so the rest is about the portions' weights.
-  prove names(book, parsed, list, whole.food, ingredient, survey.small)
+  prove names(book, parsed, list, whole.food, ingredient, small)
     == any portion in portions { grouping.content(book.pantry, portion.food, ingredient) > 0 }
   prove every portion in portions { grouping.amount(book.pantry, portion, ingredient) >= 0 }
   prove every portion in portions {
@@ -228,7 +235,7 @@ pub proof fn naming_is_enough(
 }
 
 // If a list that's right has a recipe of 2% or more in it, each of that recipe's ingredients is
-// named in so many words, either there or elsewhere in the statement.
+// named there in so many words.
 pub proof fn names_large_recipes(
   book: Book,
   parsed: Statement,
@@ -239,12 +246,11 @@ pub proof fn names_large_recipes(
   large: FoodId,
   ingredient: FoodId,
 ) {
-  require is_right(book, parsed, survey, list, whole), survey.is_sound(book, dish, parsed)
+  require is_right(book, parsed, survey, list, whole), survey.is_sound(book, dish)
   require not shares.is_small(book.pantry, dish, large)
   require grouping.brings(book.pantry, whole.food, large, ingredient)
   decreases whole.food
   claim names(book, parsed, list, whole.food, ingredient, Set())
-    or names(book, parsed, statement.main_list, dish, ingredient, Set())
 
   expected = check.expect_list(book, parsed.lists[list], whole) else return
   prove every portion in expected.portions {
@@ -253,7 +259,6 @@ pub proof fn names_large_recipes(
           and (portion.food == ingredient
             or grouping.brings(book.pantry, portion.food, large, ingredient)) {
         item_names(book, parsed, item, whole.food, ingredient, Set())
-          or names(book, parsed, statement.main_list, dish, ingredient, Set())
       }
     }
   } by {
@@ -262,7 +267,7 @@ pub proof fn names_large_recipes(
       if item.sublist is some(inner) {
         names_large_recipes(book, parsed, survey, dish, inner, portion, large, ingredient)
       } else {
-        prove survey.allows(portion.food)
+        prove survey.allows(book, portion.food)
       }
     }
   }

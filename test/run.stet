@@ -1,7 +1,8 @@
 // Types into the built program, PROGRAM, on a terminal of its own, and checks what it draws and
 // exports. The file is far larger than a kitchen's: 1,000 sauces, each inside the last, a dish
 // with 1,000 ingredients, and 1,000 spare entries on the allergen list. That's done again with
-// each sauce cooked and strained, and then with the outermost one named alone.
+// each sauce cooked and strained, and then with the outermost one named alone, which it
+// may be only if there's no fish in it.
 import exec
 import io
 import net
@@ -19,7 +20,8 @@ fn wait_for(terminal: net.Conn, edit screen: tui.Pane, text: Str) {
 
 fn fillers() -> List<Text> { List.filled_by(1000, number => "filler {number}") }
 
-fn recipes(is_cooked: Bool) -> Text {
+// `trace_food` is the ingredient at the bottom of the sauces.
+fn recipes(is_cooked: Bool, trace_food: Str) -> Text {
   spares = List.filled_by(1000, number => "spare{number}").join(", ")
   var text = "[Allergens]\nfish: anchovies, {spares}\n[Jar]\n9 kg @brine\n"
   for number, name in fillers() { text.add("{2000 - number} g {name}\n") }
@@ -27,11 +29,11 @@ fn recipes(is_cooked: Bool) -> Text {
   for number in 0..999 {
     text.add("[Sauce {number}]\n{number % 7 + 1} g water\n{number + 9} g @sauce {number + 1}\n")
     if is_cooked {
-      text.add("1 mg anchovies (strained out)\nmakes {number + 9}.5 g\n")
+      text.add("1 mg {trace_food} (strained out)\nmakes {number + 9}.5 g\n")
     }
   }
 
-  text + "[Sauce 999]\n1 g anchovies\n"
+  text + "[Sauce 999]\n1 g {trace_food}\n"
 }
 
 fn main() {
@@ -40,9 +42,11 @@ fn main() {
   write_label(is_cooked: true)
   io.remove_tree("labels")
   write_label(is_cooked: true, is_alone: true)
+  io.remove_tree("labels")
+  write_label(is_cooked: true, is_alone: true, has_fish: false)
 }
 
-fn write_label(is_cooked: Bool, is_alone: Bool = false) {
+fn write_label(is_cooked: Bool, is_alone: Bool = false, has_fish: Bool = true) {
   program = settings.program("PROGRAM") else panic("PROGRAM isn't set")
   options = exec.Start {
     input: :terminal,
@@ -52,7 +56,7 @@ fn write_label(is_cooked: Bool, is_alone: Bool = false) {
     input_permit: exec.any_input(),
   }
 
-  io.save("recipes.txt", recipes(is_cooked))
+  io.save("recipes.txt", recipes(is_cooked, if has_fish { "anchovies" } else { "capers" }))
   :started(child) = exec.start("{program} recipes.txt", options) else panic("it didn't start")
   terminal = Exec.stream(child, :input) else panic("it has no terminal")
   var screen = tui.Pane.new(80, 24, 0)
@@ -68,7 +72,7 @@ fn write_label(is_cooked: Bool, is_alone: Bool = false) {
   terminal.add("\r\x1b[200~{brine}, {rest}, anchovies\x1b[201~\r".bytes)
   if is_alone {
     wait_for(terminal, edit screen, "These allergens are missing: fish.")
-    wait_for(terminal, edit screen, "✓ Brine under 2%")
+    wait_for(terminal, edit screen, if has_fish { "! Brine" } else { "✓ Brine under 2%" })
   } else {
     wait_for(terminal, edit screen, "Not complete: 1 thing to fix.")
     if is_cooked { wait_for(terminal, edit screen, "(partly strained") }
@@ -76,7 +80,8 @@ fn write_label(is_cooked: Bool, is_alone: Bool = false) {
 
   terminal.add(" (fish)\tfce".bytes)
   wait_for(terminal, edit screen, "Exported")
-  sauce = if is_alone { "Sauce 0, " } else { "" }
+  list = if has_fish { " (water, anchovies (FISH))" } else { "" }
+  sauce = if is_alone { "Sauce 0{list}, " } else { "" }
   if io.read_text("labels/jar.txt") != "water, {rest}, {sauce}anchovies (FISH)\n" {
     panic("the export isn't the flattened statement")
   }

@@ -216,3 +216,23 @@ test "something has to stay in the pot" {
 
 expect refusal("[A]\n1 g rice\n1 g (strained out)") == "3: a name is missing"
 expect refusal("[A]\n1 g rice\n1 g (strained out) bones") == "3: a name can't contain '('"
+
+const hot_smoked = "[Smoked chilli sauce]\n9 g chillies\n1 g mustard\n{samples.four_allergens}"
+  + "[Describing words]\nhot, hot smoked, organic"
+
+expect refusal("[Stew]\n800 g beans\n50 g hot smoked chilli sauce\n{hot_smoked}")
+  == "3: hot smoked chilli sauce looks like a recipe, so write @Smoked chilli sauce or rename one "
+    + "of them"
+
+expect refusal("[Rice]\n1 g organic rice\n{hot_smoked}") == "accepted"
+
+fn can_complete(recipes: Str, text: Str) -> Bool {
+  book = Frozen.of(Book.read(recipes))
+  var label = Label.new(book, book.dishes[0], text)
+  label.mark_complete()
+}
+
+expect can_complete(
+  "[Stew]\n800 g beans\n20 g smoked paprika\n5 g paprika\n{hot_smoked}",
+  "beans, hot smoked paprika, paprika",
+)

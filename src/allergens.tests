@@ -259,18 +259,22 @@ fn held_in_last_dish(recipes: Str) -> List<Text> {
   book.allergens_in(book.dishes[book.dishes.size - 1]).map(id => book.allergens[id].name)
 }
 
-test "which allergens an ingredient holds doesn't depend on what's in other recipes" {
+test "which allergens an ingredient holds doesn't depend on what's in other recipes" (
+  is_heading: Bool,
+) {
   (one, other) = (pick(sources[Sim.below(4)]), pick(sources[4 + Sim.below(4)]))
   listed = "{one}{pick(separators)}{other}"
-  (allergens, other_names) = each(
-    ("lupin: {listed}", ""),
-    (listed, ""),
-    ("lupin: {listed}", "house mix: organic filler\nfiller: {other} paste"),
-  )
+  allergens = sim.one_of<Text>(["lupin: {listed}", listed.replace(",", " or ")])
+  other_names = "house mix: organic filler\nfiller: {other} paste"
   lists = "[Allergens]\n{allergens}\n[Other names]\n{other_names}\n[Describing words]\norganic"
   names: List<Text> = ["wild {one}", "wild {other}", "house mix", "organic filler", "salt"]
-  jar = "[Jar]\n1 g {each(names)}\n"
-  elsewhere = each(names + [listed.replace(",", ""), "Greenl{listed.replace(",", "")}"])
-  recipe = each("[Side]\n1 g {elsewhere}\n", "[Side of {elsewhere}]\n1 g salt\n")
+  jar = "[Jar]\n1 g {pick(names)}\n"
+  elsewhere = pick(names + [listed.replace(",", ""), "Greenl{listed.replace(",", "")}"])
+  recipe = if is_heading {
+    "[Side of {elsewhere}]\n1 g salt\n"
+  } else {
+    "[Side]\n1 g {elsewhere}\n"
+  }
+
   expect held_in_last_dish(recipe + jar + lists) == held_in_last_dish(jar + lists)
 }

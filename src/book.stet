@@ -85,35 +85,55 @@ pub fn Book.joined_names(self, dish: FoodId) -> List<List<Word>> {
     .map(name => name.phrase)
 }
 
-// Finds the food that has this name, which may come after some describing words. It never guesses,
-// since "coconut milk" is close to "milk".
+// Finds the food that has this name, which may come after some describing words. If there are
+// several, it's the one with the longest name. It never guesses, since "coconut milk" is close to
+// "milk".
 pub fn Book.find(self, name: [Word]) -> FoodId? {
-  var start = 0
-  loop {
-    if @ids.get(words.key_of(name[start..])) is some(food) { return food }
-    start += try @description_size(name[start..])
-  }
+  if @ids.get(words.key_of(name)) is some(food) { return food }
+  @ids[words.key_of(name[try @food_start(name)..])]
 }
 
-// Returns the keys of the describing phrases that `find` passes over in a name.
+// Returns the keys of the describing phrases that `find` passes over in a name, in every way of
+// reading them.
 pub fn Book.description(self, name: Str) -> Set<Text> {
   typed = words.split(name)
-  var phrases = Set<Text>(), start = 0
-  while not @ids.has(words.key_of(typed[start..]))
-      and @description_size(typed[start..]) is some(size) {
-    _ = phrases.add(words.key_of(typed[start..start + size]))
-    start += size
+  food_start = @food_start(typed) else return Set()
+
+  // A phrase counts only if others lead on from it to the food.
+  var phrases = Set<Text>(), leading_on = Set.of([food_start])
+  for start in reverse @possible_starts(typed) {
+    for end in @phrase_ends(typed, start) {
+      if not leading_on.has(end) { continue }
+      _ = leading_on.add(start)
+      _ = phrases.add(words.key_of(typed[start..end]))
+    }
   }
 
   phrases
 }
 
-// Returns the number of words in the longest describing phrase that a name begins with.
-fn Book.description_size(self, name: [Word]) -> Size? {
-  @describing_words
-    .filter(phrase => words.begins_with(name, phrase))
-    .map(phrase => phrase.size)
-    .max()
+fn Book.food_start(self, name: [Word]) -> Size? {
+  @possible_starts(name).first_where(start => @ids.has(words.key_of(name[start..])))
+}
+
+// Returns the position of each word that has nothing but describing phrases before it, in order.
+// With "hot" and "hot smoked", that's all three in "hot smoked paprika".
+fn Book.possible_starts(self, name: [Word]) -> List<Size> {
+  var starts = List<Size>(), reached = Set<Size>()
+  for start in 0..name.size {
+    if start > 0 and not reached.has(start) { continue }
+    starts.push(start)
+    reached.extend(@phrase_ends(name, start))
+  }
+
+  starts
+}
+
+// Returns where each describing phrase that begins at `start` ends.
+fn Book.phrase_ends(self, name: [Word], start: Size) -> List<Size> {
+  @describing_words.filter_map(phrase => {
+    if words.begins_with(name[start..], phrase) { start + phrase.size } else { none }
+  })
 }
 
 // Returns whether the recipe file gives a capital to the start of this name, as in "British beef".
@@ -338,13 +358,10 @@ fn Book.described_names(self, names: [Text], synonyms: Synonyms) -> List<Text> {
 // Returns each way to cut a name into some describing words and the rest.
 fn Book.described_parts(self, name: Str) -> List<(Text, Text)> {
   typed = words.split(name)
-  var parts = List<(Text, Text)>(), start = 0
-  while @description_size(typed[start..]) is some(size) and start + size < typed.size {
-    start += size
-    parts.push((name[..typed[start].span.start], name[typed[start].span.start..]))
-  }
-
-  parts
+  @possible_starts(typed)[1..].map(start => {
+    at = typed[start].span.start
+    (copy name[..at], copy name[at..])
+  })
 }
 
 fn held_by(allergens: [Allergen], names: [Text]) -> Set<AllergenId> {

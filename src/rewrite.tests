@@ -353,3 +353,17 @@ test "a list isn't kept if that would spread a describing word, and unknown word
   ) fails :would_merge(_)
   expect after(recipes, text.replace("_", "love"), :flatten, "dressing") fails :would_lose("love")
 }
+
+test "repeats merge only if their describing words agree in every way of reading them" {
+  recipes = "[A]\n5 g smoked paprika\n4 g salt\n3 g @b\n[b]\n1 g smoked paprika\n1 g salt\n"
+    + "[Describing words]\nhot, hot smoked, smoked, fine"
+  text = "fine hot smoked paprika, hot smoked salt, b (hot fine smoked paprika, _ salt)"
+  expect after(recipes, text.replace("_", "hot smoked"), :flatten, "b")
+    == "fine hot smoked paprika, hot smoked salt"
+  expect after(
+    recipes,
+    text.replace("_", each("hot", "smoked hot")),
+    :flatten,
+    "b",
+  ) fails :would_merge(_)
+}

@@ -236,3 +236,9 @@ expect can_complete(
   "[Stew]\n800 g beans\n20 g smoked paprika\n5 g paprika\n{hot_smoked}",
   "beans, hot smoked paprika, paprika",
 )
+
+expect refusal(
+  "[Curry]\n800 g rice\n50 g spice mixes\n[Spice mix]\n50 g cumin\n5 g mustard\n{samples.four_allergens}"
+).starts_with("4: “spice mixes” on line 3 and “Spice mix” on line 4 differ only by a plural")
+
+expect can_complete("[Curry]\n800 g rice\n50 g spice mix", "rice, spice mixes")

@@ -242,3 +242,19 @@ expect refusal(
 ).starts_with("4: “spice mixes” on line 3 and “Spice mix” on line 4 differ only by a plural")
 
 expect can_complete("[Curry]\n800 g rice\n50 g spice mix", "rice, spice mixes")
+
+fn some_letters(count: Int) -> Text {
+  List.filled_by(count, _ => "{Char(u8(Int('a') + Sim.below(26)))}").join("")
+}
+
+type Length = Int where 0 <= it <= 6
+
+test "\"es\" after x, ch or sh makes a plural of a word of any length" (length: Length) {
+  // A word that ends in "e", such as "axe" or "quiche", has the same plural.
+  word = some_letters(length) + sim.one_of<Text>(["x", "ch", "sh"])
+  pattern = sim.one_of<Text>(["_", "spice _", "_ paste"])
+  (one, many) = (pattern.replace("_", word + each("", "e")), pattern.replace("_", "{word}es"))
+  (in_file, typed) = each((one, many), (many, one))
+  expect can_complete("[Jar]\n1 g {in_file}", typed)
+  expect refusal("[Jar]\n1 g {typed}\n[{in_file}]\n1 g salt").contains("differ only by a plural")
+}

@@ -53,7 +53,7 @@
 - In a recipe, "organic tahini" is a different ingredient from "tahini", with its own weight and exceptions, but its allergens are also looked for under tahini's other names. So are those of anything that has "organic tahini" as an other name.
 - A name after an allergen's colon is matched only by an ingredient that holds that allergen, so not by an exception, a recipe's name or an other name that no recipe uses. One that's an allergen itself is also matched by what holds that. If just one side of an "and", "or" or slash matches, the other is named as unmatched.
 - A recipe's name gives it no allergens. If the allergen list names a recipe, one of its ingredients has to hold that allergen, or the file is refused.
-- Names in the file that differ only in case, spacing or punctuation, or by "&" for "and", are one food. A plural that isn't recognized, such as "geese", is a different food, so its file isn't refused.
+- Names in the file that differ only in case, spacing or punctuation, or by "&" for "and", are one food. An "es" after "x", "ch" or "sh" makes a plural however short the word is. A plural that isn't recognized, such as "geese", is a different food, so its file isn't refused.
 - The file is also refused if a recipe is empty, is defined twice, contains itself or is used without `@`, even after describing words, or if a name has one of `,;:()[]{}%@#`. So is a line of allergens or other names that ends in a comma, a colon, a slash, "and" or "or", as if it ran on. A weight may have six decimal places.
 - Weights on screen are for one batch of the dish, rounded to a milligram. Order goes by the exact weights.
 - Any edit makes a complete label a draft again. So does loading recipes that it no longer agrees with, which gives a warning.

@@ -93,14 +93,17 @@ fn add_word(edit found: List<Word>, text: Str, span: Span) {
 }
 
 // Gives an English word and its plural one spelling, which needn't be the right one: "chilli" and
-// "chillies" both become "chilly". Short words keep their endings, so that "roe" isn't cut to "ro".
+// "chillies" both become "chilly". Short words keep most endings, so that "roe" isn't cut to "ro".
 fn singular(word: Str) -> Text {
-  stem = if word.size > 3 and not word.ends_with("ss") { word.trim_suffix("s") } else { word }
+  without_s = word.trim_suffix("s")
+  if ["xe", "che", "she"].any(ending => without_s.ends_with(ending)) {
+    return without_s.trim_suffix("e")
+  }
+
+  stem = if word.size > 3 and not word.ends_with("ss") { without_s } else { word }
   if stem.size <= 4 { return stem }
 
-  if ["oe", "che", "she", "sse", "xe"].any(ending => stem.ends_with(ending)) {
-    return stem.trim_suffix("e")
-  }
+  if ["oe", "sse"].any(ending => stem.ends_with(ending)) { return stem.trim_suffix("e") }
 
   for ending in ["ie", "i"] {
     if stem.strip_suffix(ending) is some(root) { return "{root}y" }

@@ -258,3 +258,36 @@ test "\"es\" after x, ch or sh makes a plural of a word of any length" (length: 
   expect can_complete("[Jar]\n1 g {in_file}", typed)
   expect refusal("[Jar]\n1 g {typed}\n[{in_file}]\n1 g salt").contains("differ only by a plural")
 }
+
+const hoi_sin = "[Hoi sin sauce]\n50 g soya beans\n20 g sugar\n{samples.four_allergens}"
+  + "[Describing words]\nour own"
+
+expect refusal("[Duck]\n50 g hoisin sauce\n{hoi_sin}")
+  == "3: “hoisin sauce” on line 2 and “Hoi sin sauce” on line 3 differ only in their spaces, "
+    + "plurals or accents, so rename one, or put both on one line of [Other names]"
+
+expect refusal("[Duck]\n50 g our own hoisin sauce\n{hoi_sin}")
+  == "2: our own hoisin sauce looks like a recipe, so write @Hoi sin sauce or rename one of them"
+
+test "corn flour and cornflour aren't ranked apart" {
+  pie = "[Pie]\n50 g apples\n30 g corn flour\n30 g cornflour"
+  expect refusal(pie).starts_with("4: “corn flour” on line 3 and “cornflour” on line 4 ")
+
+  joined = "{pie}\n[Other names]\ncornflour: corn flour"
+  expect can_complete(joined, "cornflour, apples") and not can_complete(joined, "apples, cornflour")
+
+  hyphenated = pie.replace("cornflour", "corn-flour")
+  expect can_complete(hyphenated, "corn flour, apples")
+  expect not can_complete(hyphenated, "cornflour, apples")
+}
+
+test "no regular plural gets a recipe past the need for @" {
+  (line, recipe) = each(
+    ("stir fries", "Stir fry"),
+    ("herb couscouses", "Herb couscous"),
+    ("lemon fizzes", "Lemon fizz"),
+    ("house XOs", "House XO"),
+  )
+  expect refusal("[A]\n1 g {line}\n[{recipe}]\n1 g mustard")
+    .starts_with("3: “{line}” on line 2 and “{recipe}” on line 3 ")
+}

@@ -20,6 +20,7 @@
 13. Flattening or regrouping never changes which sauces may be named alone.
 14. Which allergens an ingredient holds never depends on what's in other recipes.
 15. A complete label names every ingredient that holds an allergen, however small its sauce.
+16. A recipe's name without its "@" never loads as a plain ingredient because of describing words, spacing or a regular plural, unless it's that recipe's own ingredient.
 
 ## Other rules
 - A recipe's own water counts as what the recipe makes, less its other lines that aren't strained out. Several lines of water count as one. Everything else counts as it went in, and a sauce is weighed as it's made.
@@ -53,7 +54,8 @@
 - In a recipe, "organic tahini" is a different ingredient from "tahini", with its own weight and exceptions, but its allergens are also looked for under tahini's other names. So are those of anything that has "organic tahini" as an other name.
 - A name after an allergen's colon is matched only by an ingredient that holds that allergen, so not by an exception, a recipe's name or an other name that no recipe uses. One that's an allergen itself is also matched by what holds that. If just one side of an "and", "or" or slash matches, the other is named as unmatched.
 - A recipe's name gives it no allergens. If the allergen list names a recipe, one of its ingredients has to hold that allergen, or the file is refused.
-- Names in the file that differ only in case, spacing or punctuation, or by "&" for "and", are one food. An "es" after "x", "ch" or "sh" makes a plural however short the word is. A plural that isn't recognized, such as "geese", is a different food, so its file isn't refused.
+- Names in the file that differ only in case, in the spaces or punctuation between their words, or by "&" for "and", are one food. A hyphen or other punctuation counts as a space, so "corn-flour" beside "cornflour" is refused. An "es" after "x", "ch" or "sh" makes a plural however short the word is. The file is refused for any regular plural, though a statement can't use a few of them, such as "fries" for "fry" or "fizzes" for "fizz". An irregular one, such as "geese", is a different food, so its file isn't refused.
+- In looking for a recipe that's used without `@`, the spacing of describing words doesn't matter either. So with the describing word "sweet" and a recipe called Corn, "sweetcorn" is refused as "sweet corn" is. A recipe's own ingredient is let off under all of its names, and in other recipes too.
 - The file is also refused if a recipe is empty, is defined twice, contains itself or is used without `@`, even after describing words, or if a name has one of `,;:()[]{}%@#`. So is a line of allergens or other names that ends in a comma, a colon, a slash, "and" or "or", as if it ran on. A weight may have six decimal places.
 - Weights on screen are for one batch of the dish, rounded to a milligram. Order goes by the exact weights.
 - Any edit makes a complete label a draft again. So does loading recipes that it no longer agrees with, which gives a warning.

@@ -48,10 +48,8 @@ test "an ingredient holds an allergen just when one of its names has a listed on
 ) {
   at = Sim.below(sources.size)
   (term, used) = (pick(sources[at]), if is_present { at } else { (at + 1) % sources.size })
-  name = "{pick(words_before)}{pick(sources[used])}{pick(words_after)}"
-
-  // The file would be refused, for having that name on two lines.
-  if listed is :by_other_name and words.key(name) == words.key(term) { return }
+  (before, after) = (pick(words_before), pick(words_after))
+  name = "{before}{pick(sources[used])}{after}"
 
   // An exception for some other ingredient makes no difference.
   lists = match listed {
@@ -64,6 +62,12 @@ test "an ingredient holds an allergen just when one of its names has a listed on
     ("filler: {name}", "filler")
   } else {
     ("{name}: filler", name[..])
+  }
+
+  // One name, however it's spelled, can't be on two lines of other names.
+  if listed is :by_other_name and is_present and before + after == "" {
+    expect can_go_unnamed(lists + other_names, ingredient, "filler") fails _
+    return
   }
 
   expect can_go_unnamed(lists + other_names, ingredient, "filler") == not is_present

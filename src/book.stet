@@ -5,6 +5,7 @@ import ./allergens { Allergen, AllergenId, Holders }
 import ./cooking
 import ./foods { FoodId, Line, Pantry }
 import ./grouping
+import ./lookalikes { Lookalikes }
 import ./recipe_file { Mistake, NameList, Recipe }
 import ./spellings
 import ./words { Word }
@@ -37,13 +38,23 @@ type JoinedName { phrase: List<Word>, food: FoodId? }
 type Synonyms { lines: Map<Text, List<Text>> }
 
 // What's known while a Book is read. The keys are those of names.
-type Index { synonyms: Synonyms, recipes: Map<Text, Recipe> = Map(), unfinished: Set<Text> = Set() }
+type Index {
+  synonyms: Synonyms,
+  plain_describing_words: List<Text>,
+  recipes: Map<Text, Recipe> = Map(),
+  recipe_names: Lookalikes = Lookalikes.new(),
+  unfinished: Set<Text> = Set(),
+}
 
 pub fn Book.read(text: Str) -> Book {
   file = recipe_file.parse(text)
   spellings.refuse_clashes(file)
 
-  var index = Index { synonyms: index_synonyms(file.other_names) }
+  var index = Index {
+    synonyms: index_synonyms(file.other_names),
+    plain_describing_words: file.describing_words.map(phrase => words.plain(phrase)),
+  }
+
   for recipe in file.recipes { index.add_recipe(recipe) }
 
   var book = Book {
@@ -240,7 +251,10 @@ fn Index.add_recipe(edit self, recipe: Recipe) {
     fail Mistake { line_number, message: "there's already a recipe for {recipe.name}" }
   }
 
-  for name in @synonyms.all_names(recipe.name) { @recipes[words.key(name)] = recipe }
+  for name in @synonyms.all_names(recipe.name) {
+    @recipes[words.key(name)] = recipe
+    @recipe_names.add(name)
+  }
 }
 
 // Adds a recipe after everything that's in it, unless it's there already.
@@ -315,7 +329,7 @@ fn Book.add_entry(edit self, entry: recipe_file.Entry, edit index: Index) -> Foo
     fail Mistake { line_number, message: "there's no recipe for {entry.name}" }
   }
 
-  @refuse_described_recipe(entry, index)
+  index.refuse_described_recipe(entry)
   if @ids.get(key) is some(known) { return known }
 
   names = index.synonyms.all_names(entry.name)
@@ -327,11 +341,12 @@ fn Book.add_entry(edit self, entry: recipe_file.Entry, edit index: Index) -> Foo
 
 // Fails for "our own mayonnaise" if that's a recipe, unless it's the recipe's own ingredient, as
 // "organic rice" may be in [Rice].
-fn Book.refuse_described_recipe(self, entry: recipe_file.Entry, index: Index) {
-  keys = index.synonyms.all_names(entry.name).map(name => words.key(name))
-  for (_, rest) in @described_parts(entry.name) {
-    if index.recipes.get(words.key(rest)) is some(recipe)
-        and not recipe.entries.any(own => keys.has(words.key(own.name))) {
+fn Index.refuse_described_recipe(self, entry: recipe_file.Entry) {
+  endings = lookalikes.endings_after(entry.name, @plain_describing_words)
+  for name in endings.keys().flat_map(ending => @recipe_names.of(ending)) {
+    recipe = @recipes[words.key(name)]
+    keys = @synonyms.all_names(entry.name).map(other => words.key(other))
+    if not recipe.entries.any(own => keys.has(words.key(own.name))) {
       message = "{entry.name} looks like a recipe, so write @{recipe.name} or rename one of them"
       fail Mistake { line_number: entry.line_number, message }
     }
@@ -343,7 +358,10 @@ fn Book.refuse_described_recipe(self, entry: recipe_file.Entry, index: Index) {
 fn Book.described_names(self, names: [Text], synonyms: Synonyms) -> List<Text> {
   var found = Set<Text>(), seen = Set<Text>(), waiting = copy names
   while waiting.pop() is some(name) {
-    for (description, rest) in @described_parts(name) {
+    typed = words.split(name)
+    for start in @possible_starts(typed)[1..] {
+      at = typed[start].span.start
+      (description, rest) = (name[..at], name[at..])
       others = synonyms.all_names(rest).map(other => "{description}{other}")
       found.extend(others)
 
@@ -353,15 +371,6 @@ fn Book.described_names(self, names: [Text], synonyms: Synonyms) -> List<Text> {
   }
 
   found.keys()
-}
-
-// Returns each way to cut a name into some describing words and the rest.
-fn Book.described_parts(self, name: Str) -> List<(Text, Text)> {
-  typed = words.split(name)
-  @possible_starts(typed)[1..].map(start => {
-    at = typed[start].span.start
-    (copy name[..at], copy name[at..])
-  })
 }
 
 fn held_by(allergens: [Allergen], names: [Text]) -> Set<AllergenId> {

@@ -94,7 +94,7 @@ fn add_word(edit found: List<Word>, text: Str, span: Span) {
 
 // Gives an English word and its plural one spelling, which needn't be the right one: "chilli" and
 // "chillies" both become "chilly". Short words keep most endings, so that "roe" isn't cut to "ro".
-fn singular(word: Str) -> Text {
+pub fn singular(word: Str) -> Text {
   without_s = word.trim_suffix("s")
   if ["xe", "che", "she"].any(ending => without_s.ends_with(ending)) {
     return without_s.trim_suffix("e")

@@ -1,0 +1,92 @@
+// Finds names that differ only in their spaces, plurals or accents, as "hoisin sauces" and "Hoi sin
+// sauce" do. That's looser than having one key, so it only refuses a file, and never finds a food.
+import ./words
+
+pub type Lookalikes { by_outline: Map<Text, List<Text>> = Map() }
+
+pub fn Lookalikes.new() -> Lookalikes { Lookalikes {} }
+
+pub fn Lookalikes.add(edit self, name: Str) {
+  @by_outline.get_or_insert(outline(name), []).push(name)
+}
+
+// Returns the names that look like this one, in the order that they were added.
+pub fn Lookalikes.of(self, name: Str) -> List<Text> {
+  candidates = @by_outline.get(outline(name)) else return []
+  candidates.filter(other => {
+    words.key(other) == words.key(name)
+      or rests_after(words.plain(name), words.plain(other)).has("")
+  })
+}
+
+// Returns each ending of a name that comes after what looks like one or more of these phrases,
+// which have to be plain.
+pub fn endings_after(name: Str, phrases: [Text]) -> Set<Text> {
+  var endings = Set<Text>(), waiting: List<Text> = [words.plain(name)]
+  while waiting.pop() is some(ending) {
+    for phrase in phrases {
+      if phrase.get(0) != ending.get(0) { continue }
+      for rest in rests_after(ending, phrase) {
+        if endings.add(rest) { waiting.push(rest) }
+      }
+    }
+  }
+
+  endings
+}
+
+// What a space or a plural may add or change.
+const variable_letters = ascii_set(" efisvy")
+
+// Names that look alike have the same outline, so few others need comparing.
+fn outline(name: Str) -> Text { words.plain(name).split_in(variable_letters).join("") }
+
+// Returns what may be left of a plain name, once a plain phrase is taken off its front. Each step
+// matches the rest of a word on one side with the start of the other side's.
+fn rests_after(name: Str, phrase: Str) -> List<Text> {
+  var rests = List<Text>(), seen = Set<(Size, Size)>(), waiting: List<(Size, Size)> = [(0, 0)]
+  while waiting.pop() is some((name_done, phrase_done)) {
+    (in_name, in_phrase) = (name.skip(name_done, " "), phrase.skip(phrase_done, " "))
+    if not seen.add((in_name, in_phrase)) { continue }
+
+    (word, other) = (name[in_name..].cut(' ').0, phrase[in_phrase..].cut(' ').0)
+    (word_end, other_end) = (in_name + word.size, in_phrase + other.size)
+    if other.is_empty() {
+      rests.push(name[in_name..])
+    } else if word == other {
+      // Neither lends its "s" to the next word, so "citrus oil" isn't "citrus soil".
+      waiting.push((word_end, other_end))
+    } else {
+      for size in openings(word, other) { waiting.push((in_name + size, other_end)) }
+      for size in openings(other, word) { waiting.push((word_end, in_phrase + size)) }
+    }
+  }
+
+  rests
+}
+
+// Returns the size of each start of `letters` that's the word, in the singular or the plural.
+fn openings(letters: Str, word: Str) -> List<Size> {
+  var sizes = List<Size>()
+  if letters.get(0) != word.get(0) { return sizes }
+  for size in 1..=letters.size {
+    start = letters.slice(0, size) else continue
+    if words.singular(start) == words.singular(word)
+        or is_plural_of(start, word)
+        or is_plural_of(word, start) {
+      sizes.push(size)
+    }
+  }
+
+  sizes
+}
+
+// This covers the regular plurals that keys keep apart, such as "fries" and "fizzes".
+fn is_plural_of(plural: Str, word: Str) -> Bool {
+  if word.strip_suffix("y") is some(root) and plural == "{root}ies" { return true }
+  match plural.strip_prefix(word) {
+    some("s") => not word.ends_with("s")
+    some("es") => word.bytes is [.., 's' | 'z' | 'o' | 'i']
+    else => false
+  }
+}

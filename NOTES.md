@@ -45,6 +45,7 @@
 - A list's opening capital stays at its start. The item that had it keeps it too if the recipe file spells it that way, or if its first word has other capitals.
 - A regrouped sauce is written with the name in its recipe's heading.
 - A percentage is of what its list's recipe makes, to as many places as were typed, with halves rounded up. It needs a digit before its point, so ".5%" has to be "0.5%". Places that are added to a whole number come after a point, and not a comma.
+- A mathematical sign is any character that Unicode calls one, so the minus sign "−" is, though "-" and "–" aren't. The marks beside a share reach as far as the nearest word, separator or other bracket, and include a sign that ends a food's name. While a share has a sign, its row is marked and no figure is suggested for it.
 - "(148 g per 100 g)" may be in any kind of brackets and any case, and may be broken across lines. It can't come before its name, or stand without brackets. A share of 100 or more has to be written that way, unless it's exactly 100 and its list should have nothing else. When flattening or regrouping changes "%" to that form, it uses round brackets and keeps her places and decimal mark.
 - An allergen is declared only by its whole name, so not by "buttermilk", and not where a name denies it, as "milk-free", "milk and nut free", "non-milk", "no added milk" and "free from milk" do. An ingredient's brackets may hold only its own allergens, each perhaps after "contains" or "from". Giving one twice there isn't a mistake.
 - A listed name of six letters or more is also found where an ingredient spells it with more spaces, as "soybeans" is in "soy beans".

@@ -45,6 +45,7 @@ pub fn for_refusal(name: Str, refusal: Refusal) -> Text {
     :already_flattened => "{name} is already flattened."
     :not_flattened => "{name} isn't flattened."
     :bad_punctuation => "Fix the brackets and commas first."
+    :signed_share => "Remove the sign beside the share first."
     :would_lose(typed) => "That would lose “{typed}”. Fix the mistakes in this list first."
     :would_merge(clash) =>
       "That would merge “{clash.kept}” with “{clash.merged}”. Name both with the same describing "

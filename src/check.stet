@@ -336,8 +336,11 @@ fn Report.check_item(edit self, book: Book, take row: Row, found: Match) {
   }
 
   @check_allergens(book, food, item)
-  @check_percent(book, found, row.listing)
-  if @findings.size > findings_before and row.mark is :correct { row.mark = :faulty }
+
+  // No figure is right beside a sign, so none is suggested until that's gone.
+  has_sign = item.percent is some(percent) and not percent.signs.is_empty()
+  if not has_sign { @check_percent(book, found, row.listing) }
+  if (has_sign or @findings.size > findings_before) and row.mark is :correct { row.mark = :faulty }
   @rows.push(row)
 
   if book.is_recipe(food) and item.sublist is some(list) {

@@ -17,6 +17,7 @@ pub type Refusal =
   | already_flattened
   | not_flattened
   | bad_punctuation
+  | signed_share
   // Rewriting the list would drop these words.
   | would_lose(Text)
   | would_merge(Clash)
@@ -134,7 +135,9 @@ type Writer {
 }
 
 fn Writer.new(book: Book, report: Report, listing: Size) -> Writer {
-  if not report.statement.slips.is_empty() { fail Refusal.bad_punctuation }
+  slips = report.statement.slips
+  if slips.any(((slip, _)) => slip is not :signed_share) { fail Refusal.bad_punctuation }
+  if not slips.is_empty() { fail Refusal.signed_share }
 
   items = report.statement.lists[report.listings[listing].list]
   var gaps = List<Str>()

@@ -21,6 +21,7 @@ pub table Slip   | message: Str {
   second_sublist | "An item can have only one list in brackets."
   second_percent | "An item can have only one percentage."
   early_grams    | "This has to come after a name."
+  signed_share   | "Remove this sign, since a share has to be exact."
 }
 
 // The main list is the first.
@@ -65,6 +66,7 @@ fn Parser.add(edit self, token: Token) {
     :percent(percent) => {
       at = @extend_item(span)
       if @lists[@list][at].percent is not none { return @slips.push((:second_percent, span)) }
+      for sign in percent.signs { @slips.push((:signed_share, sign)) }
       if percent.form is :grams and @lists[@list][at].name.is_empty() {
         @slips.push((:early_grams, span))
       }

@@ -4,7 +4,13 @@ import ./weights { Form }
 import ./words { Span, Word }
 
 // A share, such as "12%", "(12.5 %)" or "(148 g per 100 g)".
-pub data Percent { span: Span, number: Span, form: Form }
+pub data Percent {
+  span: Span,
+  number: Span,
+  form: Form,
+  // The mathematical signs among the marks on either side of it, as in "<2%".
+  signs: List<Span> = [],
+}
 
 pub type Kind =
   | name(List<Word>)
@@ -27,7 +33,7 @@ const marks = ascii_set(`,;()[]{}`)
 pub fn split(text: Str, joined_names: [List<Word>]) -> List<Token> {
   var tokens = List<Token>(), start = heading_end(text), at = start
   while at < text.size {
-    token = mark_at(text, at) else {
+    token = mark_at(text, start, at) else {
       at += 1
       continue
     }
@@ -54,9 +60,12 @@ table closing_bracket(opening: u8) -> u8? {
   else => none
 }
 
-fn mark_at(text: Str, at: Size) -> Token? {
+// `last_end` is where the mark or heading before this one ends.
+fn mark_at(text: Str, last_end: Size, at: Size) -> Token? {
   if percent_at(text, at) is some(percent) {
-    return Token { kind: :percent(percent), span: percent.span }
+    (_, before) = unicode.split_suffix_where(text[last_end..at], is_loose_mark)
+    signs = signs_in(text, at - before.size, skip_loose_marks(text, percent.span.end))
+    return Token { kind: :percent(Percent { ..percent, signs }), span: percent.span }
   }
 
   kind: Kind = match text[at] {
@@ -70,11 +79,39 @@ fn mark_at(text: Str, at: Size) -> Token? {
 
 fn percent_at(text: Str, at: Size) -> Percent? {
   closing = closing_bracket(text[at]) else return bare_percent_at(text, at)
+  bracketed_percent_at(text, at, closing) else signed_percent_at(text, at, closing)
+}
+
+fn bracketed_percent_at(text: Str, at: Size, closing: u8) -> Percent? {
   inner = try (bare_percent_at(text, text.skip(at + 1, " "))
     else grams_at(text, text.skip(at + 1, blanks)))
   end = text.skip(inner.span.end, " ")
   if text.get(end) != closing { return none }
   Percent { ..inner, span: Span { start: at, end: end + 1 } }
+}
+
+// Reads "(<1%)" as a share, so that its sign is the mistake and its brackets aren't a list.
+fn signed_percent_at(text: Str, at: Size, closing: u8) -> Percent? {
+  start = text[..skip_loose_marks(text, at + 1)].trim_suffix(".").size
+  inner = try (bare_percent_at(text, start) else grams_at(text, start))
+  end = skip_loose_marks(text, inner.span.end)
+  if text.get(end) != closing or signs_in(text, at, end).is_empty() { return none }
+  Percent { ..inner, span: Span { start: at, end: end + 1 } }
+}
+
+// It isn't part of a word, a separator or a bracket.
+fn is_loose_mark(char: Char) -> Bool {
+  "{char}".find_in(marks) is none and words.split("{char}").is_empty()
+}
+
+fn skip_loose_marks(text: Str, start: Size) -> Size {
+  start + unicode.split_prefix_where(text[start..], is_loose_mark).0.size
+}
+
+fn signs_in(text: Str, start: Size, end: Size) -> List<Span> {
+  unicode.char_indices(text[start..end])
+    .filter(((_, char)) => char != '=' and unicode.category(char) is :math_symbol)
+    .map(((at, char)) => Span { start: start + at, end: start + at + char.utf8_size() })
 }
 
 fn bare_percent_at(text: Str, start: Size) -> Percent? {

@@ -44,6 +44,8 @@ type Index {
   recipes: Map<Text, Recipe> = Map(),
   recipe_names: Lookalikes = Lookalikes.new(),
   unfinished: Set<Text> = Set(),
+  // The names, as written, that have already been compared with the recipes.
+  checked: Set<Text> = Set(),
 }
 
 pub fn Book.read(text: Str) -> Book {
@@ -100,19 +102,23 @@ pub fn Book.joined_names(self, dish: FoodId) -> List<List<Word>> {
 // several, it's the one with the longest name. It never guesses, since "coconut milk" is close to
 // "milk".
 pub fn Book.find(self, name: [Word]) -> FoodId? {
-  if @ids.get(words.key_of(name)) is some(food) { return food }
-  @ids[words.key_of(name[try @food_start(name)..])]
+  for start in @possible_starts(name) {
+    if @ids.get(words.key_of(name[start..])) is some(food) { return food }
+  }
+
+  none
 }
 
 // Returns the keys of the describing phrases that `find` passes over in a name, in every way of
 // reading them.
 pub fn Book.description(self, name: Str) -> Set<Text> {
   typed = words.split(name)
-  food_start = @food_start(typed) else return Set()
+  starts = @possible_starts(typed)
+  food_start = starts.first_where(start => @ids.has(words.key_of(typed[start..]))) else return Set()
 
   // A phrase counts only if others lead on from it to the food.
   var phrases = Set<Text>(), leading_on = Set.of([food_start])
-  for start in reverse @possible_starts(typed) {
+  for start in reverse starts {
     for end in @phrase_ends(typed, start) {
       if not leading_on.has(end) { continue }
       _ = leading_on.add(start)
@@ -121,10 +127,6 @@ pub fn Book.description(self, name: Str) -> Set<Text> {
   }
 
   phrases
-}
-
-fn Book.food_start(self, name: [Word]) -> Size? {
-  @possible_starts(name).first_where(start => @ids.has(words.key_of(name[start..])))
 }
 
 // Returns the position of each word that has nothing but describing phrases before it, in order.
@@ -329,7 +331,7 @@ fn Book.add_entry(edit self, entry: recipe_file.Entry, edit index: Index) -> Foo
     fail Mistake { line_number, message: "there's no recipe for {entry.name}" }
   }
 
-  index.refuse_described_recipe(entry)
+  if index.checked.add(entry.name) { index.refuse_described_recipe(entry) }
   if @ids.get(key) is some(known) { return known }
 
   names = index.synonyms.all_names(entry.name)

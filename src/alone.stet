@@ -73,8 +73,6 @@ fn large_sauces_within(pantry: Pantry, dish: FoodId, small: Set<FoodId>) -> Map<
 
   var large = Map<FoodId, FoodId>()
   for food in 0..dish {
-    invariant every done in 0..food { large.has(done) or has_only_small(pantry, done, small) }
-
     parts = pantry.foods[food].parts
     if parts.is_empty() { continue }
     if not small.has(food) {

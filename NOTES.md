@@ -1,26 +1,16 @@
 # Notes
 
-## Open questions
-- **Should "nuts" be found in "coconut milk"?** It is, since part of a word is enough, and missing the nuts in "walnut oil" would break rule 1. So if "nuts" is on the list, coconut milk needs "(nuts)" unless that line has "not coconut milk". The ticket's case 3 completes "coconut milk dressing (coconut milk, cream (milk))" with neither, so it passes only with that exception added.
-- **Should "milk" be emphasized in "coconut milk dressing"?** It is if the dressing holds milk, as any allergen's name is in the name of a sauce that holds it. The sauce's list then shows where the milk really is.
-
 ## Rules that must always hold
-1. A label is never complete while an allergen on my list is missing from it, however deep in a sauce it's hidden.
-2. Flattening or regrouping a sauce never changes how much there is of any ingredient, however far each sauce was reduced.
+1. A complete label names everything in the jar and all that was strained out of it, once in each list, and nothing else. Only a sauce under 2% of the jar may stand for its parts, and never for a sauce of 2% or more, or for an ingredient that holds an allergen. Every allergen that my list finds in an ingredient is named, however deep or small its sauce, and however it's cooked or strained.
+2. Which allergens an ingredient holds never depends on what's in other recipes.
 3. Order goes by combined weight, heaviest first, and two things that weigh the same can go either way round.
-4. A label that passes names everything in the jar and all that was strained out of it, once in each list, and nothing else. Only a sauce that's under 2% of the jar may stand for its parts by its name alone.
-5. What I export is the text that was checked, with its allergens emphasized.
-6. My wording is never lost, whether I flatten a sauce or leave the program.
-7. Two spellings in my recipe file that differ by a plural or an accent are never one food unless I've said so.
-8. A complete label has no heading but those allowed, and never shows something that's in the jar as 0% or as 0 g per 100 g.
-9. Merging repeats never adds or drops a describing word.
-10. Cooking and straining never take an allergen off a label, nor any ingredient but water that has boiled away.
-11. No ingredient but water counts for less than went in, and a recipe's water is never more than went in.
-12. A sauce that's 2% of the jar or more never passes without its parts.
-13. Flattening or regrouping never changes which sauces may be named alone.
-14. Which allergens an ingredient holds never depends on what's in other recipes.
-15. A complete label names every ingredient that holds an allergen, however small its sauce.
-16. A recipe's name without its "@" never loads as a plain ingredient because of describing words, spacing or a regular plural, unless it's that recipe's own ingredient.
+4. No ingredient but water counts for less than went in, and a recipe's water is never more than went in.
+5. Flattening or regrouping never changes how much there is of any ingredient, however far each sauce was reduced, nor which sauces may be named alone.
+6. My words are never lost, whether I flatten a sauce or leave the program, and merging repeats never adds or drops a describing word. An abbreviation's full stop isn't one of my words.
+7. A complete label has no heading but those allowed, and never shows something that's in the jar as 0% or as 0 g per 100 g.
+8. What I export is the text that was checked, with its allergens emphasized.
+9. Two spellings in my recipe file that differ by a plural or an accent are never one food unless I've said so.
+10. A recipe's name without its "@" never loads as a plain ingredient because of describing words, spacing or a regular plural, unless it's that recipe's own ingredient.
 
 ## Other rules
 - A recipe's own water counts as what the recipe makes, less its other lines that aren't strained out. Several lines of water count as one. Everything else counts as it went in, and a sauce is weighed as it's made.
@@ -36,7 +26,7 @@
 - A name is never guessed at. One that isn't in the recipe file is marked as unknown, and so is any sentence after the list.
 - A heading is any text up to a colon before the first comma or bracket. A colon with no words before it isn't allowed. A heading declares no allergen, and isn't emphasized. It denies one as an ingredient's name does, or in one word, as "eggless", "eggfree" and "nondairy" do. Only an allergen's own and other names are looked for, so "Vegan pilaf:" passes if the dish is called that. Describing words may come before the dish's name. A bad heading doesn't stop flattening or regrouping.
 - "and" separates two items unless it's in the name of something in that dish, of an allergen or of a describing word.
-- A line break in a statement is a space, and doesn't separate items.
+- A line break in a statement doesn't separate items. It's a space, except inside a share that has "%".
 - A sauce that a list doesn't name counts as flattened if the list names all of its parts, or one that the list's own recipe lacks, as it does water that has boiled away. Otherwise it's one omission.
 - Within one list, a sauce is either grouped or flattened, wherever it comes from. When flattening brings two lists together, the outer one decides, and its wording is kept for a repeat. But a sauce under 2% that's named alone takes the list of a repeat that's merged into it, at any depth, and a flattened repeat's parts become that list. That's refused if it would spread a describing word.
 - Regrouping a sauce under 2% that's named alone writes its list. When that or flattening writes out its parts, a sauce among them is named alone if it may be. Otherwise it has its list, in which any other that needs one is flattened.
@@ -60,7 +50,7 @@
 - The file is also refused if a recipe is empty, is defined twice, contains itself or is used without `@`, even after describing words, or if a name has one of `,;:()[]{}%@#`. So is a line of allergens or other names that ends in a comma, a colon, a slash, "and" or "or", as if it ran on. A weight may have six decimal places.
 - Weights on screen are for one batch of the dish, rounded to a milligram. Order goes by the exact weights.
 - Any edit makes a complete label a draft again. So does loading recipes that it no longer agrees with, which gives a warning.
-- Nothing is exported while the recipe file differs from the one that was loaded, or can't be read. Recipes that came through a pipe aren't read again.
-- Earlier exports stay on disk until the next export replaces them. Every load warns of each one that no longer matches its recipes and statement, or can't be read. Those of a dish that's been renamed or removed aren't looked at.
+- Nothing is exported while the recipe file differs from the one that was loaded, or can't be read. Recipes that came through a pipe aren't compared.
+- Earlier exports stay on disk until the next export replaces them. Every load looks for those that no longer match their recipes and statement, or can't be read. Those of a dish that's been renamed or removed aren't looked at.
 - If capitals wouldn't stand out in the exported text, allergens are also put between asterisks. That's so if nothing else has a small letter, or at least half of the other words in its names are in capitals.
 - Drafts are saved every second and on exit, under the dish's name, so a renamed dish starts a new one. A draft that someone else has changed meanwhile isn't overwritten. Whatever can't be saved is printed on exit, with exit code 1.

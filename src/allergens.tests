@@ -3,7 +3,7 @@ import sim
 import unicode
 import ./book { Book }
 import ./export
-import ./label { Label }
+import ./helpers { can_complete, label_for }
 
 // Each has its singular and plural spellings. None is part of another, or of the words below.
 const sources: List<List<Text>> = [
@@ -34,10 +34,9 @@ type Listed = as_allergen | as_source | by_other_name
 
 // Returns whether a label can leave out the allergen, for an ingredient that's inside a sauce.
 fn can_go_unnamed(lists: Str, ingredient: Str, typed: Str) -> Bool {
-  book = Frozen.of(Book.read("{lists}\n[Jar]\n1 g @sauce\n[Sauce]\n1 g {ingredient}"))
-  var label = Label.new(book, book.dishes[0], typed)
+  var label = label_for("{lists}\n[Jar]\n1 g @sauce\n[Sauce]\n1 g {ingredient}", typed)
   is_complete = label.mark_complete()
-  expect is_complete == book.allergens_in(label.dish).is_empty()
+  expect is_complete == label.book.allergens_in(label.dish).is_empty()
   is_complete
 }
 
@@ -143,11 +142,9 @@ test "initials aren't listed as names, and an exception isn't split" {
 expect not can_go_unnamed("[Allergens]\nmilk: M&Ms", "mini M&Ms", "mini M&Ms")
 
 test "an allergen that's listed as holding another passes that on" {
-  book = Book.read("[Allergens]\ngluten: wheat, barley\nwheat: soy sauce\n[Jar]\n1 g soy sauce")
-  var label = Label.new(Frozen.of(book), book.dishes[0], "soy sauce (wheat)")
-  expect not label.mark_complete()
-  label.set_text("soy sauce (wheat, gluten)")
-  expect label.mark_complete()
+  recipes = "[Allergens]\ngluten: wheat, barley\nwheat: soy sauce\n[Jar]\n1 g soy sauce"
+  expect not can_complete(recipes, "soy sauce (wheat)")
+  expect can_complete(recipes, "soy sauce (wheat, gluten)")
 }
 
 // Each link says that one allergen is in another. They may run either way, or round in a circle.
@@ -221,19 +218,12 @@ test "describing words in a recipe never hide an allergen, or get a sauce past t
 // A recipe may be named after its own ingredient, which other recipes can use too.
 expect allergens_of_line("organic rice") == Set()
 
-fn can_complete(recipes: Str, text: Str) -> Bool {
-  book = Frozen.of(Book.read(recipes))
-  var label = Label.new(book, book.dishes[0], text)
-  label.mark_complete()
-}
-
 test "the bisque's Greenland prawns don't take the crustaceans off the curry" {
   recipes = "[Curry]\n800 g rice\n200 g king prawns\n[Bisque]\n50 g crab\n100 g Greenland prawns\n"
     + "[Allergens]\ncrustaceans: crab, and prawns"
   expect not can_complete(recipes, "rice, king prawns")
 
-  book = Frozen.of(Book.read(recipes))
-  var label = Label.new(book, book.dishes[0], "rice, king prawns (crustaceans)")
+  var label = label_for(recipes, "rice, king prawns (crustaceans)")
   expect label.mark_complete() and export.plain_text(label) == "rice, king prawns (CRUSTACEANS)\n"
 }
 

@@ -1,19 +1,6 @@
-import ./advice
 import ./export
-import ./label { Label }
+import ./helpers { label_for, to_fix }
 import ./samples { chilli_beans, lentils }
-
-fn label_for(recipes: Str, text: Str) -> Label {
-  book = Frozen.of(Book.read(recipes))
-  Label.new(book, book.dishes[0], text)
-}
-
-// Returns what's under "To fix". The label has to complete just when that's nothing.
-fn to_fix(recipes: Str, text: Str) -> List<Text> {
-  var label = label_for(recipes, text)
-  expect label.mark_complete() == label.report.findings.is_empty()
-  label.report.findings.map(finding => advice.for_finding(label.book, label.dish, text, finding))
-}
 
 const pot = "beans, tomatoes, butter (milk), chilli oil"
 const list_the_oil = "List what's in “chilli oil” in brackets, or flatten it."

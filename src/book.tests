@@ -1,5 +1,5 @@
 import sim
-import ./label { Label }
+import ./helpers { can_complete, refusal }
 import ./samples
 
 const soup = """
@@ -24,11 +24,6 @@ const soup = """
 fn found(name: Str) -> Text? {
   book = Book.read(soup)
   copy book.name(try book.find(words.split(name)))
-}
-
-fn refusal(text: Str) -> Text {
-  _ = Book.read(text) catch e { return "{e.line_number}: {e.message}" }
-  "accepted"
 }
 
 test "recipes are listed in the order of the file, and share their ingredients" {
@@ -109,11 +104,9 @@ test "peppers aren't taken for black pepper" {
     == "6: “peppers” on line 3 and “pepper” on line 6 differ only by a plural or an accent, so "
       + "rename one, or put both on one line of [Other names]"
 
-  book = Frozen.of(Book.read(stir_fry.replace("peppers", "bell peppers")))
-  var label = Label.new(book, book.dishes[0], "rice, black pepper")
-  expect not label.mark_complete()
-  label.set_text("rice, bell peppers, pepper")
-  expect label.mark_complete()
+  renamed = stir_fry.replace("peppers", "bell peppers")
+  expect not can_complete(renamed, "rice, black pepper")
+  expect can_complete(renamed, "rice, bell peppers, pepper")
 }
 
 test "two spellings are one food only if she says so, or they differ just in case" {
@@ -225,12 +218,6 @@ expect refusal("[Stew]\n800 g beans\n50 g hot smoked chilli sauce\n{hot_smoked}"
     + "of them"
 
 expect refusal("[Rice]\n1 g organic rice\n{hot_smoked}") == "accepted"
-
-fn can_complete(recipes: Str, text: Str) -> Bool {
-  book = Frozen.of(Book.read(recipes))
-  var label = Label.new(book, book.dishes[0], text)
-  label.mark_complete()
-}
 
 expect can_complete(
   "[Stew]\n800 g beans\n20 g smoked paprika\n5 g paprika\n{hot_smoked}",

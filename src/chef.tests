@@ -1,7 +1,7 @@
 // Writes statements for generated recipes, in any style, with any grouping and any order of ties.
 import sim
 import unicode
-import ./book { Book }
+import ./helpers { label_for }
 import ./kitchen { Kitchen, is_recipe, names }
 import ./label { Label }
 import ./wording { Draft, Entry, Percent, Place, Written }
@@ -68,10 +68,7 @@ pub fn Chef.write(self) -> Draft {
   Draft { heading: pick(headings), list, ending: pick(["", ".", ". \n"]) }
 }
 
-pub fn Chef.label(self, text: Str) -> Label {
-  book = Frozen.of(Book.read(@kitchen.file()))
-  Label.new(book, book.dishes[0], text)
-}
+pub fn Chef.label(self, text: Str) -> Label { label_for(@kitchen.file(), text) }
 
 fn pick(texts: [Text]) -> Text { sim.one_of(texts) }
 

@@ -1,18 +1,9 @@
 import ./book { Book }
 import ./export
+import ./helpers { can_complete, food_named, label_for }
 import ./label { Label }
 import ./samples { soup }
 import ./weights
-
-fn label_for(recipes: Str, text: Str) -> Label {
-  book = Frozen.of(Book.read(recipes))
-  Label.new(book, book.dishes[0], text)
-}
-
-fn completes(recipes: Str, text: Str) -> Bool {
-  var label = label_for(recipes, text)
-  label.mark_complete()
-}
 
 // Returns the weights that the recipe panel shows for a statement.
 fn weighed(recipes: Str, text: Str = "") -> Text {
@@ -28,7 +19,7 @@ fn weighed(recipes: Str, text: Str = "") -> Text {
 test "water counts as what the soup makes, less everything else" {
   recipes = soup("makes 1.4 kg")
   expect weighed(recipes) == "600 g carrots, 480 g water, 300 g onions, 20 g butter"
-  expect not completes(recipes, "water, carrots, onions, butter (milk)")
+  expect not can_complete(recipes, "water, carrots, onions, butter (milk)")
 
   var label = label_for(recipes, "carrots 43%, water, onions, butter (milk)")
   expect label.mark_complete()
@@ -38,9 +29,9 @@ test "water counts as what the soup makes, less everything else" {
 test "what's left of the water can tie, but only exactly" {
   (first, second) =
     ("carrots, water, onions, butter (milk)", "carrots, onions, water, butter (milk)")
-  expect completes(soup("makes 1220 g"), each(first, second))
-  expect not completes(soup("makes 1219999.999999 mg"), first)
-  expect not completes(soup("makes 1220000.000001 mg"), second)
+  expect can_complete(soup("makes 1220 g"), each(first, second))
+  expect not can_complete(soup("makes 1219999.999999 mg"), first)
+  expect not can_complete(soup("makes 1220000.000001 mg"), second)
 }
 
 test "water that has boiled away isn't listed, and the rest counts as it went in" {
@@ -48,11 +39,11 @@ test "water that has boiled away isn't listed, and the rest counts as it went in
     ("makes 920 g", "carrots 65%, onions, butter (milk)"),
     ("makes 800 g", "carrots 75%, onions, butter (milk)"),
   )
-  expect completes(soup(makes), text) and not completes(soup(makes), "{text}, water")
+  expect can_complete(soup(makes), text) and not can_complete(soup(makes), "{text}, water")
   expect weighed(soup(makes)) == "600 g carrots, 300 g onions, 20 g butter"
 }
 
-expect completes(soup(each("", "Makes 1920 g")), "water, carrots 31%, onions, butter (milk)")
+expect can_complete(soup(each("", "Makes 1920 g")), "water, carrots 31%, onions, butter (milk)")
 
 test "\"makes\" may be anywhere among the lines, and the water may be on several" {
   var lines: List<Text> = ["5 g Water", "4 g rice", "3 g aqua"]
@@ -76,8 +67,8 @@ test "a sauce is weighed as it's made at any depth, and loses no more water in t
 test "water that holds an allergen stays on the label, however far it's boiled" {
   recipes = "[A]\n9 g water\n5 g oats\n1 mg salt\nmakes 4 g\n[Allergens]\nsulphites: water"
   expect weighed(recipes) == "5 g oats, 0.001 g salt, <0.001 g water"
-  expect completes(recipes, "oats, salt, water (sulphites)")
-  expect not completes(recipes, each("oats, salt", "oats, salt, water"))
+  expect can_complete(recipes, "oats, salt, water (sulphites)")
+  expect not can_complete(recipes, each("oats, salt", "oats, salt, water"))
 }
 
 test "a share above 100 is exported as it was typed" {
@@ -88,7 +79,7 @@ test "a share above 100 is exported as it was typed" {
 
 test "what's strained out is listed by the weight that went in, with its allergens" {
   text = "stock (water, bones, celery), rice"
-  expect completes(samples.risotto, text)
+  expect can_complete(samples.risotto, text)
   expect weighed(samples.risotto, text)
     == "1000 g stock, 1000 g water, 750 g bones, 50 g celery, 800 g rice"
   expect weighed(samples.risotto.replace("makes 4 kg", ""), text)
@@ -101,12 +92,12 @@ test "what's strained out is listed by the weight that went in, with its allerge
 test "a sauce can be strained out too, in any case" {
   recipes = "[A]\n10 g water\n4 g @b(Strained OUT)\nmakes 8 g\n[B]\n3 g thyme\n1 g water"
   expect weighed(recipes, "water, thyme") == "9 g water, 3 g thyme"
-  expect completes(recipes, "water (100 g per 100 g), b 50% (thyme 75%, water)")
+  expect can_complete(recipes, "water (100 g per 100 g), b 50% (thyme 75%, water)")
 }
 
 test "the sample file has a cooked dish with a strained stock" {
   book = Frozen.of(Book.read(samples.recipes))
   text = "Carrots 46%, chicken stock (water, chicken bones, celery, bay leaves), onions, water, butter (milk)"
-  var label = Label.new(book, samples.food_named(book, "carrot soup"), text)
+  var label = Label.new(book, food_named(book, "carrot soup"), text)
   expect label.mark_complete()
 }

@@ -1,15 +1,14 @@
 import html as entities
-import ./book { Book }
 import ./chef { Chef }
+import ./helpers { label_for }
 import ./kitchen { Kitchen }
 
 fn draft_for(ingredient: Str, text: Str) -> Label {
   allergens = "[Allergens]\nmilk: butter, not coconut milk\nnuts: pecans, not coconut milk\ntree nuts: pecans\n卵"
-  book = Frozen.of(Book.read("[Fish & chips]\n2 g coconut milk\n1 g {ingredient}\n{allergens}"))
-  Label.new(book, book.dishes[0], text)
+  label_for("[Fish & chips]\n2 g coconut milk\n1 g {ingredient}\n{allergens}", text)
 }
 
-fn label_for(ingredient: Str, text: Str) -> Label {
+fn complete_label(ingredient: Str, text: Str) -> Label {
   var label = draft_for(ingredient, text)
   expect label.mark_complete()
   label
@@ -28,7 +27,7 @@ test "only the allergens change, and they stand out in any style" {
     ("tree nuts", "coconut milk, tree nuts", "coconut milk, TREE NUTS\n"),
     ("卵", "coconut milk, 卵", "coconut milk, *卵*\n"),
   )
-  expect plain_text(label_for(ingredient, typed)) == exported
+  expect plain_text(complete_label(ingredient, typed)) == exported
 }
 
 test "the page has allergens in bold, and nothing typed becomes markup" {

@@ -4,11 +4,11 @@ import sim
 import ./book { Book }
 import ./check { Row }
 import ./chef { Chef }
+import ./helpers { can_complete, food_named }
 import ./kitchen { Bulk, Kitchen, dish, is_recipe, names }
 import ./label { Label }
 import ./regrouping { Described }
 import ./rewrite
-import ./samples
 import ./straining { Strained }
 import ./wording { Draft, Written }
 
@@ -104,7 +104,7 @@ fn change_both(model: Described, edit label: Label, listing: Size) -> Written {
 
   sauce = sim.one_of(choices)
   (book, report) = (copy label.book, copy label.report)
-  food = samples.food_named(book, names[sauce])
+  food = food_named(book, names[sauce])
   row = report.rows.first_where(row => row.listing == listing and row.food == food)
     else panic("each sauce has a row")
   at = model.list.entries.find_where(entry => entry.food == sauce) else {
@@ -217,9 +217,7 @@ test "foods that aren't in the jar make no difference to a correct label" (recip
     }
   }
 
-  book = Frozen.of(Book.read(file))
-  var label = Label.new(book, book.dishes[0], draft.text())
-  expect label.mark_complete()
+  expect can_complete(file, draft.text())
 }
 
 // Returns how much of each row is strained out, for a right list. `kept` is how much of `weight`
@@ -270,7 +268,7 @@ test "a row is shown as strained out just as far as its weight is" (recipes: Kit
 test "only water counts for less than went in, and nothing counts for more" (recipes: Kitchen) {
   book = Frozen.of(Book.read(recipes.file()))
   for recipe in kitchen.ingredient_count..names.size {
-    label = Label.new(book, samples.food_named(book, names[recipe]), "")
+    label = Label.new(book, food_named(book, names[recipe]), "")
     lot_weight = book.pantry.foods[label.dish].lot_weight
     for food, name in names {
       grams = recipes.added(recipe).filter(line => line.food == food).sum(line => line.grams)

@@ -1,4 +1,4 @@
-import ./label { Label }
+import ./helpers { can_complete, food_named }
 import ./samples
 
 type Action = flatten | regroup
@@ -7,7 +7,7 @@ type Action = flatten | regroup
 fn after(recipes: Str, text: Str, action: Action, name: Str) -> Text {
   book = Book.read(recipes)
   report = check.check(book, book.dishes[0], text)
-  row = report.rows.first_where(row => row.food == samples.food_named(book, name))
+  row = report.rows.first_where(row => row.food == food_named(book, name))
     else panic("there's no row for {name}")
   change = match action {
     :flatten => flatten(book, report, row)
@@ -186,29 +186,22 @@ test "grams per 100 g are updated as she wrote them" {
   ) == "leaves, oil, water [7G per 100G], salt, herbs, pepper"
 }
 
-// The same as `after`, for a statement that has to complete both before and afterward.
-fn still_complete(recipes: Str, text: Str, action: Action, name: Str) -> Text {
-  book = Frozen.of(Book.read(recipes))
-  var label = Label.new(book, book.dishes[0], text)
-  expect label.mark_complete()
-  label.set_text(after(recipes, text, action, name))
-  expect label.mark_complete()
-  label.text()
-}
-
-// The same, for one that only completes afterward.
-fn made_complete(recipes: Str, text: Str, action: Action, name: Str) -> Text {
-  book = Frozen.of(Book.read(recipes))
-  var label = Label.new(book, book.dishes[0], text)
-  expect not label.mark_complete()
-  label.set_text(after(recipes, text, action, name))
-  expect label.mark_complete()
-  label.text()
+// The same as `after`, for a statement that has to complete afterward.
+fn complete_after(
+  recipes: Str,
+  text: Str,
+  action: Action,
+  name: Str,
+  was_complete: Bool = true,
+) -> Text {
+  rewritten = after(recipes, text, action, name)
+  expect can_complete(recipes, text) == was_complete and can_complete(recipes, rewritten)
+  rewritten
 }
 
 test "grams per 100 g are kept when a share falls below 100" {
   text = "beans 50%, passata (tomatoes (200 g per 100 g), salt), water"
-  expect still_complete(samples.bean_pot, text, :flatten, "passata")
+  expect complete_after(samples.baked_beans, text, :flatten, "passata")
     == "tomatoes (60 g per 100 g), beans 50%, water, salt"
 }
 
@@ -218,22 +211,22 @@ test "a percentage that reaches 100 becomes grams per 100 g, straight after the 
     ("38 % tomatoes*", "tomatoes* (188 g per 100 g)"),
     ("tomatoes [37,5%]*", "tomatoes (187,5 g per 100 g)*"),
   )
-  expect still_complete(samples.relish, "passata (tomatoes, salt), {typed}", :flatten, "passata")
+  expect complete_after(samples.relish, "passata (tomatoes, salt), {typed}", :flatten, "passata")
     == "{written}, salt"
 }
 
 test "regrouping does that too, and puts it ahead of an ingredient's brackets" {
   recipes = "[A]\n9 g rice\n1 g @ghee\n[ghee]\n5 g butter\nmakes 4 g\n[Allergens]\nmilk: butter"
   typed = each("butter (milk) 13%", "butter 13% (milk)", "(13%) butter (milk)")
-  expect still_complete(recipes, "rice, {typed}", :regroup, "ghee")
+  expect complete_after(recipes, "rice, {typed}", :regroup, "ghee")
     == "rice, ghee (butter (125 g per 100 g) (milk))"
 }
 
 test "100% is kept only while the item is all of its list" {
   recipes = "[A]\n4 g @b\n1 g salt\nmakes 4 g\n[b]\n1 g oil"
-  expect still_complete(recipes, "b (oil 100%), salt", :flatten, "b")
+  expect complete_after(recipes, "b (oil 100%), salt", :flatten, "b")
     == "oil (100 g per 100 g), salt"
-  expect still_complete("[A]\n4 g @b\n1 g salt\n[b]\n1 g oil", "oil 80%, salt", :regroup, "b")
+  expect complete_after("[A]\n4 g @b\n1 g salt\n[b]\n1 g oil", "oil 80%, salt", :regroup, "b")
     == "b (oil 100%), salt"
 }
 
@@ -244,31 +237,31 @@ expect after(
   "passata",
 ) fails :would_lose("water")
 
-expect still_complete(samples.risotto, "stock (water, bones, celery), rice", :flatten, "stock")
+expect complete_after(samples.risotto, "stock (water, bones, celery), rice", :flatten, "stock")
   == "water, rice, bones, celery"
 
 test "a stock's water comes and goes with it, in a dish whose own has boiled away" {
   (grouped, flat) = ("beef 60%, stock (water, bones, celery)", "beef 60%, water, bones, celery")
-  expect still_complete(samples.stew, grouped, :flatten, "stock") == flat
-  expect still_complete(samples.stew, flat, :regroup, "stock") == grouped
+  expect complete_after(samples.stew, grouped, :flatten, "stock") == flat
+  expect complete_after(samples.stew, flat, :regroup, "stock") == grouped
 }
 
 test "flattening and regrouping another sauce leave one that's named alone as it was typed" {
   oil = each("chilli oil", "Chilli-oil*")
   (grouped, flat) = ("lentils, dressing (vinegar, {oil})", "lentils, vinegar, {oil}")
-  expect still_complete(samples.lentils(), grouped, :flatten, "dressing") == flat
-  expect still_complete(samples.lentils(), flat, :regroup, "dressing") == grouped
+  expect complete_after(samples.lentils(), grouped, :flatten, "dressing") == flat
+  expect complete_after(samples.lentils(), flat, :regroup, "dressing") == grouped
 }
 
 test "flattening a sauce that's named alone writes its parts, and regrouping writes its list" {
   alone = "lentils, dressing (vinegar, chilli oil)"
-  flat = still_complete(samples.lentils(), alone, :flatten, "chilli oil")
+  flat = complete_after(samples.lentils(), alone, :flatten, "chilli oil")
   expect flat == "lentils, dressing (vinegar, rapeseed oil, chillies)"
-  expect still_complete(samples.lentils(), each(flat, alone), :regroup, "chilli oil")
+  expect complete_after(samples.lentils(), each(flat, alone), :regroup, "chilli oil")
     == "lentils, dressing (vinegar, chilli oil (rapeseed oil, chillies))"
 }
 
-expect still_complete(samples.lentils(), "lentils; vinegar; Chilli oil 1%.", :regroup, "chilli oil")
+expect complete_after(samples.lentils(), "lentils; vinegar; Chilli oil 1%.", :regroup, "chilli oil")
   == "lentils; vinegar; Chilli oil 1% (rapeseed oil; chillies)."
 
 expect after(samples.lentils(), "lentils, dressing", :regroup, "dressing") fails :not_flattened
@@ -299,8 +292,10 @@ test "a sauce among those parts is named alone if it may be, and otherwise has i
     """
   (text, parts) =
     ("rice, base (bones), milk sauce", "stock (bones), roux (butter (milk), brine), brine")
-  expect made_complete(recipes, text, :flatten, "milk sauce") == "rice, base (bones), {parts}"
-  expect made_complete(recipes, text, :regroup, "milk sauce") == "{text} ({parts})"
+  expect complete_after(recipes, text, :flatten, "milk sauce", was_complete: false)
+    == "rice, base (bones), {parts}"
+  expect complete_after(recipes, text, :regroup, "milk sauce", was_complete: false)
+    == "{text} ({parts})"
 }
 
 test "a repeat's list is kept, whichever has it and even if it's flattened" {
@@ -317,7 +312,7 @@ test "a repeat's list is kept, whichever has it and even if it's flattened" {
     ("chilli oil", "rapeseed oil, chillies", "rapeseed oil, chillies"),
   )
   text = "lentils, dressing (vinegar, {inner}), {outer}"
-  expect still_complete(samples.lentils("945 g", "5 g"), text, :flatten, "dressing")
+  expect complete_after(samples.lentils("945 g", "5 g"), text, :flatten, "dressing")
     == "lentils, vinegar, {merged}"
 }
 
@@ -331,10 +326,10 @@ test "so is one that's inside the brackets of a repeat, with its allergen" {
     ("c (oil, butter (milk))", "oil, d", "oil, d (butter (milk))"),
   )
   text = "rice, b ({inner}), {outer}"
-  expect made_complete(recipes, text, :flatten, "b") == "rice, {merged}"
+  expect complete_after(recipes, text, :flatten, "b", was_complete: false) == "rice, {merged}"
 
   // With no allergen, the sauces that are named alone were right to begin with.
-  expect still_complete(
+  expect complete_after(
     recipes.replace("milk: butter", "milk"),
     text.replace(" (milk)", ""),
     :flatten,

@@ -1,7 +1,4 @@
 // Recipes and statements that several modules' tests use.
-import ./book { Book }
-import ./foods { FoodId }
-import ./words
 
 pub const recipes: Str = embed "../examples/recipes.txt"
 
@@ -44,7 +41,7 @@ pub fn ketchup(tomatoes: Str) -> Text {
 }
 
 const passata = "[passata]\n2 kg tomatoes\n100 g water\n20 g salt\nmakes 1 kg\n{allergens}"
-pub const bean_pot = "[bean pot]\n500 g beans\n300 g @passata\n200 g water\n{passata}"
+pub const baked_beans = "[baked beans]\n500 g beans\n300 g @passata\n200 g water\n{passata}"
 pub const relish = "[relish]\n600 g @passata\n300 g tomatoes\nmakes 800 g\n{passata}"
 
 pub const dressings = """
@@ -80,7 +77,3 @@ pub const four_allergens = """
 
 pub const korma = "[Korma]\n950 g beans\n35 g almonds\n15 g @korma paste\n[korma paste]\n90 g oil\n"
   + "10 g cashews\n{four_allergens}"
-
-pub fn food_named(book: Book, name: Str) -> FoodId {
-  book.find(words.split(name)) else panic("there's no {name}")
-}

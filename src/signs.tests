@@ -1,27 +1,15 @@
 // A sign beside a share changes what it says, so it's never allowed.
 import sim
 import ./advice
-import ./book { Book }
-import ./label { Label }
+import ./helpers { can_complete, label_for, to_fix }
 import ./rewrite
 import ./samples
-
-fn label_for(recipes: Str, text: Str) -> Label {
-  book = Frozen.of(Book.read(recipes))
-  Label.new(book, book.dishes[0], text)
-}
-
-fn to_fix(label: Label) -> List<Text> {
-  label.report.findings.map(
-    finding => advice.for_finding(label.book, label.dish, label.text(), finding)
-  )
-}
 
 fn remove(sign: Str) -> Text { "“{sign}”: Remove this sign, since a share has to be exact." }
 
 const bean_pot = samples.chilli_beans("601 g", "14 g")
 
-expect label_for(bean_pot, "beans, tomatoes - 35%, butter (milk), chilli oil 1.4%").mark_complete()
+expect can_complete(bean_pot, "beans, tomatoes - 35%, butter (milk), chilli oil 1.4%")
 
 test "a share with a sign can't be completed, and she's told only to remove the sign" {
   (ending, sign) = each(
@@ -32,9 +20,8 @@ test "a share with a sign can't be completed, and she's told only to remove the 
     (", chilli oil 1%+", "+"),
     (" ≥4%, chilli oil", "≥"),
   )
-  var label = label_for(bean_pot, "beans, tomatoes - 35%, butter (milk){ending}")
-  expect not label.mark_complete()
-  expect to_fix(label) == [remove(sign)]
+  text = "beans, tomatoes - 35%, butter (milk){ending}"
+  expect not can_complete(bean_pot, text) and to_fix(bean_pot, text) == [remove(sign)]
 }
 
 // Returns the statement that results, or why there's none.
@@ -89,8 +76,10 @@ test "a true share passes, and can be rewritten, just when no mark beside it is 
   (before, after) = (some_marks(signs_before), some_marks(signs_after))
   typed_signs = (before + after).filter(mark => signs.has(mark))
   place = sim.one_of(if typed_signs.is_empty() { places } else { places + places_in_brackets })
-  var label = label_for(bean_pot, place.replace("‹", before.join("")).replace("›", after.join("")))
-  expect to_fix(label) == typed_signs.map(sign => remove(sign))
+  text = place.replace("‹", before.join("")).replace("›", after.join(""))
+  expect to_fix(bean_pot, text) == typed_signs.map(sign => remove(sign))
+
+  var label = label_for(bean_pot, text)
   expect label.mark_complete() == typed_signs.is_empty()
   expect label.report.rows.all(row => row.mark is :correct) == typed_signs.is_empty()
 
@@ -110,5 +99,5 @@ test "a sign that's beside no share passes" {
     "beans, +tomatoes 35%, butter (milk), chilli oil",
     "beans, tomatoes, butter+ (milk) 4% & +chilli oil",
   )
-  expect label_for(bean_pot, text).mark_complete()
+  expect can_complete(bean_pot, text)
 }

@@ -1,6 +1,7 @@
 // Generates two spellings of a name, or of two names, and reads a file that has both.
 import sim
 import ./book { Book }
+import ./helpers { refusal }
 
 // Those in a row differ only by a space, a plural or an accent. No two rows begin alike.
 const forms: List<List<Text>> = [
@@ -36,11 +37,6 @@ fn spelled(rows: [Row], gaps: [Text]) -> Text {
 fn spaced(rows: [Row]) -> Text { spelled(rows, [" "]) }
 
 fn spaced_anyhow(rows: [Row]) -> Text { spelled(rows, [" ", ""]) }
-
-fn refusal(text: Str) -> Text {
-  _ = Book.read(text) catch e { return "{e.line_number}: {e.message}" }
-  "accepted"
-}
 
 test "two spellings of a name are refused, unless they share a line of other names" (rows: Rows) {
   names = [spaced(rows), spaced_anyhow(rows)]

@@ -12,7 +12,7 @@ test "a sauce that's under 2% may be named alone" {
   expect export.plain_text(label) == "beans, tomatoes, butter (MILK), chilli oil{ending}\n"
 }
 
-test "its name, its order, its percentage and any list are checked as ever" {
+test "a small sauce's name, order, percentage and any list are all checked" {
   (text, advice) = each(
     ("{pot} (rapeseed oil)", "Add chillies to the list for chilli oil."),
     ("{pot} 1%", "Change 1% to 2% for chilli oil."),
@@ -66,7 +66,7 @@ test "a small sauce needs its list if it holds an allergen, however deep that is
   expect to_fix(recipes, "rice, pesto (basil, paste (butter (milk)))") == []
 }
 
-test "it does even if an ingredient elsewhere names that allergen" {
+test "a small sauce needs its list even if an ingredient elsewhere names its allergen" {
   expect to_fix("[A]\n99 g butter\n1 g @pesto\n{pesto}", "butter (milk), pesto") == [list_the_pesto]
 
   recipes = "[A]\n98 g rice\n1 g @pesto\n1 g @glaze\n{pesto}"
@@ -74,7 +74,7 @@ test "it does even if an ingredient elsewhere names that allergen" {
   expect to_fix(recipes, "rice, pesto, {each("glaze", "milk glaze")}").size == 2
 }
 
-test "and whatever it's called" {
+test "a small sauce that holds an allergen needs its list, whatever it's called" {
   name = each("milk pesto", "milk-free pesto")
   expect to_fix("[A]\n99 g rice\n1 g @pesto\n{pesto}", "rice, {name}")
     == [list_the_pesto.replace("pesto", name)]
@@ -102,7 +102,7 @@ test "a reduced sauce doesn't hide one that comes to 2%" {
   expect to_fix(recipes.replace("2 g @stock", "1.999 g @stock"), "rice, jus") == []
 }
 
-test "nor do two small sauces between them, even if the label has its parts elsewhere" {
+test "two small sauces don't hide one that comes to 2%, even if its parts are named elsewhere" {
   recipes = "[A]\n98 g rice\n1 g @b\n1 g @c\n[b]\n1 g @stock\n[c]\n1 g @stock\n{stock}"
   expect to_fix(recipes, "rice, b, c") == [hides_stock("b"), hides_stock("c")]
   parts = each("stock (water, bones)", "water, bones")

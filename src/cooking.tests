@@ -89,7 +89,7 @@ test "what's strained out is listed by the weight that went in, with its allerge
   expect not label.mark_complete() and label.missing_allergens() == [1]
 }
 
-test "a sauce can be strained out too, in any case" {
+test "a sauce can be strained out, and \"(strained out)\" may be in capitals" {
   recipes = "[A]\n10 g water\n4 g @b(Strained OUT)\nmakes 8 g\n[B]\n3 g thyme\n1 g water"
   expect weighed(recipes, "water, thyme") == "9 g water, 3 g thyme"
   expect can_complete(recipes, "water (100 g per 100 g), b 50% (thyme 75%, water)")

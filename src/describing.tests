@@ -1,7 +1,9 @@
-// Generates describing phrases and names from the same few words, so that they overlap in every
-// way.
+// Describing words, in a statement and in the recipe file. The generated phrases and names are made
+// of the same few words, so that they overlap in every way.
 import sim
 import ./book { Book }
+import ./helpers { can_complete, refusal }
+import ./samples
 import ./words
 
 const vocabulary: List<Text> = ["hot", "smoked", "red"]
@@ -82,3 +84,20 @@ test "an ingredient holds the allergens of each name that comes after nothing bu
   held = book.allergens_in(book.dishes[0])
   for id, (_, is_described) in endings { expect held.has(id) == is_described }
 }
+
+expect refusal("[Slaw]\n1 g our own mayo\n[Mayo]\n1 g egg\n[Describing words]\nour own")
+  == "2: our own mayo looks like a recipe, so write @Mayo or rename one of them"
+
+const hot_smoked = "[Smoked chilli sauce]\n9 g chillies\n1 g mustard\n{samples.four_allergens}"
+  + "[Describing words]\nhot, hot smoked, organic"
+
+expect refusal("[Stew]\n800 g beans\n50 g hot smoked chilli sauce\n{hot_smoked}")
+  == "3: hot smoked chilli sauce looks like a recipe, so write @Smoked chilli sauce or rename one "
+    + "of them"
+
+expect refusal("[Rice]\n1 g organic rice\n{hot_smoked}") == "accepted"
+
+expect can_complete(
+  "[Stew]\n800 g beans\n20 g smoked paprika\n5 g paprika\n{hot_smoked}",
+  "beans, hot smoked paprika, paprika",
+)

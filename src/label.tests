@@ -25,7 +25,7 @@ test "an allergen isn't declared by a heading, or by something that doesn't hold
   expect missing(label) == ["milk", "egg", "fish", "mustard"] and not label.mark_complete()
 }
 
-test "any other mistake also keeps a label from being complete" {
+test "a mistake in the order keeps a label from being complete, though no allergen is missing" {
   var label = label_for(samples.recipes, samples.caesar.replace("tamarind, salt", "salt, tamarind"))
   expect missing(label) == [] and not label.mark_complete()
 }

@@ -41,7 +41,7 @@ test "the terminal is put back after SIGTERM" {
   expect Terminal.mode is :normal and Signals.exit_signal == :term
 }
 
-test "it says so if there's no terminal" {
+test "the editor says so if there's no terminal" {
   Terminal.attached = false
   expect main() == 1 and Log.lines.any(line => line.contains("can't use the terminal"))
 }
@@ -147,7 +147,7 @@ test "a flattened label is exported, but only once it's complete" {
   expect io.read_text("labels/chicken-caesar.html").contains("anchovies (<b>fish</b>)")
 }
 
-test "it warns if no allergens are listed" {
+test "the editor warns if no allergens are listed" {
   run_as_written()
   io.save("recipes.txt", "[Soup]\n1 g milk")
   expect session(["q"]) == 0 and Stdout.out.contains("no [Allergens] list")

@@ -301,7 +301,7 @@ fn written_out(label: Label) -> Set<Size> {
   Set.of(label.report.listings.flat_map(listing => [listing.whole.food] + listing.flattened))
 }
 
-test "flattening and regrouping keep such a label complete, and hide nothing that it had" (
+test "flattening and regrouping keep a label with sauces named alone complete, and hide nothing that it had" (
   plain: Kitchen,
   bulk: Bulk,
   uses_descriptions: Bool,

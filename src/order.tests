@@ -17,7 +17,7 @@ expect moved([1, 9, 8, 7]) == [1]
 expect moved([8, 7, 6, 9]) == [9]
 expect moved([9, 2, 7, 7, 8, 1]) == [2, 8]
 
-test "no smaller choice of items would do" (weights: Weights) {
+test "as few items as possible are blamed for a wrong order" (weights: Weights) {
   var most_kept = 0
   for choice in 0..(1 << weights.size) {
     var kept = List<u64>()

@@ -215,7 +215,7 @@ test "a percentage that reaches 100 becomes grams per 100 g, straight after the 
     == "{written}, salt"
 }
 
-test "regrouping does that too, and puts it ahead of an ingredient's brackets" {
+test "regrouping writes a share of 100 or more as grams, ahead of an ingredient's brackets" {
   recipes = "[A]\n9 g rice\n1 g @ghee\n[ghee]\n5 g butter\nmakes 4 g\n[Allergens]\nmilk: butter"
   typed = each("butter (milk) 13%", "butter 13% (milk)", "(13%) butter (milk)")
   expect complete_after(recipes, "rice, {typed}", :regroup, "ghee")
@@ -266,7 +266,7 @@ expect complete_after(samples.lentils(), "lentils; vinegar; Chilli oil 1%.", :re
 
 expect after(samples.lentils(), "lentils, dressing", :regroup, "dressing") fails :not_flattened
 
-test "a sauce among those parts is named alone if it may be, and otherwise has its list" {
+test "a sauce in a small one that's written out is named alone if it may be, or else has its list" {
   recipes = """
     [A]
     900 g rice
@@ -316,7 +316,7 @@ test "a repeat's list is kept, whichever has it and even if it's flattened" {
     == "lentils, vinegar, {merged}"
 }
 
-test "so is one that's inside the brackets of a repeat, with its allergen" {
+test "a list that's inside the brackets of a repeat is kept, with its allergen" {
   recipes = "[A]\n900 g rice\n60 g @b\n40 g @c\n[b]\n1 g @c\n[c]\n9 g oil\n1 g @d\n[d]\n1 g @e\n"
     + "[e]\n1 g butter\n[Allergens]\nmilk: butter"
   (inner, outer, merged) = each(
@@ -337,7 +337,7 @@ test "so is one that's inside the brackets of a repeat, with its allergen" {
   ) == "rice, {merged.replace(" (milk)", "")}"
 }
 
-test "a list isn't kept if that would spread a describing word, and unknown words aren't lost" {
+test "a repeat's list isn't kept if that would spread a describing word, and unknown words aren't lost" {
   recipes = samples.lentils("945 g", "5 g") + "[Describing words]\norganic"
   text = "lentils, dressing (vinegar, chilli oil (rapeseed oil, _)), chilli oil"
   expect after(

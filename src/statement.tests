@@ -40,7 +40,7 @@ test "grams per 100 g may be in any brackets, with or without a space before eac
   expect outline("a {share}, b{share} (c), d (e) {share}") == "a=14,8g|b=14,8g<c>|d=14,8g<e>"
 }
 
-test "nothing else is read as grams per 100 g" {
+test "what only resembles grams per 100 g isn't read as a share" {
   text = each(
     "1 g per 10 g",
     "1 g per 1000 g",

@@ -3,7 +3,7 @@ import sim
 import unicode
 import ./book { Book }
 import ./export
-import ./helpers { can_complete, label_for }
+import ./helpers { can_complete, label_for, to_fix }
 
 // Each has its singular and plural spellings. None is part of another, or of the words below.
 const sources: List<List<Text>> = [
@@ -239,6 +239,16 @@ test "each side of an \"and\" is listed, even if an ingredient has the whole nam
   recipes = "[A]\n800 g sweet potatoes\n200 g sweet and sour sauce\n[Allergens]\ngluten: "
   (listed, note) = each(("sweet and sour sauce", " (gluten)"), ("sour sauce", ""))
   expect can_complete(recipes + listed, "sweet potatoes{note}, sweet and sour sauce (gluten)")
+}
+
+test "listing Lea & Perrins finds fish in mixed leaves, unless she shortens it or excepts them" {
+  recipes = "[Salad]\n500 g mixed leaves\n10 g Lea & Perrins\n[Allergens]\nfish: "
+  text = "mixed leaves, Lea & Perrins (fish)"
+  expect to_fix(recipes + "Lea & Perrins", text) == ["Name the allergen: mixed leaves (fish)."]
+
+  var label = label_for(recipes + each("Perrins", "Lea & Perrins, NOT mixed leaves"), text)
+  expect label.mark_complete()
+    and export.plain_text(label) == "mixed leaves, Lea & Perrins (FISH)\n"
 }
 
 test "an ingredient holds the same allergens whichever of its names another dish uses first" {

@@ -131,3 +131,14 @@ test "a trace of a large sauce's parts elsewhere doesn't stand for them" {
     == [hides_stock("glaze").replace("stock", "syrup")]
   expect to_fix(recipes, "beef, onions, glaze (red wine, sugar), red wine, sugar") == []
 }
+
+test "a small sauce is given one reason to need its list: a large sauce, or else its first allergen" {
+  (more, reason) = each(
+    ("", "mustard."),
+    ("1 kg @stock\nmakes 100 g\n[stock]\n1 kg bones\n", "stock, which is 2% of the jar or more."),
+  )
+  recipes = "[Stew]\n990 g beef\n10 g @glaze\n[glaze]\n90 g butter\n10 g mustard\n{more}"
+    + "[Allergens]\nmustard\nmilk: butter"
+  expect to_fix(recipes, "beef, glaze")
+    == ["List what's in “glaze” in brackets, or flatten it, since it holds {reason}"]
+}

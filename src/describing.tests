@@ -101,3 +101,10 @@ expect can_complete(
   "[Stew]\n800 g beans\n20 g smoked paprika\n5 g paprika\n{hot_smoked}",
   "beans, hot smoked paprika, paprika",
 )
+
+test "a recipe is found after a describing word that has no space, but not after any other word" {
+  recipes = "[Salad]\n50 g _\n[Corn]\n1 g maize\n[Describing words]\nsweet"
+  expect refusal(recipes.replace("_", "sweetcorn"))
+    == "2: sweetcorn looks like a recipe, so write @Corn or rename one of them"
+  expect refusal(recipes.replace("_", "baby corn")) == "accepted"
+}

@@ -147,6 +147,18 @@ test "a flattened label is exported, but only once it's complete" {
   expect io.read_text("labels/chicken-caesar.html").contains("anchovies (<b>fish</b>)")
 }
 
+test "--labels chooses the folder, whose files are named after the dish in plain letters" {
+  run_as_written()
+  Env.arguments = ["recipes.txt", "--labels", "jars"]
+  io.save("recipes.txt", "[Crème brûlée & figs]\n90 g cream\n10 g figs\n[Allergens]\nmilk: cream")
+  expect session(["\r", "cream (milk), figs", "\r", "\te", "\x1b", "q"]) == 0
+
+  stem = "creme-brulee-and-figs"
+  expect io.list_names("jars") == ["{stem}.html", "{stem}.json", "{stem}.txt"]
+  expect io.read_text("jars/{stem}.txt") == "cream (MILK), figs\n"
+  expect not io.exists("labels")
+}
+
 test "the editor warns if no allergens are listed" {
   run_as_written()
   io.save("recipes.txt", "[Soup]\n1 g milk")

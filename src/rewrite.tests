@@ -337,6 +337,15 @@ test "a list that's inside the brackets of a repeat is kept, with its allergen" 
   ) == "rice, {merged.replace(" (milk)", "")}"
 }
 
+test "a list that's taken from one repeat may take a list inside it from another" {
+  recipes = "[A]\n990 g rice\n8 g @b\n2 g @e\n[b]\n3 g @c\n1 g @e\n[e]\n1 g @c\n[c]\n9 g oil\n"
+    + "1 g @d\n[d]\n1 g salt"
+
+  // The main list has e flattened, so all three of the items for c are merged.
+  text = "rice, b (c [oil, d], e (c (oil, d (salt)))), c"
+  expect complete_after(recipes, text, :flatten, "b") == "rice, c [oil, d (salt)]"
+}
+
 test "a repeat's list isn't kept if that would spread a describing word, and unknown words aren't lost" {
   recipes = samples.lentils("945 g", "5 g") + "[Describing words]\norganic"
   text = "lentils, dressing (vinegar, chilli oil (rapeseed oil, _)), chilli oil"

@@ -66,6 +66,10 @@ pub fn lentils(weight: Str = "950 g", oil: Str = "") -> Text {
   "[salad]\n{weight} lentils\n50 g @dressing\n{own_oil}{dressings}"
 }
 
+// The salt is 4.5% of the dressing, and 1.26% of the jar.
+pub const dressed_lentils =
+  "[Salad]\n720 g lentils\n280 g @dressing\n[dressing]\n955 g vinegar\n45 g salt"
+
 pub const four_allergens = """
   [Allergens]
   milk: butter, cream, not coconut milk

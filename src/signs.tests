@@ -24,10 +24,16 @@ test "a share with a sign can't be completed, and she's told only to remove the 
   expect not can_complete(bean_pot, text) and to_fix(bean_pot, text) == [remove(sign)]
 }
 
+const salad = samples.dressed_lentils
+
+test "a minus sign beside a share has to be removed, but a dash doesn't" {
+  expect to_fix(salad, "lentils, dressing (vinegar, salt \u{2212}5%)") == [remove("\u{2212}")]
+  expect can_complete(salad, "lentils, dressing (vinegar, salt \u{2013}5%)")
+}
+
 // Returns the statement that results, or why there's none.
 fn flattened(text: Str) -> Text {
-  label =
-    label_for("[Salad]\n720 g lentils\n280 g @dressing\n[dressing]\n955 g vinegar\n45 g salt", text)
+  label = label_for(salad, text)
   change = rewrite.flatten(label.book, label.report, label.report.rows[1]) catch refusal {
     return advice.for_refusal("dressing", refusal)
   }

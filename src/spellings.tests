@@ -1,7 +1,7 @@
 // Reads files that have two spellings of a name, or of two names. Most of them are generated.
 import sim
 import ./book { Book }
-import ./helpers { can_complete, refusal }
+import ./helpers { can_complete, refusal, to_fix }
 import ./samples
 
 // Those in a row differ only by a space, a plural or an accent. No two rows begin alike.
@@ -221,4 +221,16 @@ test "no regular plural gets a recipe past the need for @" {
   )
   expect refusal("[A]\n1 g {line}\n[{recipe}]\n1 g mustard")
     .starts_with("3: “{line}” on line 2 and “{recipe}” on line 3 ")
+}
+
+test "a hyphen counts as a space, so corn-flour is refused beside cornflour" {
+  expect refusal("[Pie]\n30 g corn-flour\n30 g cornflour")
+    .starts_with("3: “corn-flour” on line 2 and “cornflour” on line 3 ")
+}
+
+test "a statement can't call a stir fry \"stir fries\"" {
+  bowl = "[Bowl]\n500 g rice\n50 g stir fry"
+  expect can_complete(bowl, "rice, stir fry")
+  expect to_fix(bowl, "rice, stir fries")
+    == ["“stir fries” isn't a name in your recipes.", "Add stir fry to the list for Bowl."]
 }

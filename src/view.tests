@@ -216,6 +216,23 @@ test "flattening doesn't call all of the salt organic, or none of it" {
 expect with_brine_flattened("pork, brine (water, organic sea salt), organic salt").1
   == "pork, water, organic salt"
 
+test "flattening asks for the brackets to be fixed before a sign, and leaves the text" {
+  var screen = Screen.new(samples.dressed_lentils)
+  text = "lentils, dressing (vinegar, salt <5%"
+  expect screen.press("\r{text}\t{down}f").contains("Fix the brackets and commas first.")
+  expect screen.app.label().text() == text
+}
+
+test "flattening keeps a repeat's list in her own brackets, and one undo takes it all back" {
+  var screen = Screen.new(samples.lentils("945 g", "5 g"))
+  list = `{(90%) rapeseed oil; chillies (10%)}`
+  text = "Ingredients: Lentils; dressing [vinegar; chilli oil {list}]; chilli oil 0.5%."
+  expect screen.press("\r{text}\t{down}fc").contains("The label is complete.")
+  expect screen.app.label().text() == "Ingredients: Lentils; vinegar; chilli oil 1.5% {list}."
+  _ = screen.press("u")
+  expect screen.app.label().text() == text
+}
+
 test "\"To fix\" gives a share in grams per 100 g where that's needed or was used" {
   var screen = Screen.new(samples.ketchup("1480 g"), (200, 20))
   (typed, advice) = each(

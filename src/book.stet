@@ -1,13 +1,15 @@
 // The chef's recipes, and the names that she may use for what's in them.
 import big { Nat }
 import unicode
-import ./allergens { Allergen, AllergenId, Holders }
+import ./allergen_list
+import ./allergens { Allergen, AllergenId }
 import ./cooking
 import ./foods { FoodId, Line, Pantry }
 import ./grouping
 import ./lookalikes { Lookalikes }
-import ./recipe_file { Mistake, NameList, Recipe }
+import ./recipe_file { Mistake, Recipe }
 import ./spellings
+import ./synonyms { Synonyms }
 import ./words { Word }
 
 pub type Book {
@@ -33,10 +35,6 @@ pub type Book {
 // A name that has "and" in it. `food` is none for an allergen or a describing word.
 type JoinedName { phrase: List<Word>, food: FoodId? }
 
-// Her lines of other names, by the key of each name. Allergens are worked out from these and not
-// from an Index, so that what an ingredient holds can't depend on the recipes.
-type Synonyms { lines: Map<Text, List<Text>> }
-
 // What's known while a Book is read. The keys are those of names.
 type Index {
   synonyms: Synonyms,
@@ -53,7 +51,7 @@ pub fn Book.read(text: Str) -> Book {
   spellings.refuse_clashes(file)
 
   var index = Index {
-    synonyms: index_synonyms(file.other_names),
+    synonyms: Synonyms.read(file.other_names),
     plain_describing_words: file.describing_words.map(phrase => words.plain(phrase)),
   }
 
@@ -61,7 +59,7 @@ pub fn Book.read(text: Str) -> Book {
 
   var book = Book {
     pantry: Pantry.new(),
-    allergens: read_allergens(file.allergens, index.synonyms),
+    allergens: allergen_list.read(file.allergens, index.synonyms),
     describing_words: file.describing_words.map(phrase => words.split(phrase)),
   }
 
@@ -76,7 +74,8 @@ pub fn Book.read(text: Str) -> Book {
     book.dishes.push(dish)
   }
 
-  book.unmatched = book.unmatched_entries(file.allergens, index.synonyms)
+  book.unmatched =
+    allergen_list.unmatched_entries(file.allergens, index.synonyms, book.allergens, book.pantry)
   book
 }
 
@@ -156,91 +155,6 @@ pub fn Book.has_capital(self, name: [Word]) -> Bool {
   }
 
   false
-}
-
-fn read_allergens(lists: [NameList], synonyms: Synonyms) -> List<Allergen> {
-  var allergens = List<Allergen>(), seen = Set<Text>()
-  for list in lists {
-    if not seen.add(words.key(list.name)) { fail repeated(list.name, list.line_number) }
-
-    other_names = synonyms.sources_for(list.name)
-    var sources = copy other_names, exceptions = List<Text>()
-    for other in list.others {
-      if is_exception(other) {
-        exceptions.push(other[4..])
-      } else {
-        sources.append(synonyms.sources_for(other))
-      }
-    }
-
-    allergens.push(Allergen.new(list.name, sources, exceptions, other_names))
-  }
-
-  allergens.map(allergen => allergen.with_indirect_sources(allergens))
-}
-
-fn is_exception(listed: Str) -> Bool { listed.lower_ascii().starts_with("not ") }
-
-fn Book.unmatched_entries(self, lists: [NameList], synonyms: Synonyms) -> List<Text> {
-  var unmatched = Set<Text>()
-  for id, list in lists {
-    var holders = Holders.new()
-    for food in @pantry.foods {
-      if not food.is_recipe() and food.allergens.has(id) {
-        holders.add(food.names, food.allergens.map(held => @allergens[held].name))
-      }
-    }
-
-    if holders.is_empty() { _ = unmatched.add(list.name) }
-    for other in list.others {
-      if not is_exception(other) { unmatched.extend(synonyms.unmatched_in(other, holders)) }
-    }
-  }
-
-  unmatched.keys()
-}
-
-fn repeated(name: Str, line_number: Int) -> Mistake {
-  Mistake { line_number, message: "{name} is on an earlier line too" }
-}
-
-fn index_synonyms(lists: [NameList]) -> Synonyms {
-  var synonyms = Map<Text, List<Text>>()
-  for list in lists {
-    names = [list.name] + list.others
-    if names.first_where(name => synonyms.has(words.key(name))) is some(name) {
-      fail repeated(name, list.line_number)
-    }
-
-    for name in names { synonyms[words.key(name)] = names }
-  }
-
-  Synonyms { lines: synonyms }
-}
-
-fn Synonyms.all_names(self, name: Str) -> List<Text> {
-  if @lines.get(words.key(name)) is some(names) { names } else { [name] }
-}
-
-// Returns what to look for, given one name on her allergen list. If prawns are also called shrimp,
-// "shrimp paste" holds what "prawn paste" does.
-fn Synonyms.sources_for(self, listed: Str) -> List<Text> {
-  @all_names(listed) + parts_of(listed).flat_map(part => @all_names(part))
-}
-
-// "cream and parmesan" is two names. Returns nothing for a single name.
-fn parts_of(listed: Str) -> List<Text> {
-  parts = words.joined_parts(listed)
-  if parts == [words.plain(listed)] { [] } else { parts }
-}
-
-// Returns a listed name if it matches nothing, or else those of its parts that don't. So cream
-// doesn't hide the slip in "cream and parmesn".
-fn Synonyms.unmatched_in(self, listed: Str, holders: Holders) -> List<Text> {
-  if holders.have(@all_names(listed)) { return [] }
-  parts = parts_of(listed)
-  unmatched = parts.filter(part => not holders.have(@all_names(part)))
-  if unmatched == parts { [listed] } else { unmatched }
 }
 
 fn Index.add_recipe(edit self, recipe: Recipe) {

@@ -69,11 +69,6 @@ test "an allergen is found at any depth, and only where it is" {
   expect book.dishes.map(dish => book.allergens_in(dish)) == [[1, 2], [1, 2], [1]]
 }
 
-expect refusal("[Allergens]\negg\neggs: meringue") == "3: eggs is on an earlier line too"
-
-expect refusal("[Allergens]\nmilk: cream,\n  parmesan")
-  == "2: the list for milk is unfinished, and has to be on one line"
-
 expect refusal("[Allergens]\nfish: garum\n[Garum]\n1 g sprats")
   == "3: Garum is listed for fish, but none of its ingredients is"
 
@@ -81,16 +76,6 @@ test "no text makes the reader panic" (before: Text, after: Text) {
   _ = refusal("{before}\n{soup}{after}")
   _ = refusal("{soup}\n[A]\n1{after}")
 }
-
-fn unmatched(allergens: Str) -> List<Text> {
-  recipes = "[A]\n1 g cream\n1 g peanut butter\n1 g @relish\n[Relish]\n1 g sesame oil"
-  copy Book.read("{recipes}\n[Other names]\nghee: samna\n[Allergens]\n{allergens}").unmatched
-}
-
-expect unmatched("milk - cream\nsesame seeds") == ["milk - cream", "sesame seeds"]
-expect unmatched("milk: cream, ghee, butter, not peanut butter, not ice") == ["ghee", "butter"]
-expect unmatched("milk: cream and parmesn, Curds & Whey") == ["parmesn", "Curds & Whey"]
-expect unmatched("sesame: relish, tahini\nseeds: sesame, tahini") == ["relish", "tahini"]
 
 test "a recipe can't make more than went in" {
   expect refusal(samples.soup(each("makes 2 kg", "makes 1920.000001 g")))

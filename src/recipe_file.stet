@@ -16,6 +16,11 @@ pub data Recipe { line_number: Int, name: Text, entries: List<Entry> = [], makes
 // A line such as "salt: sea salt, flaky salt".
 pub data NameList { line_number: Int, name: Text, others: List<Text> }
 
+// Returns the mistake of having a name here that an earlier line has.
+pub fn NameList.repeats(self, name: Str) -> Mistake {
+  Mistake { line_number: @line_number, message: "{name} is on an earlier line too" }
+}
+
 pub data RecipeFile {
   recipes: List<Recipe> = [],
   allergens: List<NameList> = [],

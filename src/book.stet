@@ -4,6 +4,7 @@ import unicode
 import ./allergen_list
 import ./allergens { Allergen, AllergenId }
 import ./cooking
+import ./describing { DescribingWords }
 import ./foods { FoodId, Line, Pantry }
 import ./grouping
 import ./lookalikes { Lookalikes }
@@ -21,7 +22,7 @@ pub type Book {
   pub readonly unmatched: List<Text> = [],
   joined: List<JoinedName> = [],
   ids: Map<Text, FoodId> = Map(),
-  describing_words: List<List<Word>>,
+  describing: DescribingWords,
   // The keys of the names and describing words that the file begins with a capital.
   capitalized: Set<Text> = Set(),
 }
@@ -38,7 +39,6 @@ type JoinedName { phrase: List<Word>, food: FoodId? }
 // What's known while a Book is read. The keys are those of names.
 type Index {
   synonyms: Synonyms,
-  plain_describing_words: List<Text>,
   recipes: Map<Text, Recipe> = Map(),
   recipe_names: Lookalikes = Lookalikes.new(),
   unfinished: Set<Text> = Set(),
@@ -50,17 +50,14 @@ pub fn Book.read(text: Str) -> Book {
   file = recipe_file.parse(text)
   spellings.refuse_clashes(file)
 
-  var index = Index {
-    synonyms: Synonyms.read(file.other_names),
-    plain_describing_words: file.describing_words.map(phrase => words.plain(phrase)),
-  }
+  var index = Index { synonyms: Synonyms.read(file.other_names) }
 
   for recipe in file.recipes { index.add_recipe(recipe) }
 
   var book = Book {
     pantry: Pantry.new(),
     allergens: allergen_list.read(file.allergens, index.synonyms),
-    describing_words: file.describing_words.map(phrase => words.split(phrase)),
+    describing: DescribingWords.new(file.describing_words),
   }
 
   for phrase in file.describing_words + file.allergens.map(list => list.name) {
@@ -101,7 +98,7 @@ pub fn Book.joined_names(self, dish: FoodId) -> List<List<Word>> {
 // several, it's the one with the longest name. It never guesses, since "coconut milk" is close to
 // "milk".
 pub fn Book.find(self, name: [Word]) -> FoodId? {
-  for start in @possible_starts(name) {
+  for start in @describing.possible_starts(name) {
     if @ids.get(words.key_of(name[start..])) is some(food) { return food }
   }
 
@@ -112,40 +109,9 @@ pub fn Book.find(self, name: [Word]) -> FoodId? {
 // reading them.
 pub fn Book.description(self, name: Str) -> Set<Text> {
   typed = words.split(name)
-  starts = @possible_starts(typed)
+  starts = @describing.possible_starts(typed)
   food_start = starts.first_where(start => @ids.has(words.key_of(typed[start..]))) else return Set()
-
-  // A phrase counts only if others lead on from it to the food.
-  var phrases = Set<Text>(), leading_on = Set.of([food_start])
-  for start in reverse starts {
-    for end in @phrase_ends(typed, start) {
-      if not leading_on.has(end) { continue }
-      _ = leading_on.add(start)
-      _ = phrases.add(words.key_of(typed[start..end]))
-    }
-  }
-
-  phrases
-}
-
-// Returns the position of each word that has nothing but describing phrases before it, in order.
-// With "hot" and "hot smoked", that's all three in "hot smoked paprika".
-fn Book.possible_starts(self, name: [Word]) -> List<Size> {
-  var starts = List<Size>(), reached = Set<Size>()
-  for start in 0..name.size {
-    if start > 0 and not reached.has(start) { continue }
-    starts.push(start)
-    reached.extend(@phrase_ends(name, start))
-  }
-
-  starts
-}
-
-// Returns where each describing phrase that begins at `start` ends.
-fn Book.phrase_ends(self, name: [Word], start: Size) -> List<Size> {
-  @describing_words.filter_map(phrase => {
-    if words.begins_with(name[start..], phrase) { start + phrase.size } else { none }
-  })
+  @describing.phrases_in(typed[..food_start])
 }
 
 // Returns whether the recipe file gives a capital to the start of this name, as in "British beef".
@@ -245,11 +211,11 @@ fn Book.add_entry(edit self, entry: recipe_file.Entry, edit index: Index) -> Foo
     fail Mistake { line_number, message: "there's no recipe for {entry.name}" }
   }
 
-  if index.checked.add(entry.name) { index.refuse_described_recipe(entry) }
+  if index.checked.add(entry.name) { index.refuse_described_recipe(entry, @describing) }
   if @ids.get(key) is some(known) { return known }
 
   names = index.synonyms.all_names(entry.name)
-  searched = names + @described_names(names, index.synonyms)
+  searched = names + @describing.implied_names(names, index.synonyms)
   food = @pantry.add_ingredient(searched, held_by(@allergens, searched))
   @add_names(food, names)
   food
@@ -257,8 +223,8 @@ fn Book.add_entry(edit self, entry: recipe_file.Entry, edit index: Index) -> Foo
 
 // Fails for "our own mayonnaise" if that's a recipe, unless it's the recipe's own ingredient, as
 // "organic rice" may be in [Rice].
-fn Index.refuse_described_recipe(self, entry: recipe_file.Entry) {
-  endings = lookalikes.endings_after(entry.name, @plain_describing_words)
+fn Index.refuse_described_recipe(self, entry: recipe_file.Entry, describing: DescribingWords) {
+  endings = describing.loose_endings(entry.name)
   for name in endings.keys().flat_map(ending => @recipe_names.of(ending)) {
     recipe = @recipes[words.key(name)]
     keys = @synonyms.all_names(entry.name).map(other => words.key(other))
@@ -267,26 +233,6 @@ fn Index.refuse_described_recipe(self, entry: recipe_file.Entry) {
       fail Mistake { line_number: entry.line_number, message }
     }
   }
-}
-
-// A describing word mustn't hide what's known of the name after it. So if tahini is also sesame
-// paste, this returns "organic sesame paste" for an ingredient that's called "organic tahini".
-fn Book.described_names(self, names: [Text], synonyms: Synonyms) -> List<Text> {
-  var found = Set<Text>(), seen = Set<Text>(), waiting = copy names
-  while waiting.pop() is some(name) {
-    typed = words.split(name)
-    for start in @possible_starts(typed)[1..] {
-      at = typed[start].span.start
-      (description, rest) = (name[..at], name[at..])
-      others = synonyms.all_names(rest).map(other => "{description}{other}")
-      found.extend(others)
-
-      // An other name may have describing words too.
-      if seen.add(words.key(rest)) { waiting.extend(others) }
-    }
-  }
-
-  found.keys()
 }
 
 fn held_by(allergens: [Allergen], names: [Text]) -> Set<AllergenId> {

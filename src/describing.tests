@@ -4,7 +4,6 @@ import sim
 import ./book { Book }
 import ./helpers { can_complete, refusal }
 import ./samples
-import ./words
 
 const vocabulary: List<Text> = ["hot", "smoked", "red"]
 

@@ -19,22 +19,6 @@ pub fn Lookalikes.of(self, name: Str) -> List<Text> {
   })
 }
 
-// Returns each ending of a name that comes after what looks like one or more of these phrases,
-// which have to be plain.
-pub fn endings_after(name: Str, phrases: [Text]) -> Set<Text> {
-  var endings = Set<Text>(), waiting: List<Text> = [words.plain(name)]
-  while waiting.pop() is some(ending) {
-    for phrase in phrases {
-      if phrase.get(0) != ending.get(0) { continue }
-      for rest in rests_after(ending, phrase) {
-        if endings.add(rest) { waiting.push(rest) }
-      }
-    }
-  }
-
-  endings
-}
-
 // What a space or a plural may add or change.
 const variable_letters = ascii_set(" efisvy")
 
@@ -43,7 +27,7 @@ fn outline(name: Str) -> Text { words.plain(name).split_in(variable_letters).joi
 
 // Returns what may be left of a plain name, once a plain phrase is taken off its front. Each step
 // matches the rest of a word on one side with the start of the other side's.
-fn rests_after(name: Str, phrase: Str) -> List<Text> {
+pub fn rests_after(name: Str, phrase: Str) -> List<Text> {
   var rests = List<Text>(), seen = Set<(Size, Size)>(), waiting: List<(Size, Size)> = [(0, 0)]
   while waiting.pop() is some((name_done, phrase_done)) {
     (in_name, in_phrase) = (name.skip(name_done, " "), phrase.skip(phrase_done, " "))

@@ -34,7 +34,9 @@ pub fn key(name: Str) -> Text { key_of(split(name)) }
 
 pub fn key_of(phrase: [Word]) -> Text { phrase.map(word => word.key).join(" ") }
 
-pub fn plain(name: Str) -> Text { split(name).map(word => word.plain).join(" ") }
+pub fn plain(name: Str) -> Text { plain_of(split(name)) }
+
+pub fn plain_of(phrase: [Word]) -> Text { phrase.map(word => word.plain).join(" ") }
 
 // Two names have the same spelling if they differ only in case, spacing or punctuation.
 pub fn spelling(name: Str) -> Text {
@@ -54,7 +56,7 @@ pub fn plural_stem(singular_key: Str) -> Text? {
 pub fn joined_parts(name: Str) -> List<Text> {
   split(name.replace("/", " or "))
     .split_where(word => word.is_conjunction())
-    .map(part => part.map(word => word.plain).join(" "))
+    .map(part => plain_of(part))
     .filter(part => part.size > 2)
 }
 

@@ -1,6 +1,5 @@
 // The chef's recipes, and the names that she may use for what's in them.
 import big { Nat }
-import unicode
 import ./allergen_list
 import ./allergens { Allergen, AllergenId }
 import ./cooking
@@ -11,20 +10,17 @@ import ./lookalikes { Lookalikes }
 import ./recipe_file { Mistake, Recipe }
 import ./spellings
 import ./synonyms { Synonyms }
+import ./vocabulary { Vocabulary }
 import ./words { Word }
 
 pub type Book {
   pub readonly pantry: Pantry,
   pub readonly allergens: List<Allergen>,
+  pub readonly vocabulary: Vocabulary,
   // The recipes, in the order of the file.
   pub readonly dishes: List<FoodId> = [],
   // The entries of her allergen list that match no ingredient.
   pub readonly unmatched: List<Text> = [],
-  joined: List<JoinedName> = [],
-  ids: Map<Text, FoodId> = Map(),
-  describing: DescribingWords,
-  // The keys of the names and describing words that the file begins with a capital.
-  capitalized: Set<Text> = Set(),
 }
   // Each ingredient has been compared with every allergen on the list.
   claim every food in @pantry.foods {
@@ -32,9 +28,6 @@ pub type Book {
       every id, allergen in @allergens { food.allergens.has(id) == allergen.is_in(food.names) }
     }
   }
-
-// A name that has "and" in it. `food` is none for an allergen or a describing word.
-type JoinedName { phrase: List<Word>, food: FoodId? }
 
 // What's known while a Book is read. The keys are those of names.
 type Index {
@@ -57,16 +50,10 @@ pub fn Book.read(text: Str) -> Book {
   var book = Book {
     pantry: Pantry.new(),
     allergens: allergen_list.read(file.allergens, index.synonyms),
-    describing: DescribingWords.new(file.describing_words),
+    vocabulary: Vocabulary.new(file),
   }
 
-  for phrase in file.describing_words + file.allergens.map(list => list.name) {
-    book.note_if_joined(words.split(phrase), food: none)
-  }
-
-  for phrase in file.describing_words { book.note_if_capitalized(phrase) }
   for recipe in file.recipes {
-    book.note_if_capitalized(recipe.name)
     dish = book.add_recipe(recipe, edit index)
     book.dishes.push(dish)
   }
@@ -88,40 +75,11 @@ pub fn Book.allergens_in(self, food: FoodId) -> List<AllergenId> {
 // Returns the names in which "and" doesn't separate two items of a dish's label. Foods that aren't
 // in the dish don't count, so "rice and peas" is two items on the label for Rice and peas.
 pub fn Book.joined_names(self, dish: FoodId) -> List<List<Word>> {
-  inside = grouping.foods_within(@pantry, dish)
-  @joined
-    .filter(name => if name.food is some(food) { inside.has(food) } else { true })
-    .map(name => name.phrase)
+  @vocabulary.joined_names(among: grouping.foods_within(@pantry, dish))
 }
 
-// Finds the food that has this name, which may come after some describing words. If there are
-// several, it's the one with the longest name. It never guesses, since "coconut milk" is close to
-// "milk".
-pub fn Book.find(self, name: [Word]) -> FoodId? {
-  for start in @describing.possible_starts(name) {
-    if @ids.get(words.key_of(name[start..])) is some(food) { return food }
-  }
-
-  none
-}
-
-// Returns the keys of the describing phrases that `find` passes over in a name, in every way of
-// reading them.
-pub fn Book.description(self, name: Str) -> Set<Text> {
-  typed = words.split(name)
-  starts = @describing.possible_starts(typed)
-  food_start = starts.first_where(start => @ids.has(words.key_of(typed[start..]))) else return Set()
-  @describing.phrases_in(typed[..food_start])
-}
-
-// Returns whether the recipe file gives a capital to the start of this name, as in "British beef".
-pub fn Book.has_capital(self, name: [Word]) -> Bool {
-  for end in 1..=name.size {
-    if @capitalized.has(words.key_of(name[..end])) { return true }
-  }
-
-  false
-}
+// Returns the food that a name in a statement stands for.
+pub fn Book.find(self, name: [Word]) -> FoodId? { @vocabulary.find(name) }
 
 fn Index.add_recipe(edit self, recipe: Recipe) {
   line_number = recipe.line_number
@@ -142,7 +100,7 @@ fn Index.add_recipe(edit self, recipe: Recipe) {
 // Adds a recipe after everything that's in it, unless it's there already.
 fn Book.add_recipe(edit self, recipe: Recipe, edit index: Index) -> FoodId {
   key = words.key(recipe.name)
-  if @ids.get(key) is some(known) { return known }
+  if @vocabulary.food_with_key(key) is some(known) { return known }
   if not index.unfinished.add(key) {
     fail Mistake { line_number: recipe.line_number, message: "{recipe.name} contains itself" }
   }
@@ -166,7 +124,7 @@ fn Book.add_recipe(edit self, recipe: Recipe, edit index: Index) -> FoodId {
   }
 
   names = index.synonyms.all_names(recipe.name)
-  @add_names(food, names)
+  @vocabulary.add_food(food, names)
 
   // A sauce's name leaves the label when it's flattened, so an ingredient has to carry the
   // allergen.
@@ -211,13 +169,13 @@ fn Book.add_entry(edit self, entry: recipe_file.Entry, edit index: Index) -> Foo
     fail Mistake { line_number, message: "there's no recipe for {entry.name}" }
   }
 
-  if index.checked.add(entry.name) { index.refuse_described_recipe(entry, @describing) }
-  if @ids.get(key) is some(known) { return known }
+  if index.checked.add(entry.name) { index.refuse_described_recipe(entry, @vocabulary.describing) }
+  if @vocabulary.food_with_key(key) is some(known) { return known }
 
   names = index.synonyms.all_names(entry.name)
-  searched = names + @describing.implied_names(names, index.synonyms)
+  searched = names + @vocabulary.describing.implied_names(names, index.synonyms)
   food = @pantry.add_ingredient(searched, held_by(@allergens, searched))
-  @add_names(food, names)
+  @vocabulary.add_food(food, names)
   food
 }
 
@@ -246,23 +204,4 @@ fn held_by(allergens: [Allergen], names: [Text]) -> Set<AllergenId> {
   }
 
   held
-}
-
-fn Book.add_names(edit self, food: FoodId, names: [Text]) {
-  for name in names {
-    phrase = words.split(name)
-    @ids[words.key_of(phrase)] = food
-    @note_if_joined(phrase, food)
-    @note_if_capitalized(name)
-  }
-}
-
-fn Book.note_if_joined(edit self, phrase: [Word], food: FoodId?) {
-  if phrase.any(word => word.key == "and") { @joined.push(JoinedName { phrase, food }) }
-}
-
-fn Book.note_if_capitalized(edit self, name: Str) {
-  if name.chars.first() is some(char) and unicode.is_upper(char) {
-    _ = @capitalized.add(words.key(name))
-  }
 }

@@ -74,7 +74,9 @@ pub fn Merge.clash(self) -> Clash? {
   for change in @changes {
     kept = @wordings[change.after].names(@book, @report, change.food)[0]
     for merged in @wordings[change.before].names(@book, @report, change.food) {
-      if @book.description(merged) != @book.description(kept) { return Clash { kept, merged } }
+      if @book.vocabulary.description(merged) != @book.vocabulary.description(kept) {
+        return Clash { kept, merged }
+      }
     }
   }
 

@@ -340,7 +340,7 @@ fn Writer.with_share(self, item: Item, part: Nat, whole: Nat, list_size: Size) -
 // don't.
 fn Writer.keeps_capital(self, item: Item) -> Bool {
   first_word = item.name[0].span.cut_from(@report.text)
-  @book.has_capital(item.name) or first_word.char_list()[1..].any(unicode.is_upper)
+  @book.vocabulary.has_capital(item.name) or first_word.char_list()[1..].any(unicode.is_upper)
 }
 
 // Returns whether she began the list with a capital, and doesn't give one to every item.

@@ -1,13 +1,12 @@
-// The chef's recipes, and the names that she may use for what's in them.
+// All that the recipe file says, put together: its foods, its allergens and its names.
 import big { Nat }
 import ./allergen_list
 import ./allergens { Allergen, AllergenId }
 import ./cooking
-import ./describing { DescribingWords }
 import ./foods { FoodId, Line, Pantry }
 import ./grouping
-import ./lookalikes { Lookalikes }
-import ./recipe_file { Mistake, Recipe }
+import ./recipe_file { Entry, Mistake, Recipe }
+import ./recipe_index { RecipeIndex }
 import ./spellings
 import ./synonyms { Synonyms }
 import ./vocabulary { Vocabulary }
@@ -29,37 +28,34 @@ pub type Book {
     }
   }
 
-// What's known while a Book is read. The keys are those of names.
-type Index {
-  synonyms: Synonyms,
-  recipes: Map<Text, Recipe> = Map(),
-  recipe_names: Lookalikes = Lookalikes.new(),
-  unfinished: Set<Text> = Set(),
-  // The names, as written, that have already been compared with the recipes.
-  checked: Set<Text> = Set(),
+// What's needed only while the recipes are added.
+type Reading {
+  synonyms: read Synonyms,
+  index: RecipeIndex,
+  // The keys of the recipes that have been begun, for finding one that contains itself.
+  begun: Set<Text> = Set(),
 }
 
+// Fails with the first Mistake that it finds.
 pub fn Book.read(text: Str) -> Book {
   file = recipe_file.parse(text)
   spellings.refuse_clashes(file)
 
-  var index = Index { synonyms: Synonyms.read(file.other_names) }
-
-  for recipe in file.recipes { index.add_recipe(recipe) }
-
+  synonyms = Synonyms.read(file.other_names)
+  var reading = Reading { synonyms, index: RecipeIndex.read(file.recipes, synonyms) }
   var book = Book {
     pantry: Pantry.new(),
-    allergens: allergen_list.read(file.allergens, index.synonyms),
+    allergens: allergen_list.read(file.allergens, synonyms),
     vocabulary: Vocabulary.new(file),
   }
 
   for recipe in file.recipes {
-    dish = book.add_recipe(recipe, edit index)
+    dish = book.add_recipe(recipe, edit reading)
     book.dishes.push(dish)
   }
 
   book.unmatched =
-    allergen_list.unmatched_entries(file.allergens, index.synonyms, book.allergens, book.pantry)
+    allergen_list.unmatched_entries(file.allergens, synonyms, book.allergens, book.pantry)
   book
 }
 
@@ -81,33 +77,17 @@ pub fn Book.joined_names(self, dish: FoodId) -> List<List<Word>> {
 // Returns the food that a name in a statement stands for.
 pub fn Book.find(self, name: [Word]) -> FoodId? { @vocabulary.find(name) }
 
-fn Index.add_recipe(edit self, recipe: Recipe) {
-  line_number = recipe.line_number
-  if recipe.entries.is_empty() {
-    fail Mistake { line_number, message: "{recipe.name} is empty" }
-  }
-
-  if @recipes.has(words.key(recipe.name)) {
-    fail Mistake { line_number, message: "there's already a recipe for {recipe.name}" }
-  }
-
-  for name in @synonyms.all_names(recipe.name) {
-    @recipes[words.key(name)] = recipe
-    @recipe_names.add(name)
-  }
-}
-
 // Adds a recipe after everything that's in it, unless it's there already.
-fn Book.add_recipe(edit self, recipe: Recipe, edit index: Index) -> FoodId {
+fn Book.add_recipe(edit self, recipe: Recipe, edit reading: Reading) -> FoodId {
   key = words.key(recipe.name)
   if @vocabulary.food_with_key(key) is some(known) { return known }
-  if not index.unfinished.add(key) {
+  if not reading.begun.add(key) {
     fail Mistake { line_number: recipe.line_number, message: "{recipe.name} contains itself" }
   }
 
   var lines = List<Line>()
   for entry in recipe.entries {
-    part = @add_entry(entry, edit index)
+    part = @add_entry(entry, edit reading)
     if entry.is_strained and @pantry.foods[part].is_water {
       message = "{entry.name} can't be strained out, so say what {recipe.name} makes instead"
       fail Mistake { line_number: entry.line_number, message }
@@ -123,7 +103,7 @@ fn Book.add_recipe(edit self, recipe: Recipe, edit index: Index) -> FoodId {
     added.is_recipe() or (at < before.size and identical(added, before[at]))
   }
 
-  names = index.synonyms.all_names(recipe.name)
+  names = reading.synonyms.all_names(recipe.name)
   @vocabulary.add_food(food, names)
 
   // A sauce's name leaves the label when it's flattened, so an ingredient has to carry the
@@ -156,41 +136,19 @@ fn finished_weight(recipe: Recipe, lines: [Line]) -> Nat {
   makes.nanograms
 }
 
-// A recipe has to be marked with @, so that a misspelled one can't pass for a plain ingredient and
-// hide what's in it.
-fn Book.add_entry(edit self, entry: recipe_file.Entry, edit index: Index) -> FoodId {
-  (key, line_number) = (words.key(entry.name), entry.line_number)
-  if index.recipes.get(key) is some(recipe) {
-    if entry.is_recipe { return @add_recipe(recipe, edit index) }
-    fail Mistake { line_number, message: "{entry.name} is a recipe, so write @{entry.name}" }
+// Returns the food that a line names, and adds it if it's new.
+fn Book.add_entry(edit self, entry: Entry, edit reading: Reading) -> FoodId {
+  if reading.index.recipe_for(entry, @vocabulary.describing) is some(recipe) {
+    return @add_recipe(recipe, edit reading)
   }
 
-  if entry.is_recipe {
-    fail Mistake { line_number, message: "there's no recipe for {entry.name}" }
-  }
+  if @vocabulary.food_with_key(entry.key) is some(known) { return known }
 
-  if index.checked.add(entry.name) { index.refuse_described_recipe(entry, @vocabulary.describing) }
-  if @vocabulary.food_with_key(key) is some(known) { return known }
-
-  names = index.synonyms.all_names(entry.name)
-  searched = names + @vocabulary.describing.implied_names(names, index.synonyms)
+  names = reading.synonyms.all_names(entry.name)
+  searched = names + @vocabulary.describing.implied_names(names, reading.synonyms)
   food = @pantry.add_ingredient(searched, held_by(@allergens, searched))
   @vocabulary.add_food(food, names)
   food
-}
-
-// Fails for "our own mayonnaise" if that's a recipe, unless it's the recipe's own ingredient, as
-// "organic rice" may be in [Rice].
-fn Index.refuse_described_recipe(self, entry: recipe_file.Entry, describing: DescribingWords) {
-  endings = describing.loose_endings(entry.name)
-  for name in endings.keys().flat_map(ending => @recipe_names.of(ending)) {
-    recipe = @recipes[words.key(name)]
-    keys = @synonyms.all_names(entry.name).map(other => words.key(other))
-    if not recipe.entries.any(own => keys.has(words.key(own.name))) {
-      message = "{entry.name} looks like a recipe, so write @{recipe.name} or rename one of them"
-      fail Mistake { line_number: entry.line_number, message }
-    }
-  }
 }
 
 fn held_by(allergens: [Allergen], names: [Text]) -> Set<AllergenId> {

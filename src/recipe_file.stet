@@ -6,7 +6,16 @@ import ./words
 
 pub data Mistake { line_number: Int, message: Text }
 
-pub data Entry { line_number: Int, nanograms: Nat, name: Text, is_recipe: Bool, is_strained: Bool }
+// A line such as "150 g @mayonnaise".
+pub data Entry {
+  line_number: Int,
+  nanograms: Nat,
+  name: Text,
+  // The key of that name.
+  key: Text,
+  is_recipe: Bool,
+  is_strained: Bool,
+}
 
 // A line such as "makes 1.4 kg".
 pub data Makes { line_number: Int, nanograms: Nat }
@@ -94,14 +103,9 @@ fn parse_entry(line: Str, line_number: Int) -> Entry {
   }
 
   (is_recipe, is_strained) = (rest.starts_with("@"), rest.lower_ascii().ends_with(strained_mark))
-  name = if is_strained { rest[..rest.size - strained_mark.size] } else { rest }
-  Entry {
-    line_number,
-    nanograms,
-    name: parse_name(name.trim_prefix("@"), line_number),
-    is_recipe,
-    is_strained,
-  }
+  written = if is_strained { rest[..rest.size - strained_mark.size] } else { rest }
+  name = parse_name(written.trim_prefix("@"), line_number)
+  Entry { line_number, nanograms, name, key: words.key(name), is_recipe, is_strained }
 }
 
 fn parse_name_list(line: Str, line_number: Int) -> NameList {

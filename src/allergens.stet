@@ -1,4 +1,5 @@
 // The chef's list of allergens, and which ingredients it says hold them.
+import ./plurals
 import ./words
 
 // An allergen's position in her list.
@@ -47,7 +48,7 @@ pub fn Allergen.new(
 
     key = words.key(term)
     fragments.extend([key, key.replace(" ", ""), words.plain(term)])
-    if words.plural_stem(key) is some(stem) { _ = fragments.add(stem) }
+    if plurals.plural_start(key) is some(start) { _ = fragments.add(start) }
   }
 
   Allergen {

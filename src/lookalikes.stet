@@ -1,29 +1,25 @@
 // Finds names that differ only in their spaces, plurals or accents, as "hoisin sauces" and "Hoi sin
 // sauce" do. That's looser than having one key, so it only refuses a file, and never finds a food.
+import ./plurals
 import ./words
 
+// Names that look alike have the same outline, so few others need comparing.
 pub type Lookalikes { by_outline: Map<Text, List<Text>> = Map() }
 
 pub fn Lookalikes.new() -> Lookalikes { Lookalikes {} }
 
 pub fn Lookalikes.add(edit self, name: Str) {
-  @by_outline.get_or_insert(outline(name), []).push(name)
+  @by_outline.get_or_insert(words.outline(name), []).push(name)
 }
 
 // Returns the names that look like this one, in the order that they were added.
 pub fn Lookalikes.of(self, name: Str) -> List<Text> {
-  candidates = @by_outline.get(outline(name)) else return []
+  candidates = @by_outline.get(words.outline(name)) else return []
   candidates.filter(other => {
     words.key(other) == words.key(name)
       or rests_after(words.plain(name), words.plain(other)).has("")
   })
 }
-
-// What a space or a plural may add or change.
-const variable_letters = ascii_set(" efisvy")
-
-// Names that look alike have the same outline, so few others need comparing.
-fn outline(name: Str) -> Text { words.plain(name).split_in(variable_letters).join("") }
 
 // Returns what may be left of a plain name, once a plain phrase is taken off its front. Each step
 // matches the rest of a word on one side with the start of the other side's.
@@ -55,22 +51,8 @@ fn openings(letters: Str, word: Str) -> List<Size> {
   if letters.get(0) != word.get(0) { return sizes }
   for size in 1..=letters.size {
     start = letters.slice(0, size) else continue
-    if words.singular(start) == words.singular(word)
-        or is_plural_of(start, word)
-        or is_plural_of(word, start) {
-      sizes.push(size)
-    }
+    if plurals.look_alike(start, word) { sizes.push(size) }
   }
 
   sizes
-}
-
-// This covers the regular plurals that keys keep apart, such as "fries" and "fizzes".
-fn is_plural_of(plural: Str, word: Str) -> Bool {
-  if word.strip_suffix("y") is some(root) and plural == "{root}ies" { return true }
-  match plural.strip_prefix(word) {
-    some("s") => not word.ends_with("s")
-    some("es") => word.bytes is [.., 's' | 'z' | 'o' | 'i']
-    else => false
-  }
 }

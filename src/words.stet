@@ -1,5 +1,18 @@
 // Splits text into words, and decides when two spellings are the same name.
+//
+// A name is compared in one of four forms. Each overlooks all that the one before it does:
+// - `spelling` overlooks case, apostrophes, "&" for "and", and which spaces or punctuation come
+//   between two words. Names in the recipe file that have one spelling are one food.
+// - `plain` also overlooks accents. It's for looking inside a name, as for an allergen, and for
+//   naming a label's files.
+// - `key` also overlooks most plurals. Foods and allergens are looked up by it.
+// - `outline` also overlooks where the words are divided, and every letter that a plural may
+//   change. That's too loose to decide anything, so it only gathers names for lookalikes.stet to
+//   compare.
+//
+// So "corn-flour" is "Corn flour" in every form, but "cornflour" shares only its outline.
 import unicode
+import ./plurals
 
 // A range of bytes in a text.
 pub data Span { start: Size, end: Size }
@@ -28,29 +41,26 @@ pub fn split(text: Str) -> List<Word> {
   found
 }
 
-// Two names have the same key if they differ only in case, accents, spacing, punctuation or
-// plurals.
-pub fn key(name: Str) -> Text { key_of(split(name)) }
-
-pub fn key_of(phrase: [Word]) -> Text { phrase.map(word => word.key).join(" ") }
-
-pub fn plain(name: Str) -> Text { plain_of(split(name)) }
-
-pub fn plain_of(phrase: [Word]) -> Text { phrase.map(word => word.plain).join(" ") }
-
-// Two names have the same spelling if they differ only in case, spacing or punctuation.
+// "Crème-Brûlées" becomes "crème brûlées".
 pub fn spelling(name: Str) -> Text {
   text = name.replace("&", " and ")
   split(text).map(word => letters_of(word.span.cut_from(text), keeps_accents: true)).join(" ")
 }
 
-// Returns what a key's plural begins with, if that may not be the key itself. The key of "chillies"
-// ends in a y, which "chillipowder" lacks.
-pub fn plural_stem(singular_key: Str) -> Text? {
-  if singular_key.strip_suffix("f") is some(root) { return "{root}ves" }
-  if singular_key.size <= 4 { return none }
-  "{try singular_key.strip_suffix("y")}i"
-}
+// "Crème-Brûlées" becomes "creme brulees".
+pub fn plain(name: Str) -> Text { plain_of(split(name)) }
+
+pub fn plain_of(phrase: [Word]) -> Text { phrase.map(word => word.plain).join(" ") }
+
+// "Crème-Brûlées" becomes "creme brulee".
+pub fn key(name: Str) -> Text { key_of(split(name)) }
+
+pub fn key_of(phrase: [Word]) -> Text { phrase.map(word => word.key).join(" ") }
+
+const left_out_of_outlines = ascii_set_where(c => c == ' ' or plurals.changing_letters.has(c))
+
+// "Crème-Brûlées" becomes "crmbrul".
+pub fn outline(name: Str) -> Text { plain(name).split_in(left_out_of_outlines).join("") }
 
 // Returns what's on each side of every "and", "or" and slash. Initials, as in "M&Ms", are left out.
 pub fn joined_parts(name: Str) -> List<Text> {
@@ -90,33 +100,6 @@ fn letters_of(word: Str, keeps_accents: Bool) -> Text {
 fn add_word(edit found: List<Word>, text: Str, span: Span) {
   letters = letters_of(span.cut_from(text), keeps_accents: false)
   if not letters.is_empty() {
-    found.push(Word { span, plain: letters, key: singular(letters) })
+    found.push(Word { span, plain: letters, key: plurals.singular(letters) })
   }
-}
-
-// Gives an English word and its plural one spelling, which needn't be the right one: "chilli" and
-// "chillies" both become "chilly". Short words keep most endings, so that "roe" isn't cut to "ro".
-pub fn singular(word: Str) -> Text {
-  without_s = word.trim_suffix("s")
-  if ["xe", "che", "she"].any(ending => without_s.ends_with(ending)) {
-    return without_s.trim_suffix("e")
-  }
-
-  stem = if word.size > 3 and not word.ends_with("ss") { without_s } else { word }
-  if stem.size <= 4 { return stem }
-
-  if ["oe", "sse"].any(ending => stem.ends_with(ending)) { return stem.trim_suffix("e") }
-
-  for ending in ["ie", "i"] {
-    if stem.strip_suffix(ending) is some(root) { return "{root}y" }
-  }
-
-  // "octopus" has lost its s too.
-  if stem.ends_with("use") and not stem.ends_with("ouse") { return stem.trim_suffix("se") }
-
-  if ["leave", "loave", "halve"].any(ending => stem.ends_with(ending)) {
-    return "{stem.trim_suffix("ve")}f"
-  }
-
-  stem
 }

@@ -25,6 +25,17 @@ test "different foods have different keys" {
   expect key(one) != key(other)
 }
 
+test "each form of a name overlooks more than the last" {
+  name = "Crème-Brûlées"
+  expect spelling(name) == "cre\u{300}me bru\u{302}le\u{301}es"
+  expect (plain(name), key(name), outline(name)) == ("creme brulees", "creme brulee", "crmbrul")
+}
+
+test "only an outline overlooks a missing space" {
+  expect spelling("corn-flour") == spelling("Corn flour")
+  expect key("cornflour") != key("corn flour") and outline("cornflour") == outline("corn flour")
+}
+
 expect key("rye roe soy") == "rye roe soy"
 expect key(" -* ") == ""
 expect plain("Chef’s Entrées") == "chefs entrees"

@@ -73,6 +73,9 @@ pub data Report {
   mentions: List<Mention> = [],
 }
 
+// The main list comes first, and describes the dish.
+pub fn Report.dish(self) -> FoodId { @listings[0].whole.food }
+
 // An item that names a portion which belongs in its list.
 type Match { item: Item, portion: Portion }
 

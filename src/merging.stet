@@ -7,6 +7,7 @@
 import ./book { Book }
 import ./check { Listing, Report }
 import ./foods { FoodId }
+import ./plan { Plan }
 import ./statement { Item }
 
 // The wording that would be kept for a food, and the one that would be merged into it.
@@ -29,20 +30,19 @@ pub type Merge {
   changes: List<Change>,
 }
 
-// `flattened` and `kept` are the sauces and items of the list that would replace `listing`.
-pub fn Merge.new(
-  book: Book,
-  report: Report,
-  listing: Size,
-  flattened: Set<FoodId>,
-  kept: Map<FoodId, Item>,
-) -> Merge {
+pub fn Merge.new(plan: Plan) -> Merge {
+  (book, report, listing) = (plan.book, plan.report, plan.listing)
+
+  // A regrouped sauce's parts keep the wording that they have in the list.
+  var flattened = copy plan.flattened
+  if plan.regrouped is some(sauce) { _ = flattened.add(sauce) }
+
   var wordings = report.listings.map(typed => wording_of(book, report, typed))
   (unwritten, rewritten) = (wordings.size, wordings.size + 1)
   wordings.push(Wording {})
   wordings.push(Wording {
     flattened,
-    items: Map.of_pairs(kept.map((food, item) => (food, [item]))),
+    items: Map.of_pairs(plan.typed.map((food, item) => (food, [item]))),
   })
 
   // Each is a recipe, and the wordings that have its parts before and after.

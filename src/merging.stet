@@ -74,6 +74,7 @@ pub fn Merge.clash(self) -> Clash? {
   for change in @changes {
     kept = @wordings[change.after].names(@book, @report, change.food)[0]
     for merged in @wordings[change.before].names(@book, @report, change.food) {
+      if merged == kept { continue }
       if @book.vocabulary.description(merged) != @book.vocabulary.description(kept) {
         return Clash { kept, merged }
       }
@@ -83,11 +84,11 @@ pub fn Merge.clash(self) -> Clash? {
   none
 }
 
-// Returns each item that would be kept with no list, though a repeat of it has its parts.
+// Returns each small sauce that would be kept with no list, though a repeat of it has its parts.
 pub fn Merge.dropped_lists(self) -> List<DroppedList> {
   @changes.filter_map(change => {
     kept = (try @wordings[change.after].items.get(change.food))[0]
-    if kept.sublist is not none { return none }
+    if kept.sublist is not none or not @report.survey.small.has(change.food) { return none }
     listing = try @wordings[change.before].inside(@report, change.food, change.before)
     DroppedList { sauce: change.food, kept, listing }
   })

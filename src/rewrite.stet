@@ -32,37 +32,50 @@ pub fn flatten(book: Book, report: Report, row: Row) -> Edit {
   if row.mark is :flattened { fail Refusal.already_flattened }
 
   refuse_bad_punctuation(report)
-  plan = Plan.flattening(book, report, row.listing, row.food)
-  merge = Merge.new(plan)
-  dropped = merge.dropped_lists().filter(list => report.survey.small.has(list.sauce))
-  if dropped.is_empty() { return carry_out(plan) }
-  if merge.clash() is some(clash) { fail Refusal.would_merge(clash) }
-  flatten_keeping(book, report, row, dropped)
+  prepared = with_lists_of_repeats(book, report, row)
+  change = carry_out(Plan.flattening(book, prepared, row.listing, row.food))
+  Edit { ..change, span: report.listings[row.listing].span }
 }
 
-// Copies each list to the repeat that will be kept, and then flattens the statement that results.
-fn flatten_keeping(book: Book, report: Report, row: Row, dropped: [DroppedList]) -> Edit {
-  var lists = Map<Size, Text>()
-  for list in dropped {
-    _ = lists.get_or_insert_by(list.kept.span.end, () => bracketed_parts(book, report, list))
+// A small sauce that's named alone takes the list of a repeat that's about to be merged into it.
+// This returns the statement as if she had typed those lists herself, so that they're written and
+// guarded as any others are. A list that's taken may name a sauce alone too, hence the loop.
+fn with_lists_of_repeats(book: Book, take report: Report, row: Row) -> Report {
+  while not report.survey.small.is_empty() {
+    lists = lists_to_take(Plan.flattening(book, report, row.listing, row.food))
+    if lists.is_empty() { break }
+
+    text = with_lists(report, row.listing, lists).applied_to(report.text)
+    report = check.check(book, report.dish(), text)
+
+    // A share that has moved may now be beside a sign that ends a name.
+    refuse_bad_punctuation(report)
   }
 
-  copying = with_lists(report, row.listing, lists)
-  copied = check.check(book, report.dish(), copying.applied_to(report.text))
-  same_row = copied.rows.first_where(
-    other => other.listing == row.listing and other.food == row.food
-  ) else panic("only lists inside the row's own have changed")
-  Edit { span: copying.span, replacement: flatten(book, copied, same_row).replacement }
+  report
+}
+
+// Returns each list by where the item that takes it ends. If several repeats have one, it's the
+// first one's.
+fn lists_to_take(plan: Plan) -> Map<Size, Text> {
+  merge = Merge.new(plan)
+  var lists = Map<Size, Text>()
+  for dropped in merge.dropped_lists() {
+    _ = lists.get_or_insert_by(
+      dropped.kept.span.end,
+      () => brackets_of(plan.book, plan.report, dropped),
+    )
+  }
+
+  if not lists.is_empty() { refuse_clash(merge) }
+  lists
 }
 
 // Returns a repeat's brackets as she typed them, or as they'd be regrouped.
-fn bracketed_parts(book: Book, report: Report, dropped: DroppedList) -> Text {
+fn brackets_of(book: Book, report: Report, dropped: DroppedList) -> Text {
   listing = report.listings[dropped.listing]
   if listing.whole.food == dropped.sauce {
-    start = report.text.bytes[..listing.span.start].find_last_where(byte => byte is '(' | '[' | '{')
-    end = report.text[listing.span.end..].find_in(ascii_set(`)]}`))
-    (some(opening), some(closing)) = (start, end) else panic("the punctuation has been checked")
-    return report.text[opening..listing.span.end + closing + 1]
+    return report.statement.bracketed[listing.list].cut_from(report.text)
   }
 
   (plan, sauce) = (Plan.new(book, report, dropped.listing), foods.whole_dish(dropped.sauce))
@@ -97,8 +110,12 @@ fn carry_out(plan: Plan) -> Edit {
     fail Refusal.would_lose(lost.cut_from(plan.report.text))
   }
 
-  if Merge.new(plan).clash() is some(clash) { fail Refusal.would_merge(clash) }
+  refuse_clash(Merge.new(plan))
   Edit { span, replacement: list.text }
+}
+
+fn refuse_clash(merge: Merge) {
+  if merge.clash() is some(clash) { fail Refusal.would_merge(clash) }
 }
 
 fn refuse_bad_punctuation(report: Report) {

@@ -346,6 +346,11 @@ test "a list that's taken from one repeat may take a list inside it from another
   expect complete_after(recipes, text, :flatten, "b") == "rice, c [oil, d (salt)]"
 }
 
+test "a repeat's list isn't kept if one of its shares would move next to a sign" {
+  recipes = "[A]\n990 g rice\n8 g @b\n2 g @c\n[b]\n9 g oil\n1 g @c\n[c]\n2 g plums\nmakes 1 g"
+  expect after(recipes, "rice, b (oil, 20% plums+), c", :flatten, "b") fails :signed_share
+}
+
 test "a repeat's list isn't kept if that would spread a describing word, and unknown words aren't lost" {
   recipes = samples.lentils("945 g", "5 g") + "[Describing words]\norganic"
   text = "lentils, dressing (vinegar, chilli oil (rapeseed oil, _)), chilli oil"

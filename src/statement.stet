@@ -24,8 +24,13 @@ pub table Slip   | message: Str {
   signed_share   | "Remove this sign, since a share has to be exact."
 }
 
-// The main list is the first.
-pub data Statement { lists: List<List<Item>>, slips: List<(Slip, Span)> }
+pub data Statement {
+  // The main list is the first.
+  lists: List<List<Item>>,
+  // Where each sublist that's closed is, with its brackets, by its position in `lists`.
+  bracketed: Map<Size, Span>,
+  slips: List<(Slip, Span)>,
+}
 
 pub const main_list = 0
 
@@ -33,6 +38,7 @@ type Bracket { outer_list: Size, closing: u8, span: Span }
 
 type Parser {
   lists: List<List<Item>> = [[]],
+  bracketed: Map<Size, Span> = Map(),
   slips: List<(Slip, Span)> = [],
   list: Size = main_list,
   brackets: List<Bracket> = [],
@@ -47,7 +53,7 @@ pub fn parse(text: Str, joined_names: [List<Word>]) -> Statement {
   parser.end_item()
   for bracket in copy parser.brackets { parser.slips.push((:unclosed, bracket.span)) }
 
-  Statement { lists: parser.lists, slips: parser.slips }
+  Statement { lists: parser.lists, bracketed: parser.bracketed, slips: parser.slips }
 }
 
 fn Parser.add(edit self, token: Token) {
@@ -122,6 +128,7 @@ fn Parser.close(edit self, closing: u8, span: Span) {
   bracket = @brackets.pop() else return @slips.push((:unopened, span))
   if bracket.closing != closing { @slips.push((:unopened, span)) }
   @end_item()
+  @bracketed[@list] = Span { start: bracket.span.start, end: span.end }
   (@list, @separator) = (bracket.outer_list, none)
   _ = @extend_item(span)
 }

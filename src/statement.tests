@@ -33,6 +33,12 @@ expect outline("rice and Sweet & Sour Sauce and salt") == "rice|Sweet & Sour Sau
 expect outline("a 45%, b (2,5 %) (c), 1.5% d, E330,5% e") == "a=45|b=2,5<c>|d=1.5|E330|e=5"
 expect outline("butter (contains: milk)") == "butter<contains: milk>"
 
+test "each sublist is found with its own brackets, and not those of a share" {
+  text = "a (5%) [ (90%) b (c), d (10%) ], e (f"
+  expect parsed(text).bracketed.map((list, span) => (list, span.cut_from(text))).sorted()
+    == [(1, "[ (90%) b (c), d (10%) ]"), (2, "(c)")]
+}
+
 test "grams per 100 g may be in any brackets, with or without a space before each g" {
   (open, close) = each(("(", ")"), ("[ ", " ]"), (`{`, `}`), ("(\n", "\n)"))
   unit = each(" g per 100 g", "g per 100g", "g per 100 g", " G PER 100G", "\ng  per\n100 g")

@@ -1,5 +1,6 @@
 // Checks a typed statement against a dish's recipes.
 import big { Nat }
+import ./allergen_wording { Mention, mentions_in }
 import ./allergens { AllergenId }
 import ./alone { Survey }
 import ./book { Book }
@@ -11,7 +12,7 @@ import ./rules
 import ./statement { Item, Slip, Statement }
 import ./tokens
 import ./weights { Form }
-import ./words { Span, Word }
+import ./words { Span }
 
 pub type Problem =
   | punctuation(Slip)
@@ -33,9 +34,6 @@ pub type Problem =
 
 // An omission has an empty span, at the end of its list.
 pub data Finding { problem: Problem, span: Span }
-
-// A place where the statement gives an allergen's name, for a food that holds it.
-pub data Mention { allergen: AllergenId, span: Span }
 
 // One of the statement's lists, and the portion of a recipe that it describes.
 pub data Listing {
@@ -398,65 +396,12 @@ fn Report.check_notes(edit self, book: Book, food: FoodId, list: Size) -> List<M
   notes = copy @statement.lists[list]
   for note in notes {
     if note.name.is_empty() { continue }
-    if noted_allergen(book, food, note) is some(id) {
-      mentions.append(mentions_in(book, noted_name(note), id))
+    if allergen_wording.noted_allergen(book, food, note) is some(id) {
+      mentions.append(mentions_in(book, allergen_wording.noted_name(note), id))
     } else {
       @add(:false_note(food), note.span)
     }
   }
 
   mentions
-}
-
-// Returns which of a food's allergens a note names, if it says nothing more.
-pub fn noted_allergen(book: Book, food: FoodId, note: Item) -> AllergenId? {
-  claim if result is some(id) {
-    book.pantry.foods[food].allergens.has(id)
-      and note.sublist is none
-      and words.key(book.allergens[id].name) == words.key_of(noted_name(note))
-  }
-
-  if note.sublist is not none or note.percent is not none { return none }
-  key = words.key_of(noted_name(note))
-  book.allergens_in(food).first_where(id => words.key(book.allergens[id].name) == key)
-}
-
-fn noted_name(note: Item) -> [Word] {
-  if note.name[0].plain is "contains" | "from" { note.name[1..] } else { note.name }
-}
-
-// Only whole words count, so "shellfish" doesn't declare fish. Nor does "gluten-free" declare
-// gluten, or "non-dairy" dairy.
-pub fn mentions_in(book: Book, name: [Word], allergen: AllergenId) -> List<Mention> {
-  phrase = words.split(book.allergens[allergen].name)
-  var mentions = List<Mention>()
-  for at, word in name {
-    if not words.begins_with(name[at..], phrase) { continue }
-    if is_denied(name, at, at + phrase.size) { continue }
-    span = Span { start: word.span.start, end: name[at + phrase.size - 1].span.end }
-    mentions.push(Mention { allergen, span })
-  }
-
-  mentions
-}
-
-// Returns whether the rest of a name denies the words in `start..end`.
-pub fn is_denied(name: [Word], start: Size, end: Size) -> Bool {
-  ends_in_denial(name[..start]) or begins_with_denial(name[end..])
-}
-
-const denials: List<Text> = ["non", "no", "no added", "without", "free from", "free of"]
-
-// The words before an allergen may deny it alone or second, as "no" and "no nuts or" do.
-fn ends_in_denial(before: [Word]) -> Bool {
-  is_second = before is [.., _, last] and last.is_conjunction()
-  phrase = words.key_of(if is_second { before[..before.size - 2] } else { before })
-  denials.any(denial => " {phrase}".ends_with(" {denial}"))
-}
-
-// So may those after it, as "-free", "and nut free" and "/nut-free" do.
-fn begins_with_denial(after: [Word]) -> Bool {
-  if after.first()?.key is some("free" | "less") { return true }
-  rest = if after is [first, ..] and first.is_conjunction() { after[1..] } else { after }
-  rest.get(1)?.key == "free" and rest.get(2)?.key != "range"
 }

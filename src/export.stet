@@ -1,7 +1,8 @@
 // A label's statement as it's printed, with its allergens emphasized.
 import markup
 import unicode
-import ./check { Mention, Report }
+import ./allergen_wording { Mention }
+import ./check { Report }
 import ./label { Label }
 
 data Piece { text: Str, is_allergen: Bool }

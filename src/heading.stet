@@ -1,8 +1,8 @@
 // What a statement's heading may say. It's printed with the list, so it mustn't claim anything that
 // the list doesn't.
+import ./allergen_wording
 import ./allergens { AllergenId }
 import ./book { Book }
-import ./check
 import ./foods { FoodId }
 import ./tokens
 import ./words { Word }
@@ -17,27 +17,11 @@ pub fn fault_in(book: Book, dish: FoodId, statement: Str) -> Fault? {
   heading = words.split(statement[..end])
   if not is_allowed(book, dish, heading) { return :not_allowed }
 
-  :denies(try book.allergens_in(dish).first_where(id => {
-    book.allergens[id].own_names.any(name => denies(heading, name))
-  }))
+  :denies(try book.allergens_in(dish).first_where(id => allergen_wording.denies(book, heading, id)))
 }
 
 fn is_allowed(book: Book, dish: FoodId, heading: [Word]) -> Bool {
   if book.find(heading) == dish { return true }
   if heading.last()?.key != "ingredient" { return false }
   heading.size == 1 or book.find(heading[..heading.size - 1]) == dish
-}
-
-fn denies(heading: [Word], allergen: Str) -> Bool {
-  (phrase, key) = (words.split(allergen), words.key(allergen))
-  for at, word in heading {
-    if words.begins_with(heading[at..], phrase) and check.is_denied(heading, at, at + phrase.size) {
-      return true
-    }
-
-    // The denial may be part of the same word, as in "eggless".
-    if ["{key}less", "{key}free", "non{key}"].any(denial => word.plain == denial) { return true }
-  }
-
-  false
 }

@@ -1,4 +1,5 @@
 // What it means for a statement to be right. None of this runs: check.stet is proved against it.
+import ./allergen_wording
 import ./alone { Survey }
 import ./book { Book }
 import ./check
@@ -104,7 +105,7 @@ pub spec fn has_right_brackets(
 
 pub spec fn are_allergens_of(book: Book, food: FoodId, notes: [Item]) -> Bool {
   every note in notes {
-    note.name.is_empty() or check.noted_allergen(book, food, note) is not none
+    note.name.is_empty() or allergen_wording.noted_allergen(book, food, note) is not none
   }
 }
 

@@ -1,8 +1,7 @@
 // Writes a planned list in the chef's own words and separators, as far as she has typed them, and
 // otherwise in the words of the recipe file.
-import ./book { Book }
+import ./allergen_wording
 import ./capitals
-import ./check
 import ./figures
 import ./foods { FoodId, Portion }
 import ./grouping
@@ -81,21 +80,12 @@ fn Writer.wording(self, portion: Portion, whole: Portion, list_size: Size) -> Te
 // it needs its list.
 fn Writer.untyped_wording(self, food: FoodId) -> Text {
   book = @plan.book
-  if not book.is_recipe(food) { return with_allergens(book, food) }
+  if not book.is_recipe(food) { return allergen_wording.name_with_allergens(book, food) }
   if not @plan.lists_needed.has(food) { return book.name(food) }
 
   // Any sauce inside this one that needs a list too is flattened into these brackets. If each had
   // its own, sauces that are shared at every level would multiply.
   "{book.name(food)} {@untyped_brackets(food, flattened: @plan.lists_needed)}"
-}
-
-// Returns an ingredient's name, followed by any of its allergens that the name doesn't declare.
-fn with_allergens(book: Book, ingredient: FoodId) -> Text {
-  name = book.name(ingredient)
-  unnamed = book.allergens_in(ingredient)
-    .filter(allergen => check.mentions_in(book, words.split(name), allergen).is_empty())
-    .map(allergen => book.allergens[allergen].name)
-  if unnamed.is_empty() { name } else { "{name} ({unnamed.join(", ")})" }
 }
 
 fn Writer.join(self, items: [Text]) -> Text {

@@ -33,19 +33,24 @@ pub type Label {
       )
   }
   claim if @is_complete { @report.findings.is_empty() }
+  // `hides_no_allergen` follows from this, and says it in terms of the ingredients.
   claim if @is_complete {
     every allergen in @book.pantry.foods[@dish].allergens { is_named(@book, @report, allergen) }
   }
 
-// A complete label names each allergen on her list that's in any ingredient that's in the jar.
+// This is the claim to rely on for allergens. A complete label names each one on her list that's
+// held by any ingredient that's in the jar or went into it, however it was cooked and strained.
 pub proof fn hides_no_allergen(label: Label, ingredient: FoodId, allergen: AllergenId) {
   require label.is_complete, ingredient < label.book.pantry.foods.size
   require not label.book.is_recipe(ingredient), allergen < label.book.allergens.size
   require grouping.content(label.book.pantry, label.dish, ingredient) != 0
+    or grouping.went_into(label.book.pantry, label.dish, ingredient)
   claim if label.book.allergens[allergen].is_in(label.book.pantry.foods[ingredient].names) {
     is_named(label.book, label.report, allergen)
   }
 
+  if label.book.pantry.foods[ingredient].can_boil_away() { return }
+  grouping.only_water_is_lost(label.book.pantry, label.dish, ingredient)
   grouping.no_allergen_is_hidden(label.book.pantry, label.dish, ingredient)
 }
 
@@ -134,21 +139,15 @@ pub proof fn hides_no_large_sauce(label: Label, recipe: FoodId, ingredient: Food
 }
 
 // However its recipes are cooked and strained, a complete label covers every ingredient that went
-// into them but water, and names every allergen that any of them holds, even the water.
-pub proof fn cooking_hides_nothing(label: Label, ingredient: FoodId) {
+// into them but water.
+pub proof fn cooking_hides_only_water(label: Label, ingredient: FoodId) {
   require label.is_complete, ingredient < label.book.pantry.foods.size
   require not label.book.is_recipe(ingredient)
   require grouping.went_into(label.book.pantry, label.dish, ingredient)
   claim label.book.pantry.foods[ingredient].is_water or label.covers(ingredient)
-  claim every id, allergen in label.book.allergens {
-    if allergen.is_in(label.book.pantry.foods[ingredient].names) {
-      is_named(label.book, label.report, id)
-    }
-  }
 
   if label.book.pantry.foods[ingredient].can_boil_away() { return }
   grouping.only_water_is_lost(label.book.pantry, label.dish, ingredient)
-  grouping.no_allergen_is_hidden(label.book.pantry, label.dish, ingredient)
   names_just_the_jar(label, ingredient)
 }
 

@@ -73,6 +73,7 @@ expect slips("a,, b,") == [(:missing_name, 2), (:missing_name, 5)]
 expect slips("and a (), (b)") == [(:missing_name, 0), (:missing_name, 6), (:missing_name, 10)]
 expect slips("a (b) (c)") == [(:second_sublist, 6)]
 expect slips("a (<.5%)") == [(:signed_share, 3)] and slips("a (*5%)") == [(:missing_name, 3)]
+expect outline("a ( .5% ), b (.5 g per 100 g)") == "a=.5|b=.5g"
 expect slips("a 1% 2%") == [(:second_percent, 5)]
 
 test "brackets can nest to any depth" { expect slips("a(".repeat(50_000)).size == 50_001 }

@@ -1,4 +1,7 @@
 // Cuts an ingredient statement into names, separators, brackets and percentages.
+//
+// A *delimiter* is a comma, a semicolon or a bracket. A *mark* is any other character that isn't
+// part of a word, such as a space or a dash. A *sign* is a mathematical mark other than "=".
 import unicode
 import ./weights { Form }
 import ./words { Span, Word }
@@ -8,7 +11,7 @@ pub data Percent {
   span: Span,
   number: Span,
   form: Form,
-  // The mathematical signs among the marks on either side of it, as in "<2%".
+  // The signs among the marks on either side of it, as in "<2%".
   signs: List<Span> = [],
 }
 
@@ -26,14 +29,15 @@ pub type Kind =
 pub data Token { kind: Kind, span: Span }
 
 const digits = ascii_set("0123456789")
+const spaces = ascii_set(" ")
 const blanks = ascii_set(" \t\r\n")
-const marks = ascii_set(`,;()[]{}`)
+const delimiters = ascii_set(`,;()[]{}`)
 
 // `joined_names` are the names in which "and" isn't a separator.
 pub fn split(text: Str, joined_names: [List<Word>]) -> List<Token> {
   var tokens = List<Token>(), start = heading_end(text), at = start
   while at < text.size {
-    token = mark_at(text, start, at) else {
+    token = delimiter_or_share_at(text, start, at) else {
       at += 1
       continue
     }
@@ -50,7 +54,7 @@ pub fn split(text: Str, joined_names: [List<Word>]) -> List<Token> {
 // A statement may begin with a heading such as "Ingredients:". Returns 0 if it doesn't.
 pub fn heading_end(text: Str) -> Size {
   colon = text.find(':') else return 0
-  if text[..colon].find_in(marks) is none { colon + 1 } else { 0 }
+  if text[..colon].find_in(delimiters) is none { colon + 1 } else { 0 }
 }
 
 table closing_bracket(opening: u8) -> u8? {
@@ -60,11 +64,11 @@ table closing_bracket(opening: u8) -> u8? {
   else => none
 }
 
-// `last_end` is where the mark or heading before this one ends.
-fn mark_at(text: Str, last_end: Size, at: Size) -> Token? {
+// `last_end` is where the delimiter, share or heading before this one ends.
+fn delimiter_or_share_at(text: Str, last_end: Size, at: Size) -> Token? {
   if percent_at(text, at) is some(percent) {
-    (_, before) = unicode.split_suffix_where(text[last_end..at], is_loose_mark)
-    signs = signs_in(text, at - before.size, skip_loose_marks(text, percent.span.end))
+    (_, before) = unicode.split_suffix_where(text[last_end..at], is_mark)
+    signs = signs_in(text, at - before.size, skip_marks(text, percent.span.end))
     return Token { kind: :percent(Percent { ..percent, signs }), span: percent.span }
   }
 
@@ -79,49 +83,49 @@ fn mark_at(text: Str, last_end: Size, at: Size) -> Token? {
 
 fn percent_at(text: Str, at: Size) -> Percent? {
   closing = closing_bracket(text[at]) else return bare_percent_at(text, at)
-  bracketed_percent_at(text, at, closing) else signed_percent_at(text, at, closing)
+  bracketed_percent_at(text, at, closing)
 }
 
+// A share's own brackets may hold nothing else but padding. If they hold a sign, as "(<1%)" does,
+// it's read as a share all the same, so that the sign is the mistake and the brackets aren't a
+// list.
 fn bracketed_percent_at(text: Str, at: Size, closing: u8) -> Percent? {
-  inner = try (bare_percent_at(text, text.skip(at + 1, " "))
-    else grams_at(text, text.skip(at + 1, blanks)))
-  end = text.skip(inner.span.end, " ")
-  if text.get(end) != closing { return none }
-  Percent { ..inner, span: Span { start: at, end: end + 1 } }
-}
-
-// Reads "(<1%)" as a share, so that its sign is the mistake and its brackets aren't a list.
-fn signed_percent_at(text: Str, at: Size, closing: u8) -> Percent? {
-  start = text[..skip_loose_marks(text, at + 1)].trim_suffix(".").size
+  // A point is a mark, but the one in "(.5%)" begins the number.
+  start = text[..skip_marks(text, at + 1)].trim_suffix(".").size
   inner = try (bare_percent_at(text, start) else grams_at(text, start))
-  end = skip_loose_marks(text, inner.span.end)
-  if text.get(end) != closing or signs_in(text, at, end).is_empty() { return none }
+  end = skip_marks(text, inner.span.end)
+  if text.get(end) != closing { return none }
+
+  padding = if inner.form is :grams { blanks } else { spaces }
+  is_padded = text.skip(at + 1, padding) == start and text.skip(inner.span.end, padding) == end
+  if not is_padded and signs_in(text, at, end).is_empty() { return none }
   Percent { ..inner, span: Span { start: at, end: end + 1 } }
 }
 
-// It isn't part of a word, a separator or a bracket.
-fn is_loose_mark(char: Char) -> Bool {
-  "{char}".find_in(marks) is none and words.split("{char}").is_empty()
+fn is_mark(char: Char) -> Bool {
+  "{char}".find_in(delimiters) is none and words.split("{char}").is_empty()
 }
 
-fn skip_loose_marks(text: Str, start: Size) -> Size {
-  start + unicode.split_prefix_where(text[start..], is_loose_mark).0.size
+fn is_sign(char: Char) -> Bool { char != '=' and unicode.category(char) is :math_symbol }
+
+fn skip_marks(text: Str, start: Size) -> Size {
+  start + unicode.split_prefix_where(text[start..], is_mark).0.size
 }
 
 fn signs_in(text: Str, start: Size, end: Size) -> List<Span> {
   unicode.char_indices(text[start..end])
-    .filter(((_, char)) => char != '=' and unicode.category(char) is :math_symbol)
+    .filter(((_, char)) => is_sign(char))
     .map(((at, char)) => Span { start: start + at, end: start + at + char.utf8_size() })
 }
 
 fn bare_percent_at(text: Str, start: Size) -> Percent? {
   number = try number_at(text, start)
-  sign = text.skip(number.end, " ")
-  if text.get(sign) != '%' { return none }
-  Percent { span: Span { start, end: sign + 1 }, number, form: :percent }
+  unit_at = text.skip(number.end, spaces)
+  if text.get(unit_at) != '%' { return none }
+  Percent { span: Span { start, end: unit_at + 1 }, number, form: :percent }
 }
 
-// Reads "148 g per 100 g", and any spaces after it. Those before each "g" are optional.
+// Reads "148 g per 100 g". The blanks before each "g" are optional.
 fn grams_at(text: Str, start: Size) -> Percent? {
   number = try number_at(text, start)
   var end = number.end
@@ -132,7 +136,7 @@ fn grams_at(text: Str, start: Size) -> Percent? {
     if not (try text.slice(at, end)).equals_no_case_ascii(word) { return none }
   }
 
-  Percent { span: Span { start, end: text.skip(end, blanks) }, number, form: :grams }
+  Percent { span: Span { start, end }, number, form: :grams }
 }
 
 // A point before the digits is part of the number, so ".5%" isn't read as 5%.
@@ -150,7 +154,7 @@ fn number_at(text: Str, start: Size) -> Span? {
   if end == start { none } else { Span { start, end } }
 }
 
-// Adds the text between two marks, which may be several names with "and" between them.
+// Adds the text between two delimiters or shares, which may be several names joined by "and".
 fn add_names(edit tokens: List<Token>, text: Str, span: Span, joined_names: [List<Word>]) {
   var found = words.split(span.cut_from(text))
   for edit word in found {

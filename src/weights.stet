@@ -35,7 +35,7 @@ pub fn grams(batch_nanograms: Nat, part: Nat, whole: Nat) -> Text {
   if number == "0.000" { "<0.001 g" } else { "{number.without_trailing_zeros()} g" }
 }
 
-// Prints `part / whole` as a percentage with no sign after it.
+// Prints `part / whole` as a percentage with no "%" after it.
 pub fn percent(part: Nat, whole: Nat, places: Size) -> Text {
   decimal(part.mul(Nat.from_u64(100)), whole, places)
 }

@@ -20,7 +20,7 @@ pub fn DescribingWords.new(phrases: [Text]) -> DescribingWords {
 // Returns the position of each word that has nothing but describing phrases before it, in order.
 // With "hot" and "hot smoked", that's all three in "hot smoked paprika".
 pub fn DescribingWords.possible_starts(self, name: [Word]) -> List<Size> {
-  var starts = List<Size>(), reached = Set<Size>()
+  var starts = List<Size>(), reached = List<Size>()
   for start in 0..name.size {
     if start > 0 and not reached.has(start) { continue }
     starts.push(start)

@@ -50,6 +50,10 @@ fn openings(letters: Str, word: Str) -> List<Size> {
   var sizes = List<Size>()
   if letters.get(0) != word.get(0) { return sizes }
   for size in 1..=letters.size {
+    // Once a start has a letter that the word can't have, so does every longer one.
+    last = letters[size - 1]
+    if not plurals.changing_letters.has(last) and not word.bytes.has(last) { break }
+
     start = letters.slice(0, size) else continue
     if plurals.look_alike(start, word) { sizes.push(size) }
   }

@@ -103,7 +103,13 @@ fn bracketed_percent_at(text: Str, at: Size, closing: u8) -> Percent? {
 }
 
 fn is_mark(char: Char) -> Bool {
-  "{char}".find_in(delimiters) is none and words.split("{char}").is_empty()
+  // These are what's usually beside a share, and splitting words is slow.
+  if u8.of(Int(char)) is some(byte) {
+    if delimiters.has(byte) or digits.has(byte) { return false }
+    if blanks.has(byte) { return true }
+  }
+
+  words.split("{char}").is_empty()
 }
 
 fn is_sign(char: Char) -> Bool { char != '=' and unicode.category(char) is :math_symbol }

@@ -50,12 +50,12 @@ pub fn spelling(name: Str) -> Text {
 // "Crème-Brûlées" becomes "creme brulees".
 pub fn plain(name: Str) -> Text { plain_of(split(name)) }
 
-pub fn plain_of(phrase: [Word]) -> Text { phrase.map(word => word.plain).join(" ") }
+pub fn plain_of(phrase: [Word]) -> Text { phrase.map(word => word.plain[..]).join(" ") }
 
 // "Crème-Brûlées" becomes "creme brulee".
 pub fn key(name: Str) -> Text { key_of(split(name)) }
 
-pub fn key_of(phrase: [Word]) -> Text { phrase.map(word => word.key).join(" ") }
+pub fn key_of(phrase: [Word]) -> Text { phrase.map(word => word.key[..]).join(" ") }
 
 const left_out_of_outlines = ascii_set_where(c => c == ' ' or plurals.changing_letters.has(c))
 

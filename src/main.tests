@@ -147,6 +147,17 @@ test "a flattened label is exported, but only once it's complete" {
   expect io.read_text("labels/chicken-caesar.html").contains("anchovies (<b>fish</b>)")
 }
 
+test "the example in README.md runs as it's shown" {
+  run_as_written()
+  typed = "Rice noodles, satay sauce (coconut milk, peanut butter, soy sauce [wheat, soya], lime "
+    + "juice, chilli), carrots, tofu (soya) and lime juice."
+  down = "\x1b[B"
+  expect session([down.repeat(4), "\r", typed, "\t{down}f", "c", "e", "\x1b", "q"]) == 0
+  expect io.read_text("labels/satay-noodles.txt")
+    == "Rice noodles, carrots, tofu (SOYA), coconut milk, PEANUT butter, lime juice, soy sauce "
+      + "[WHEAT, SOYA] and chilli.\n"
+}
+
 test "--labels chooses the folder, whose files are named after the dish in plain letters" {
   run_as_written()
   Env.arguments = ["recipes.txt", "--labels", "jars"]
